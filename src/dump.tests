@@ -1,0 +1,34 @@
+const sample = """
+  crash bad_address at 7
+  registers 0x0 0x1 0x2 0x3 0x4 0x5 0x6 0x7 0x8 0x9 0xa 0xb 0xc 0xd 0xe 0xffffffff
+  memory 0x0010 0x0 0x2a 0x0 0x0 0x0 0x0 0x0 0x0
+  memory 0xfff8 0x0 0x0 0x0 0x0 0x0 0x0 0x0 0x9
+  dropped 3
+  branch 5 2
+  branch 3 6
+  end
+
+  """
+
+test "a dump is read, and written back the same" {
+  dump = parse(sample)
+  expect (dump.cause, dump.position, dump.dropped) == (:bad_address, 7, 3)
+  expect dump.registers[15] == 0xffff_ffff
+  expect dump.memory[0x11] == 42 and dump.memory[0xffff] == 9
+  expect dump.branches == [Branch { from: 5, to: 2 }, Branch { from: 3, to: 6 }]
+  expect dump.encode() == sample
+}
+
+test "a dump that's cut short anywhere is refused" {
+  expect parse(sample[..each(0..sample.size - 1)]) fails InvalidLine { .. }
+}
+
+test "a line that's needed comes exactly once" {
+  line = sample.lines()[each(0, 1, 4, 7)]
+  expect parse(sample.replace(line, each("", "{line}\n{line}"))) fails InvalidLine { .. }
+}
+
+test "a mistake is reported with its line" {
+  line = each("registers 1 2", "crash boredom at 1", "branch 1", "branch -1 2", "memory 0 1")
+  expect parse("; from the field\n{line}\n{sample}") fails InvalidLine { line_number: 2, .. }
+}
