@@ -39,6 +39,13 @@ pub fn word(text: Str) -> u32 {
   u32.wrap(number)
 }
 
+// Reads a file of words, such as a program's input.
+pub fn words(text: Str) -> List<u32> {
+  var found = List<u32>()
+  each_line(text, (_, line) => for field in line.words() { found.push(word(field)) })
+  found
+}
+
 pub fn address(text: Str) -> u32 {
   number = word(text)
   if not machine.is_mapped(number) { fail expected("an address from 0x10 to 0xffff", text) }

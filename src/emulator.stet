@@ -1,0 +1,104 @@
+// Runs a program forward, as the machine in the field does.
+import ./dump { Branch, Dump }
+import ./machine { Cause, Instruction, Operand, Position, Program, register_count }
+
+pub type Stop = halted | crashed(Cause)
+
+pub type Emulator {
+  pub readonly position: Position = 0,
+  pub readonly registers: [u32; register_count] = [0; register_count],
+  pub readonly memory: List<u32>,
+  code: List<Instruction>,
+  input: Deque<u32>,
+  log: Deque<Branch> = Deque(),
+  log_size: Size,
+  dropped: Size = 0,
+}
+
+pub fn Emulator.new(program: Program, input: [u32], log_size: Size) -> Emulator {
+  code = program.code.map(statement => statement.instruction)
+  Emulator { memory: program.memory, code, input: Deque.of(copy input), log_size }
+}
+
+// Returns none if the program is still running after `max_steps`.
+pub fn Emulator.run(edit self, max_steps: Size?) -> Stop? {
+  var steps = 0
+  while max_steps != steps {
+    if @step() is some(stop) { return stop }
+    steps += 1
+  }
+
+  none
+}
+
+// Runs one instruction. One that stops the machine changes nothing.
+pub fn Emulator.step(edit self) -> Stop? {
+  if @position == @code.size { return :halted }
+  var taken: Position? = none
+  match @code[@position] {
+    :move(to, from) => @registers[to] = @value(from)
+    :compute(operation, to, left, right) => {
+      answer = operation.apply(@value(left), @value(right)) else return :crashed(:divide_by_zero)
+      @registers[to] = answer
+    }
+    :load(to, base, offset) => {
+      address = @address(base, offset) else return :crashed(:bad_address)
+      @registers[to] = @memory[address]
+    }
+    :store(base, offset, value) => {
+      address = @address(base, offset) else return :crashed(:bad_address)
+      @memory[address] = @value(value)
+    }
+    :input(to) => @registers[to] = @input.pop_front() else return :halted
+    :branch(comparison, left, right, target) => if comparison.holds(@value(left), @value(right)) {
+      taken = target
+    }
+    :jump(target) => taken = target
+    :call(link, target) => {
+      @registers[link] = u32(@position + 1)
+      taken = target
+    }
+    :jump_to(target) => {
+      if @value(target) > @code.size { return :crashed(:bad_jump) }
+      taken = @value(target)
+    }
+    :trap => return :crashed(:trap)
+    :halt => return :halted
+  }
+
+  if taken is some(target) { @take_branch(target) } else { @position += 1 }
+  none
+}
+
+pub fn Emulator.dump(self, cause: Cause) -> Dump {
+  Dump {
+    cause,
+    position: @position,
+    registers: @registers,
+    memory: @memory,
+    branches: @log.into_list(),
+    dropped: @dropped,
+  }
+}
+
+fn Emulator.value(self, operand: Operand) -> u32 {
+  match operand {
+    :register(number) => @registers[number]
+    :constant(word) => word
+  }
+}
+
+fn Emulator.address(self, base: Operand, offset: Operand) -> u32? {
+  address = @value(base) +% @value(offset)
+  if machine.is_mapped(address) { address } else { none }
+}
+
+fn Emulator.take_branch(edit self, target: Position) {
+  @log.push_back(Branch { from: @position, to: target })
+  if @log.size > @log_size {
+    @log.pop_front()
+    @dropped += 1
+  }
+
+  @position = target
+}
