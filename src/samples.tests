@@ -1,0 +1,114 @@
+// Real crashes for the tests to work back from, of written programs and of random ones.
+import random { Rng }
+import ./assembly
+import ./dump { Dump }
+import ./emulator { Emulator }
+import ./machine { Comparison, Operation, Program }
+
+// `length` counts the instructions that ran, including the one that crashed.
+pub data Crash { program: Program, input: List<u32>, dump: Dump, length: Size }
+
+pub fn crash(source: Str, input: [u32] = [], log_size: Size = 4096) -> Crash {
+  program = assembly.parse(source)
+  var emulator = Emulator(program, input, log_size)
+  for length in 1..100_000 {
+    stop = emulator.step() else continue
+    :crashed(cause) = stop else break
+    return Crash { program, input, dump: emulator.dump(cause), length }
+  }
+
+  panic("the sample didn't crash")
+}
+
+// Returns the real machine, as it was before the first of the run's last `steps` steps.
+pub fn Crash.rewind(self, steps: Size) -> Emulator {
+  require steps <= @length
+
+  var emulator = Emulator(@program, @input, 0)
+  for _ in 0..@length - steps { _ = emulator.step() }
+  emulator
+}
+
+// Random programs keep to a few words from here on, and a few registers, so that their steps
+// overlap.
+pub const busy_start = 0x20
+pub const busy_end = 0x2a
+
+const subroutines = 2
+
+// The program is a loop, which ends in a trap if it doesn't crash first.
+pub fn random_crash(seed: Int, reads_input: Bool = true, log_size: Size? = none) -> Crash {
+  var writer = Writer { rng: random.new(seed), reads_input }
+  source = writer.program()
+  input = List.filled_by(500, _ => writer.word())
+  crash(source, input, log_size else writer.rng.below(30))
+}
+
+type Writer { rng: Rng, reads_input: Bool }
+
+fn Writer.program(edit self) -> Text {
+  var source = "data {busy_start} {@word()} {@word()} {busy_start + 3}\n"
+  size = @rng.between(1, 20)
+  for at in 0..size {
+    line = match @rng.below(8) {
+      0 => "call r14, sub{@rng.below(subroutines)}"
+      1 => {
+        mnemonic = @pick(Comparison.all).mnemonic
+        "{mnemonic} {@operand()}, {@operand()}, at{@rng.between(at + 1, size)}"
+      }
+      else => @plain_line()
+    }
+
+    source.add("at{at}: {line}\n")
+  }
+
+  source.add("at{size}: add r13, r13, 1\nbltu r13, {@rng.between(1, 8)}, at0\n")
+  source.add(@pick(["trap\n", "trap\n", "or r0, r0, 0x1000\nret r0\n"]))
+  for number in 0..subroutines {
+    source.add("sub{number}: {@plain_line()}\n{@plain_line()}\nret r14\n")
+  }
+
+  source
+}
+
+fn Writer.plain_line(edit self) -> Text {
+  match @rng.below(20) {
+    0..=2 if @reads_input => "in {@register()}"
+    0..=4 => "mov {@register()}, {@operand()}"
+    5..=8 => @access("{@rng.between(busy_start, busy_start + 3)}")
+    9..=12 => {
+      index = @register()
+      start = @rng.between(busy_start, busy_start + 2)
+      "and {index}, {@register()}, {@rng.below(8)}\n" + @access("{start} + {index}")
+    }
+    13 if @rng.chance(0.3) => @access("{@register()} + {@operand()}")
+    else => "{@pick(Operation.all).mnemonic} {@register()}, {@operand()}, {@operand()}"
+  }
+}
+
+fn Writer.access(edit self, address: Str) -> Text {
+  if @rng.chance(0.5) {
+    "load {@register()}, [{address}]"
+  } else {
+    "store [{address}], {@operand()}"
+  }
+}
+
+fn Writer.register(edit self) -> Text { "r{@rng.below(4)}" }
+
+fn Writer.operand(edit self) -> Text {
+  if @rng.chance(0.6) { @register() } else { "{@word()}" }
+}
+
+fn Writer.pick<T: Copy>(edit self, choices: [T]) -> T { choices[@rng.below(choices.size)] }
+fn Writer.word(edit self) -> u32 { random_word(edit @rng) }
+
+// Leans toward the words where carries, signs and shifts go wrong.
+pub fn random_word(edit rng: Rng) -> u32 {
+  match rng.below(4) {
+    0 => u32.wrap(rng.between(-3, 8))
+    1 => u32(rng.below(64))
+    2 => u32((1 << rng.below(32)) - rng.below(2))
+    else => u32.wrap(rng.next())
+  }
+}
