@@ -1,6 +1,7 @@
 // Real crashes for the tests to work back from, of written programs and of random ones.
 import random { Rng }
 import ./assembly
+import ./bits { Bits }
 import ./dump { Dump }
 import ./emulator { Emulator }
 import ./machine { Comparison, Operation, Program }
@@ -111,4 +112,25 @@ pub fn random_word(edit rng: Rng) -> u32 {
     2 => u32((1 << rng.below(32)) - rng.below(2))
     else => u32.wrap(rng.next())
   }
+}
+
+// Forgets up to four of a word's bits, most often at its ends.
+pub fn blur(word: u32, edit rng: Rng) -> Bits {
+  var forgotten: u32 = 0
+  for _ in 0..rng.below(5) {
+    forgotten |= u32(1) << if rng.chance(0.8) { (30 + rng.below(8)) % 32 } else { rng.below(32) }
+  }
+
+  bits.partly(word, ~forgotten)
+}
+
+// Lists every word that fits.
+pub fn words_of(value: Bits) -> List<u32> {
+  var words: List<u32> = [value.ones]
+  for place in 0..32 {
+    bit = u32(1) << place
+    if (value.known() & bit) == 0 { words += words.map(word => word | bit) }
+  }
+
+  words
 }
