@@ -1,0 +1,78 @@
+// Why the rules of arithmetic are sound.
+part of arithmetic
+
+// These rules never rule out the words that the machine really used.
+pub proof fn rules_keep_the_truth(known: Equation, left: u32, right: u32, answer: u32) {
+  require known.allows(left, right, answer)
+  claim if answer == left +% right { add(known).allows(left, right, answer) }
+  claim if answer == left -% right { subtract(known).allows(left, right, answer) }
+  claim if answer == (left & right) { bit_and(known).allows(left, right, answer) } by bits
+  claim if answer == (left | right) { bit_or(known).allows(left, right, answer) } by bits
+  claim if answer == (left ^ right) { bit_xor(known).allows(left, right, answer) } by bits
+
+  if answer == left +% right { add_keeps_the_truth(known, left, right, answer) }
+  if answer == left -% right {
+    sum = Equation { left: known.answer, right: known.right, answer: known.left }
+    add_keeps_the_truth(sum, answer, right, left)
+  }
+}
+
+proof fn add_keeps_the_truth(known: Equation, left: u32, right: u32, answer: u32) {
+  require known.allows(left, right, answer), answer == left +% right
+  claim add(known).allows(left, right, answer)
+
+  carry = left ^ right ^ answer
+  flipped = known.answer.inverted()
+  prove flipped.allows(~answer) by bits
+  prove are_columns(left, right, ~answer, carry) by bits
+  prove are_columns(right, ~answer, left, carry) by bits
+  prove are_columns(left, ~answer, right, carry) by bits
+  carries_keep_the_truth(known.left, known.right, flipped, left, right, ~answer, carry)
+  found = carries(known.left, known.right, flipped)
+  fourth_bit_keeps_the_truth(known.right, flipped, found, right, ~answer, left, carry)
+  fourth_bit_keeps_the_truth(known.left, flipped, found, left, ~answer, right, carry)
+  fourth_bit_keeps_the_truth(known.left, known.right, found, left, right, ~answer, carry)
+  inverting_keeps_the_truth(fourth_bit(known.left, known.right, found), answer)
+}
+
+// Each bit of these four words belongs to one column of a sum, as `add` describes.
+spec fn are_columns(x: u32, y: u32, z: u32, carry: u32) -> Bool {
+  (x ^ y ^ z ^ carry) == all_bits and carry == majority(x, y, z) <<% 1
+}
+
+proof fn carries_keep_the_truth(a: Bits, b: Bits, c: Bits, x: u32, y: u32, z: u32, carry: u32) {
+  require a.allows(x), b.allows(y), c.allows(z), are_columns(x, y, z, carry)
+  claim carries(a, b, c).allows(carry)
+
+  prove carry_up(a, b, c).allows(carry) by bits
+  prove odd_parity(a, b, c).allows(carry) by bits
+  prove ((~carry >> 1) & (a.ones | b.ones | c.ones) & carry) == 0 by bits
+  prove ((carry >> 1) & (a.zeros | b.zeros | c.zeros) & ~carry) == 0 by bits
+
+  seeds = carry_up(a, b, c).both(odd_parity(a, b, c))
+  spreading_keeps_the_truth(seeds, a.ones | b.ones | c.ones, a.zeros | b.zeros | c.zeros, carry)
+}
+
+proof fn spreading_keeps_the_truth(seeds: Bits, zeros_pass: u32, ones_pass: u32, word: u32) {
+  require seeds.allows(word)
+  require ((~word >> 1) & zeros_pass & word) == 0, ((word >> 1) & ones_pass & ~word) == 0
+  claim (word & bits.spread_down(seeds.zeros, zeros_pass)) == 0 by bits
+  claim (~word & bits.spread_down(seeds.ones, ones_pass)) == 0 by bits
+}
+
+proof fn fourth_bit_keeps_the_truth(
+  a: Bits,
+  b: Bits,
+  found: Bits,
+  x: u32,
+  y: u32,
+  z: u32,
+  carry: u32,
+) {
+  require a.allows(x), b.allows(y), found.allows(carry), are_columns(x, y, z, carry)
+  claim fourth_bit(a, b, found).allows(z) by bits
+}
+
+proof fn inverting_keeps_the_truth(value: Bits, word: u32) {
+  claim value.inverted().allows(word) == value.allows(~word) by bits
+}
