@@ -24,13 +24,13 @@ pub table Operation | mnemonic: Str {
   shift_right       | "shr"
 }
 
-pub table Comparison | mnemonic: Str {
-  equal              | "beq"
-  not_equal          | "bne"
-  less               | "blt"
-  at_least           | "bge"
-  less_unsigned      | "bltu"
-  at_least_unsigned  | "bgeu"
+pub table Comparison | mnemonic: Str | phrase: Str {
+  equal              | "beq"         | "equal to"
+  not_equal          | "bne"         | "different from"
+  less               | "blt"         | "less than"
+  at_least           | "bge"         | "at least"
+  less_unsigned      | "bltu"        | "below"
+  at_least_unsigned  | "bgeu"        | "at or above"
 }
 
 // A load's or a store's address is the sum of its base and its offset.
