@@ -17,6 +17,7 @@ pub fn Values.add(edit self, known: Bits) -> Value {
   Value(u32(@known.size - 1))
 }
 
+pub fn Values.count(self) -> Size { @known.size }
 pub fn Values.of(self, value: Value) -> Bits { @known[u32(value)] }
 
 pub fn Values.learn(edit self, value: Value, learned: Bits) {

@@ -1,0 +1,96 @@
+// Learns from the evidence until there's nothing more to learn.
+import ./bits { Bits }
+import ./dump { Dump }
+import ./flow { Flow, Relation }
+import ./inference
+import ./machine { Program, Register }
+import ./path { Contradiction, Step, Visit }
+import ./values { Value, Values }
+import ./worklist { Worklist }
+
+pub type History {
+  pub readonly program: Program,
+  pub readonly visits: List<Visit>,
+  flow: Flow,
+  values: Values,
+}
+
+// Fails with a Contradiction, if it finds one.
+pub fn recover(take program: Program, dump: Dump) -> History {
+  visits = path.follow(program, dump)
+  (relations, known) = flow.build(program, visits)
+  var history = History { program, visits, flow: relations, values: known }
+  history.learn_registers(dump)
+  history.settle()
+  history
+}
+
+pub fn History.crash_step(self) -> Step { @visits.size - 1 }
+
+// What the register held as the step began.
+pub fn History.register(self, number: Register, step: Step) -> Bits {
+  @values.of(@flow.register(number, step))
+}
+
+// The address that the step used, or crashed on.
+pub fn History.address(self, step: Step) -> Bits? {
+  match @flow.relations[step] {
+    :load(place, _) | :store(place, _) | :fault(place) => @values.of(place.address)
+    else => none
+  }
+}
+
+fn History.learn_registers(edit self, dump: Dump) {
+  for number, word in dump.registers {
+    {
+      if dump.covers_whole_run() { @values.learn(@flow.register(number, 0), bits.exactly(0)) }
+      @values.learn(@flow.register(number, @crash_step()), bits.exactly(word))
+    } catch _ {
+      reason = "the dump has {word.hex(8)} in r{number}, which started at 0 and was never written"
+      fail @contradiction(@crash_step(), reason)
+    }
+  }
+}
+
+fn History.settle(edit self) {
+  users = Users(@flow.relations, @values)
+  var pending = Worklist(@visits.size)
+  for step in 0..@visits.size { pending.add(step) }
+  loop {
+    while @values.next_changed() is some(value) {
+      for step in users.of(value) { pending.add(step) }
+    }
+
+    step = pending.next() else return
+    inference.apply(@flow.relations[step], edit @values) catch _ {
+      fail @contradiction(step, inference.describe_clash(@flow.relations[step], @values))
+    }
+  }
+}
+
+fn History.contradiction(self, step: Step, reason: Str) -> Contradiction {
+  Contradiction { step, position: @visits[step].position, reason }
+}
+
+// The steps that mention each value, packed in one list. Value n's are from starts[n] to
+// starts[n + 1].
+type Users { starts: List<u32>, steps: List<u32> }
+
+fn Users.new(relations: [Relation], values: Values) -> Users {
+  var starts = List.filled(values.count() + 1, u32(0))
+  for relation in relations { relation.each_value(value => starts[u32(value)] += 1) }
+  for index in 1..starts.size { starts[index] += starts[index - 1] }
+
+  // Each entry is now where its steps end, and moves back to their start as they're filled in.
+  var steps = List.filled(starts[values.count()], u32(0))
+  for step, relation in relations {
+    relation.each_value(value => {
+      starts[u32(value)] -= 1
+      steps[starts[u32(value)]] = u32(step)
+    })
+  }
+
+  Users { starts, steps }
+}
+
+fn Users.of(self, value: Value) -> [u32] { @steps[@starts[u32(value)]..@starts[u32(value) + 1]] }

@@ -1,0 +1,85 @@
+import ./samples
+
+fn history_of(source: Str, input: [u32] = [], log_size: Size = 4096) -> History {
+  crash = samples.crash(source, input, log_size)
+  recover(crash.program, crash.dump)
+}
+
+// Reads a word into r1, runs the lines, wipes r1, and shows what's recovered of that word.
+fn recovered_input(lines: Str, word: u32) -> Text {
+  "{history_of("in r1\n{lines}\nend: mov r1, 0\ntrap", [word]).register(1, 1)}"
+}
+
+test "a value that's overwritten is left blank" { expect recovered_input("", 7) == "________" }
+
+test "additions are undone and copies are followed" {
+  expect recovered_input("add r1, r1, 9\nmov r2, r1\nsub r3, 100, r2\nmov r2, 0", 7) == "00000007"
+}
+
+test "comparisons teach, whether or not they branch" {
+  expect recovered_input("beq r1, 7, end", 7) == "00000007"
+  expect recovered_input("bgeu r1, 256, end", 7) == "000000__"
+  expect recovered_input("blt r1, 0, end", 0xffff_fff0) == "[1___]_______"
+}
+
+test "an address that didn't crash is mapped, and a return shows its target" {
+  expect recovered_input("load r2, [r1]", 0x20) == "0000____"
+  expect recovered_input("ret r1", 2) == "00000002"
+}
+
+test "what's learned backward is carried forward, and back again" {
+  source = "in r1\nin r2\nadd r3, r1, 1\nadd r4, r1, r2\nmov r1, 0\nmov r2, 0\ntrap"
+  expect history_of(source, [5, 6]).register(2, 2) == bits.exactly(6)
+}
+
+test "registers start at 0 only if the log reaches the start" {
+  source = "mov r2, 9\njump a\na: jump b\nb: mov r1, 1\nmov r2, 1\ntrap"
+  expect history_of(source).register(1, 0) == bits.exactly(0)
+  expect history_of(source, log_size: 1).register(each(1, 2), 0) == bits.unknown
+}
+
+test "every known bit is what the machine held" (seed: Int) {
+  crash = samples.random_crash(seed)
+  history = recover(crash.program, crash.dump)
+  var real = crash.rewind(history.visits.size)
+  for step in 0..history.visits.size {
+    for number, word in real.registers { expect history.register(number, step).allows(word) }
+    _ = real.step()
+  }
+}
+
+// Puts a false word in the dump's r1, and returns the report.
+fn with_false_register(source: Str, input: u32, word: u32) -> Text {
+  var crash = samples.crash(source, [input])
+  crash.dump.registers[1] = word
+  report_on(crash)
+}
+
+fn report_on(crash: samples.Crash) -> Text {
+  _ = recover(crash.program, crash.dump) catch e { return "{e.step}: {e.reason}" }
+  "no contradiction"
+}
+
+test "a register that contradicts the path is reported with its step" {
+  expect with_false_register("in r2\nmov r1, 5\ntrap", 0, 6)
+    == "1: this wrote 00000005, but the other evidence needs 00000006"
+  expect with_false_register("in r1\nshl r1, r1, 4\ntrap", 0, 1)
+    == "1: shl of ________ and 00000004 can't give 00000001"
+  expect with_false_register("in r1\nbeq r1, 3, end\nend: trap", 3, 4)
+    == "1: the path needs 00000004 to be equal to 00000003"
+  expect with_false_register("in r1\nbeq r1, 3, end\nend: trap", 4, 3)
+    == "1: the path needs 00000003 not to be equal to 00000003"
+  expect with_false_register("in r1\nload r2, [r1]\ntrap", 16, 15)
+    == "1: 0000000f + 00000000 isn't a mapped address that fits 0000000f"
+  expect with_false_register("in r2\ntrap", 0, 1)
+    == "1: the dump has 00000001 in r1, which started at 0 and was never written"
+}
+
+test "a register that contradicts the crash is reported at the crash" {
+  expect with_false_register("in r1\nload r2, [r1]", 0, 16)
+    == "1: 00000010 + 00000000 isn't a bad address"
+  expect with_false_register("in r1\nrem r2, 1, r1", 0, 2)
+    == "1: the path needs 00000002 to be equal to 00000000"
+  expect with_false_register("in r1\nret r1", 3, 2)
+    == "1: the path needs 00000002 to be below 00000002"
+}
