@@ -4,6 +4,7 @@ import ./dump { Dump }
 import ./flow { Flow, Relation }
 import ./inference
 import ./machine { Program, Register }
+import ./memory { Memory }
 import ./path { Contradiction, Step, Visit }
 import ./values { Value, Values }
 import ./worklist { Worklist }
@@ -13,13 +14,16 @@ pub type History {
   pub readonly visits: List<Visit>,
   flow: Flow,
   values: Values,
+  memory: Memory,
 }
 
 // Fails with a Contradiction, if it finds one.
 pub fn recover(take program: Program, dump: Dump) -> History {
   visits = path.follow(program, dump)
   (relations, known) = flow.build(program, visits)
-  var history = History { program, visits, flow: relations, values: known }
+  initial: List<u32>? = if dump.covers_whole_run() { program.memory } else { none }
+  memory = Memory(visits.size, initial, dump.memory)
+  var history = History { program, visits, flow: relations, values: known, memory }
   history.learn_registers(dump)
   history.settle()
   history
@@ -61,10 +65,23 @@ fn History.settle(edit self) {
       for step in users.of(value) { pending.add(step) }
     }
 
-    step = pending.next() else return
-    inference.apply(@flow.relations[step], edit @values) catch _ {
-      fail @contradiction(step, inference.describe_clash(@flow.relations[step], @values))
-    }
+    // Reads wait until the registers have settled, since by then most stores are out of doubt.
+    if pending.next() is some(step) { @visit(step) } else if not @settle_next_read() { return }
+  }
+}
+
+fn History.visit(edit self, step: Step) {
+  relation = @flow.relations[step]
+  inference.apply(relation, edit @values) catch _ {
+    fail @contradiction(step, inference.describe_clash(relation, @values))
+  }
+
+  @memory.update(step, relation, @values)
+}
+
+fn History.settle_next_read(edit self) -> Bool {
+  @memory.settle_next(@flow.relations, edit @values) catch e {
+    fail @contradiction(e.step, e.reason)
   }
 }
 

@@ -83,3 +83,56 @@ test "a register that contradicts the crash is reported at the crash" {
   expect with_false_register("in r1\nret r1", 3, 2)
     == "1: the path needs 00000002 to be below 00000002"
 }
+
+test "a copy is followed through memory" {
+  expect recovered_input("store [0x20], r1", 7) == "00000007"
+  expect recovered_input("store [0x20], r1\nload r2, [0x20]\nstore [0x20], 0", 7) == "00000007"
+}
+
+// Stores 7 somewhere from 0x20 to 0x23, and leaves no trace of where.
+const stray_store = "in r1\nand r1, r1, 3\nstore [0x20 + r1], 7\nmov r1, 0"
+
+test "a store to an unknown address casts doubt on just the words that it could have touched" {
+  (address, expected) =
+    each((0x1f, "00000005"), (0x20, "0000000[01_1]"), (0x23, "0000000[01_1]"), (0x24, "00000005"))
+  wipe = "store [{address}], 0\nmov r2, 0"
+  source = "data {address} 5\n{stray_store}\nload r2, [{address}]\n{wipe}\nstore [0x21], 0\ntrap"
+  expect "{history_of(source, [1]).register(2, 5)}" == expected
+}
+
+test "the only store that could have changed a word is placed there" {
+  expect history_of("{stray_store}\ntrap", [2]).address(2) == bits.exactly(0x22)
+}
+
+test "neither of two stores is blamed for what either could have done" {
+  history = history_of("{stray_store}\n{stray_store}\ntrap", [2, 2])
+  expect history.address(each(2, 6)) == bits.partly(0x20, ~3)
+}
+
+test "memory that contradicts the path is reported with its step" {
+  (source, expected) = each(
+    ("mov r1, 1\ntrap", "1: the dump has 00000009 at 0x0020, which held 00000000 at the start"),
+    (
+      "store [0x20], 1\n{stray_store}\ntrap",
+      "0: the dump has 00000009 at 0x0020, which held 00000001 after step 0",
+    ),
+  )
+
+  var crash = samples.crash(source, [1])
+  crash.dump.memory[0x20] = 9
+  expect report_on(crash) == "{expected}, and no store since fits"
+  expect with_false_register("store [0x20], 1\nload r1, [0x20]\nstore [0x20], 0\ntrap", 0, 2)
+    == "1: this read 00000002 from 0x0020, which held 00000001 after step 0, and no store since fits"
+}
+
+test "with the whole log and no input, any false bit in the dump is caught" (seed: Int, pick: u8) {
+  var crash = samples.random_crash(seed, reads_input: false, log_size: 4096)
+  bit = u32(1) << (pick % 32)
+  if pick % 3 == 0 {
+    crash.dump.registers[pick % 5] ^= bit
+  } else {
+    crash.dump.memory[samples.busy_start + pick % 11] ^= bit
+  }
+
+  expect recover(crash.program, crash.dump) fails Contradiction { .. }
+}

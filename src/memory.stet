@@ -1,0 +1,184 @@
+// Carries knowledge through memory.
+//
+// A load or a store is *placed* once its whole address is known. A *read* is a placed load, or a
+// word of the dump. There's one rule: a read sees what its address held after the previous placed
+// access, or else what one of the unplaced stores since then put there.
+import bitset { BitSet }
+import sorted { SortedMap }
+import ./bits { Bits, exactly }
+import ./doubts { Doubt, Doubts }
+import ./flow { Relation }
+import ./machine { memory_size }
+import ./path { Step }
+import ./values { Value, Values }
+import ./worklist { Worklist }
+
+pub type Memory {
+  steps: Size,
+  initial: List<u32>?,  // This is only known if the path reaches the start of the run.
+  final: List<u32>,
+  placed: SortedMap<u64, Value> = SortedMap(),  // Each placed access's word, by `key`.
+  placed_steps: BitSet = BitSet(),
+  doubts: Doubts,
+
+  // Here a load is numbered by its step, and the dump's words follow the last step.
+  pending_reads: Worklist,
+
+  // For each unplaced store, the reads whose conclusions it held back.
+  watchers: Map<Step, List<Size>> = Map(),
+}
+
+// Nothing could have put there what a read saw.
+pub data Unexplained { step: Step, reason: Text }
+
+type Access { step: Step, word: Value }
+
+// What a read could have seen. `suspect` is an unplaced store that's among its sources. `sources`
+// is exact up to 2.
+type Explanation { word: Bits, sources: Size, suspect: Step? = none }
+
+pub fn Memory.new(steps: Size, take initial: List<u32>?, take final: List<u32>) -> Memory {
+  var pending_reads = Worklist(steps + memory_size)
+  if initial is some(words) {
+    for address, word in words {
+      if word != final[address] { pending_reads.add(steps + address) }
+    }
+  }
+
+  Memory { steps, initial, final, doubts: Doubts(steps), pending_reads }
+}
+
+// Takes note of what's now known of a step, and queues the reads that it affects.
+pub fn Memory.update(edit self, step: Step, relation: Relation, values: Values) {
+  (:load(place, word) | :store(place, word)) = relation else return
+  address = values.of(place.address)
+  if relation is :store(_, _) {
+    doubt: Doubt? = if address.is_exact() { none } else { Doubt { address, word: values.of(word) } }
+    if @doubts.set(step, doubt) and @watchers.swap_remove(step) is some(reads) {
+      for read in reads { @pending_reads.add(read) }
+    }
+  }
+
+  exact = address.word() else return
+  if @placed_steps.add(step) { _ = @placed.put(key(exact, step), word) }
+  if relation is :load(_, _) { @pending_reads.add(step) }
+  @pending_reads.add(@first_access(exact, step + 1)?.step else (@steps + exact))
+}
+
+// Learns from one queued read, or returns false if there's none. Every step whose values have
+// changed has to have been through `update`.
+pub fn Memory.settle_next(edit self, relations: [Relation], edit values: Values) -> Bool {
+  read = @pending_reads.next() else return false
+  if read >= @steps {
+    address = u32(read - @steps)
+    _ = @settle(read, address, exactly(@final[address]), relations, edit values)
+  } else if relations[read] is :load(place, word) {
+    address = values.of(place.address).word() else panic("only placed loads are queued")
+    learned = @settle(read, address, values.of(word), relations, edit values)
+    learn_compatible(edit values, word, learned)
+  }
+
+  true
+}
+
+// Returns what the read saw. If it has only one possible source, that source learns from it.
+fn Memory.settle(
+  edit self,
+  read: Size,
+  address: u32,
+  seen: Bits,
+  relations: [Relation],
+  edit values: Values,
+) -> Bits {
+  step = min(read, @steps)
+  previous = @last_access(address, step)
+  var witnesses = List<Step>()
+  found = @explain(address, previous, step, seen, values, store => witnesses.push(store))
+  for store in witnesses { @watchers.get_or_insert(store, []).push(read) }
+
+  if found.sources == 0 { fail @unexplained(address, previous, step, seen, values) }
+  if found.sources > 1 { return found.word }
+  if found.suspect is some(store) {
+    :store(place, word) = relations[store] else panic("only stores are in doubt")
+    learn_compatible(edit values, place.address, exactly(address))
+    learn_compatible(edit values, word, found.word)
+  } else if previous is some(access) {
+    learn_compatible(edit values, access.word, found.word)
+  }
+
+  found.word
+}
+
+fn learn_compatible(edit values: Values, value: Value, learned: Bits) {
+  values.learn(value, learned) catch _ { panic("a read's sources are chosen to fit it") }
+}
+
+// Finds how the address could have held `seen` as the step began. Only the stores that are passed
+// to `witness` shape the result, so learning more about any other can't improve it.
+fn Memory.explain(
+  self,
+  address: u32,
+  previous: Access?,
+  step: Step,
+  seen: Bits,
+  values: Values,
+  witness: fn(Step),
+) -> Explanation {
+  kept = seen.both(@held_after(previous, address, values))
+  var found = Explanation { word: kept, sources: Int(kept.is_possible()) }
+  loop {
+    store = @doubts.latest(previous?.step else 0, found.suspect else step, doubt => {
+      doubt.could_put(seen, address)
+        and (found.sources < 2 or found.word.either(seen.both(doubt.word)) != found.word)
+    }) else return found
+
+    witness(store)
+    word = found.word.either(seen.both(@doubts.of(store).word))
+    found = Explanation { word, sources: found.sources + 1, suspect: store }
+  }
+}
+
+fn Memory.held_after(self, previous: Access?, address: u32, values: Values) -> Bits {
+  if previous is some(access) { return values.of(access.word) }
+  if @initial is some(words) { exactly(words[address]) } else { bits.unknown }
+}
+
+// A word of the dump has no step of its own, so it's reported at the last step to use it.
+fn Memory.unexplained(
+  self,
+  address: u32,
+  previous: Access?,
+  step: Step,
+  seen: Bits,
+  values: Values,
+) -> Unexplained {
+  is_dump = step == @steps
+  evidence = if is_dump { "the dump has {seen} at" } else { "this read {seen} from" }
+  held = @held_after(previous, address, values)
+  moment = if previous is some(access) { "after step {access.step}" } else { "at the start" }
+  Unexplained {
+    step: if is_dump { previous?.step else (@steps - 1) } else { step },
+    reason: "{evidence} 0x{address.hex(4)}, which held {held} {moment}, and no store since fits",
+  }
+}
+
+// The last placed access to the address before the step.
+fn Memory.last_access(self, address: u32, before: Step) -> Access? {
+  var earlier = @placed.iter().less_than(key(address, before)).descending()
+  entry = try earlier.next()
+  access_to(address, entry.key, entry.value)
+}
+
+// The first placed access to the address at or after the step.
+fn Memory.first_access(self, address: u32, from: Step) -> Access? {
+  var later = @placed.iter().at_least(key(address, from))
+  entry = try later.next()
+  access_to(address, entry.key, entry.value)
+}
+
+// Orders accesses by address, and then by step.
+fn key(address: u32, step: Step) -> u64 { (u64(address) << 32) | u64(u32(step)) }
+
+fn access_to(address: u32, found: u64, word: Value) -> Access? {
+  if (found >> 32) == address { Access { step: u32.wrap(found), word } } else { none }
+}
