@@ -81,6 +81,32 @@ pub fn Memory.settle_next(edit self, relations: [Relation], edit values: Values)
   true
 }
 
+// What the address held as the step began. No read may be left to settle.
+pub fn Memory.word(self, address: u32, step: Step, relations: [Relation], values: Values) -> Bits {
+  seen = @seen_later(address, step, relations, values)
+  found = @explain(address, @last_access(address, step), step, seen, values, _ => {})
+  if found.sources == 0 { panic("a settled read has a source") }
+  found.word
+}
+
+// What the next read of the address saw, unless a store could have put that there in the meantime.
+fn Memory.seen_later(
+  self,
+  address: u32,
+  step: Step,
+  relations: [Relation],
+  values: Values,
+) -> Bits {
+  (read_at, seen) = match @first_access(address, step) {
+    none => (@steps, exactly(@final[address]))
+    some(access) if relations[access.step] is :load(_, _) => (access.step, values.of(access.word))
+    some(_) => return bits.unknown
+  }
+
+  overwrite = @doubts.latest(step, read_at, doubt => doubt.could_put(seen, address))
+  if overwrite is none { seen } else { bits.unknown }
+}
+
 // Returns what the read saw. If it has only one possible source, that source learns from it.
 fn Memory.settle(
   edit self,

@@ -36,6 +36,11 @@ pub fn History.register(self, number: Register, step: Step) -> Bits {
   @values.of(@flow.register(number, step))
 }
 
+// What the address held as the step began.
+pub fn History.word(self, address: u32, step: Step) -> Bits {
+  @memory.word(address, step, @flow.relations, @values)
+}
+
 // The address that the step used, or crashed on.
 pub fn History.address(self, step: Step) -> Bits? {
   match @flow.relations[step] {

@@ -44,6 +44,10 @@ test "every known bit is what the machine held" (seed: Int) {
   var real = crash.rewind(history.visits.size)
   for step in 0..history.visits.size {
     for number, word in real.registers { expect history.register(number, step).allows(word) }
+    for address in samples.busy_start - 1..=samples.busy_end {
+      expect history.word(u32(address), step).allows(real.memory[address])
+    }
+
     _ = real.step()
   }
 }
@@ -100,6 +104,14 @@ test "a store to an unknown address casts doubt on just the words that it could 
   expect "{history_of(source, [1]).register(2, 5)}" == expected
 }
 
+test "before a store to an unknown address, the dump only vouches for what it can't have written" {
+  history = history_of("data 0x23 9 7\njump a\na: jump b\nb: {stray_store}\ntrap", [2], log_size: 1)
+  expect history.word(0x22, 0) == bits.unknown
+  expect history.word(0x23, 0) == bits.exactly(9)  // The store didn't write a 9.
+  expect history.word(0x24, 0) == bits.exactly(7)  // The store couldn't reach this far.
+  expect history.word(0x22, 4) == bits.exactly(7)
+}
+
 test "the only store that could have changed a word is placed there" {
   expect history_of("{stray_store}\ntrap", [2]).address(2) == bits.exactly(0x22)
 }
@@ -135,4 +147,68 @@ test "with the whole log and no input, any false bit in the dump is caught" (see
   }
 
   expect recover(crash.program, crash.dump) fails Contradiction { .. }
+}
+
+test "with the whole log and no input, nothing is left blank" (seed: Int) {
+  crash = samples.random_crash(seed, reads_input: false, log_size: 4096)
+  history = recover(crash.program, crash.dump)
+  for step in 0..history.visits.size {
+    for number in 0..machine.register_count { expect history.register(number, step).is_exact() }
+    for address in samples.busy_start..samples.busy_end {
+      expect history.word(u32(address), step).is_exact()
+    }
+  }
+}
+
+// The plain version of the rule for a read, which has no index and watches nothing. It walks back
+// over every step, and lists each source as the address and the word that it's known to have had.
+fn plain_sources(
+  history: History,
+  dump: Dump,
+  address: u32,
+  step: Step,
+  seen: Bits,
+) -> List<(Bits, Bits)> {
+  here = bits.exactly(address)
+  var sources = List<(Bits, Bits)>()
+  for relation in reverse history.flow.relations[..step] {
+    (:load(place, word) | :store(place, word)) = relation else continue
+    used = history.values.of(place.address)
+    could_be_source = used == here or (relation is :store(_, _) and used.allows(address))
+    if could_be_source and history.values.of(word).can_equal(seen) {
+      sources.push((used, history.values.of(word)))
+    }
+
+    if used == here { return sources }
+  }
+
+  start = if dump.covers_whole_run() { bits.exactly(history.program.memory[address]) } else { seen }
+  if start.can_equal(seen) { sources.push((here, start)) }
+  sources
+}
+
+fn expect_settled_read(history: History, dump: Dump, address: u32, step: Step, seen: Bits) {
+  sources = plain_sources(history, dump, address, step, seen)
+  var agreed = bits.impossible
+  for (_, word) in sources { agreed = agreed.either(seen.both(word)) }
+  expect agreed == seen
+  if sources is [only] { expect only == (bits.exactly(address), seen) }
+}
+
+test "a plain sweep of every step finds nothing that the worklist missed" (seed: Int) {
+  crash = samples.random_crash(seed)
+  history = recover(crash.program, crash.dump)
+  var swept = copy history.values
+  for step, relation in history.flow.relations {
+    inference.apply(relation, edit swept)
+    expect swept.next_changed() is none
+    if relation is :load(place, word) and swept.of(place.address).word() is some(address) {
+      expect_settled_read(history, crash.dump, address, step, swept.of(word))
+    }
+  }
+
+  for address in samples.busy_start..samples.busy_end {
+    final = bits.exactly(crash.dump.memory[address])
+    expect_settled_read(history, crash.dump, u32(address), history.visits.size, final)
+  }
 }
