@@ -3,12 +3,16 @@ import cli
 import io
 import system
 import ./assembly
+import ./dump
 import ./emulator { Emulator }
+import ./listing
+import ./recovery { History }
 import ./syntax { InvalidLine }
 
 // Recovers earlier register and memory values from a crash dump.
 type Command =
   | run(program: cli.File, Run)  // run a program until it crashes, and print the dump
+  | history(program: cli.File, dump: cli.File, Listing)  // list the steps that led to the crash
 
 data Run {
   input: cli.File?,       // the numbers that the program reads
@@ -16,16 +20,22 @@ data Run {
   max_steps: Size?,       // give up after this many instructions
 }
 
+data Listing {
+  last: Size?,  // list only this many steps
+}
+
 Command is cli.Cli
+Listing is cli.Cli { last as "--last N" }
 
 Run is cli.Cli {
   input as "--input FILE", branches as "--branches N", max_steps as "--max-steps N"
 }
 
-table Trouble | exit_code: u8 {
-  no_crash    | 1
-  bad_input   | 2
-  lost_output | 3
+table Trouble   | exit_code: u8 {
+  contradiction | 1
+  no_crash      | 1
+  bad_input     | 2
+  lost_output   | 3
 }
 
 type Failure { trouble: Trouble, message: Text }
@@ -40,8 +50,10 @@ fn read_file<T: Owned>(file: cli.File, parse: fn(Str) -> T fails InvalidLine) ->
   }
 }
 
-fn print(text: Str) {
-  io.with_stdout(add => add(text)) catch e {
+fn print(text: Str) { print_pieces(add => add(text)) }
+
+fn print_pieces(fill: fn(fn([u8]) fails io.Error) fails io.Error) {
+  io.with_stdout(fill) catch e {
     fail Failure { trouble: :lost_output, message: "the output is incomplete: {e}" }
   }
 }
@@ -60,6 +72,23 @@ fn run(source: cli.File, options: Run) {
   }
 }
 
+fn recover(source: cli.File, dump_file: cli.File) -> History {
+  program = read_file(source, assembly.parse)
+  evidence = read_file(dump_file, dump.parse)
+  recovery.recover(program, evidence) catch e {
+    fail Failure { trouble: :contradiction, message: listing.contradiction(program, e) }
+  }
+}
+
+fn list(history: History, options: Listing) {
+  steps = history.visits.size
+  first = if options.last is some(count) and count < steps { steps - count } else { 0 }
+  print_pieces(add => {
+    add(listing.heading)
+    for step in first..steps { add(listing.step_line(history, step)) }
+  })
+}
+
 fn main() -> u8 {
   command = cli.read<Command>("backward") catch e { return cli.report(e) }
   perform(command) catch e {
@@ -72,5 +101,6 @@ fn main() -> u8 {
 fn perform(command: Command) {
   match command {
     :run(program, options) => run(program, options)
+    :history(program, dump_file, options) => list(recover(program, dump_file), options)
   }
 }

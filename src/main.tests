@@ -49,3 +49,45 @@ test "a file that can't be used is named" with scenarios {
       == failure(2, "bad.in:2: expected a number, but found 'three'")
   })
 }
+
+test "history lists the steps, and finds the input that did the damage" with scenarios {
+  expected = """
+       step  line  instruction               effect
+          6    10  store [totals + r1], r3   @0000010_ = ________
+          7    11  add r4, r4, 1             r4 = 00000003
+          8    12  load r1, [status]         r1 = 00000200 from @00000108
+          9    13  store [r1], r4            @00000200 = 00000003
+         10    14  jump next
+         11     5  in r1                     r1 = 00000008
+         12     6  in r2                     r2 = 00011170
+         13     7  bltu 8, r1, next          00000008, 00000008: not taken
+         14     8  load r3, [totals + r1]    r3 = 00000200 from @00000108
+         15     9  add r3, r3, r2            r3 = 00011370
+         16    10  store [totals + r1], r3   @00000108 = 00011370
+         17    11  add r4, r4, 1             r4 = 00000004
+         18    12  load r1, [status]         r1 = 00011370 from @00000108
+         19    13  store [r1], r4            crash: bad_address 00011370
+
+    """
+  with_tool(() => {
+    expect run_command("history meter.asm meter.dump --last 14")
+      == CommandResult { stdout: expected }
+    whole = run_command("history meter.asm meter.dump")
+    expect whole.stdout.lines().size == 21
+    expect run_command("history meter.asm meter.dump --last 99") == whole
+  })
+}
+
+test "a contradiction is reported with its step, and no history is shown" with scenarios {
+  with_tool(() => {
+    write_file("value.dump", meter_dump.replace("0x11370 0x11170", "0x200 0x11170"))
+    expect run_command("history meter.asm value.dump") == failure(
+      1,
+      "contradiction at step 19 (line 13: store [r1], r4): 00000200 + 00000000 isn't a bad address",
+    )
+
+    write_file("path.dump", meter_dump.replace("branch 2 0", "branch 99 0"))
+    expect run_command("history meter.asm path.dump")
+      == failure(1, "contradiction at step 0 (position 99): the path leaves the program")
+  })
+}

@@ -3,7 +3,7 @@ import ./bits { Bits }
 import ./dump { Dump }
 import ./flow { Flow, Relation }
 import ./inference
-import ./machine { Program, Register }
+import ./machine { Operand, Program, Register }
 import ./memory { Memory }
 import ./path { Contradiction, Step, Visit }
 import ./values { Value, Values }
@@ -34,6 +34,13 @@ pub fn History.crash_step(self) -> Step { @visits.size - 1 }
 // What the register held as the step began.
 pub fn History.register(self, number: Register, step: Step) -> Bits {
   @values.of(@flow.register(number, step))
+}
+
+pub fn History.operand(self, operand: Operand, step: Step) -> Bits {
+  match operand {
+    :register(number) => @register(number, step)
+    :constant(word) => bits.exactly(word)
+  }
 }
 
 // What the address held as the step began.
