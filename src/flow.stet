@@ -47,9 +47,15 @@ pub fn build(program: Program, visits: [Visit]) -> (Flow, Values) {
 }
 
 // The value that the register holds as the step begins.
-pub fn Flow.register(self, number: Register, step: Step) -> Value {
+pub fn Flow.register(self, number: Register, step: Step) -> Value { @span(number, step).value }
+
+pub fn Flow.last_write(self, number: Register, before: Step) -> Step? {
+  Step.of(Int(@span(number, before).from) - 1)
+}
+
+fn Flow.span(self, number: Register, step: Step) -> Span {
   spans = @spans[number]
-  spans[spans.partition_point(span => span.from <= step) - 1].value
+  spans[spans.partition_point(span => span.from <= step) - 1]
 }
 
 pub fn Relation.each_value(self, visit: fn(Value)) {

@@ -7,12 +7,14 @@ import ./dump
 import ./emulator { Emulator }
 import ./listing
 import ./recovery { History }
+import ./stepper { Stepper }
 import ./syntax { InvalidLine }
 
 // Recovers earlier register and memory values from a crash dump.
 type Command =
   | run(program: cli.File, Run)  // run a program until it crashes, and print the dump
   | history(program: cli.File, dump: cli.File, Listing)  // list the steps that led to the crash
+  | step(program: cli.File, dump: cli.File)  // step through them by typed commands
 
 data Run {
   input: cli.File?,       // the numbers that the program reads
@@ -89,6 +91,25 @@ fn list(history: History, options: Listing) {
   })
 }
 
+fn step_through(take history: History) {
+  is_typed = Terminal.is_terminal(:input)
+  var stepper = Stepper(history), commands = io.stdin()
+  print(listing.heading + stepper.current_line())
+  loop {
+    if is_typed { print("(backward) ") }
+    line = commands.read_line() catch e { fail Failure { trouble: :bad_input, message: "{e}" } }
+    command = line else return
+    reply = stepper.obey(command.utf8_lossy()) catch e {
+      // A script's later commands would be answered for the wrong step.
+      if not is_typed { fail Failure { trouble: :bad_input, message: e.problem } }
+      io.print_error(e.problem)
+      continue
+    }
+
+    print(reply else return)
+  }
+}
+
 fn main() -> u8 {
   command = cli.read<Command>("backward") catch e { return cli.report(e) }
   perform(command) catch e {
@@ -102,5 +123,6 @@ fn perform(command: Command) {
   match command {
     :run(program, options) => run(program, options)
     :history(program, dump_file, options) => list(recover(program, dump_file), options)
+    :step(program, dump_file) => step_through(recover(program, dump_file))
   }
 }

@@ -1,5 +1,5 @@
 // These tests run the real main on a simulated machine.
-import server/scenarios { CommandResult, run_command, write_file }
+import server/scenarios { CommandResult, run_command, start_command, write_file }
 
 const meter: Str = embed "../examples/meter.asm"
 const meter_input: Str = embed "../examples/meter.in"
@@ -89,5 +89,33 @@ test "a contradiction is reported with its step, and no history is shown" with s
     write_file("path.dump", meter_dump.replace("branch 2 0", "branch 99 0"))
     expect run_command("history meter.asm path.dump")
       == failure(1, "contradiction at step 0 (position 99): the path leaves the program")
+  })
+}
+
+test "step starts at the crash, and obeys commands until it's told to quit" with scenarios {
+  expected = """
+       step  line  instruction               effect
+         19    13  store [r1], r4            crash: bad_address 00011370
+         16    10  store [totals + r1], r3   @00000108 = 00011370
+      @00000108 = 00000200
+
+    """
+  with_tool(() => {
+    expect run_command("step meter.asm meter.dump", input: "last 0x108\nmem 0x108\nquit\nback\n")
+      == CommandResult { stdout: expected }
+  })
+}
+
+test "a mistaken command stops a script, but not a person" with scenarios {
+  with_tool(() => {
+    script = run_command("step meter.asm meter.dump", input: "next\nregs\n")
+    expect script.exit_code == 2
+      and script.stderr == "backward: the history only has steps 0 to 19\n"
+    expect not script.stdout.contains("r15 =")
+
+    person = start_command("step meter.asm meter.dump", has_terminal: true)
+    person.type_text("next\rregs\rquit\r")
+    expect person.wait_for_exit(1m) == 0
+    expect person.stdout().contains("(backward) ") and person.stdout().contains("r15 =")
   })
 }

@@ -56,6 +56,16 @@ pub fn History.address(self, step: Step) -> Bits? {
   }
 }
 
+pub fn History.last_write(self, number: Register, before: Step) -> Step? {
+  @flow.last_write(number, before)
+}
+
+pub fn History.last_possible_store(self, address: u32, before: Step) -> Step? {
+  @flow.relations[..before].find_last_where(relation => {
+    relation is :store(place, _) and @values.of(place.address).allows(address)
+  })
+}
+
 fn History.learn_registers(edit self, dump: Dump) {
   for number, word in dump.registers {
     {
