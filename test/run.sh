@@ -23,6 +23,18 @@ echo 0 > zero
 expect_exit 0 "$PROGRAM" run divide.asm --input zero
 expect_text out 'crash divide_by_zero at 1'
 
+mv out dump
+expect_exit 0 "$PROGRAM" history divide.asm dump
+expect_text out 'r1 = 00000000'
+
+echo 'last r1' > commands
+expect_exit 0 "$PROGRAM" step divide.asm dump < commands
+expect_text out 'in r1'
+
+sed 's/^registers 0x0 0x0/registers 0x0 0x5/' dump > false_dump
+expect_exit 1 "$PROGRAM" history divide.asm false_dump
+expect_text err 'contradiction at step 1'
+
 expect_exit 2 "$PROGRAM" run missing
 expect_text err 'no such file or folder'
 

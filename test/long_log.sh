@@ -1,0 +1,46 @@
+#!/bin/sh
+# Works back through long logs with the built program, $PROGRAM. It runs in an empty folder.
+set -eu
+
+# A seed is scrambled 100,000 times, in memory, beside stores to addresses that can't be recovered.
+# The log doesn't reach the start, so the seed can only come from undoing every round.
+cat > scramble.asm <<'END'
+        jump lost
+lost:   jump start
+start:  in r1
+        store [0x20], r1
+again:  load r1, [0x20]
+        mul r1, r1, 69069
+        add r1, r1, r9
+        store [0x20], r1
+        in r2
+        and r2, r2, 0xfff
+        store [0x1000 + r2], r1
+        add r9, r9, 1
+        bltu r9, 100000, again
+        trap
+END
+{ echo 0xc0ffee42; seq 100000; } > input
+"$PROGRAM" run scramble.asm --input input --branches 100000 > dump
+grep -qx 'dropped 1' dump
+"$PROGRAM" history scramble.asm dump > history
+[ "$(wc -l < history)" -eq 900005 ]
+sed -n 3p history | grep -q 'in r1  *r1 = c0ffee42$'
+sed -n 9p history | grep -q 'in r2  *r2 = ________$'
+
+# Each of 4,096 stores could have touched any word of a table, and is placed by what it left there.
+cat > scatter.asm <<'END'
+again:  in r1
+        and r1, r1, 0xfff
+        mul r2, r2, 69069
+        add r2, r2, 1
+        store [0x1000 + r1], r2
+        add r9, r9, 1
+        bltu r9, 4096, again
+        trap
+END
+seq 4096 > input
+"$PROGRAM" run scatter.asm --input input > dump
+"$PROGRAM" history scatter.asm dump > history
+sed -n 's/.*store.*@\(.*\) = .*/\1/p' history > addresses
+awk '{ printf "%08x\n", 4096 + $1 % 4096 }' input | diff - addresses
