@@ -38,8 +38,8 @@ test "registers start at 0 only if the log reaches the start" {
   expect history_of(source, log_size: 1).register(each(1, 2), 0) == bits.unknown
 }
 
-test "every known bit is what the machine held" (seed: Int) {
-  crash = samples.random_crash(seed)
+test "every known bit is what the machine held" (seed: Int, is_crowded: Bool) {
+  crash = if is_crowded { samples.crowded_crash(seed) } else { samples.random_crash(seed) }
   history = recover(crash.program, crash.dump)
   var real = crash.rewind(history.visits.size)
   for step in 0..history.visits.size {
@@ -102,6 +102,12 @@ test "a store to an unknown address casts doubt on just the words that it could 
   wipe = "store [{address}], 0\nmov r2, 0"
   source = "data {address} 5\n{stray_store}\nload r2, [{address}]\n{wipe}\nstore [0x21], 0\ntrap"
   expect "{history_of(source, [1]).register(2, 5)}" == expected
+}
+
+test "each further store to an unknown address widens the doubt" {
+  stores = ["1", "2", "4", "8"].map(word => stray_store.replace("7", word)).join("\n")
+  source = "{stores}\nload r2, [0x20]\nmov r2, 0\nstore [0x20], 0\nstore [0x21], 0\ntrap"
+  expect "{history_of(source, [0, 1, 1, 1]).register(2, 17)}" == "0000000_"
 }
 
 test "before a store to an unknown address, the dump only vouches for what it can't have written" {
@@ -195,8 +201,11 @@ fn expect_settled_read(history: History, dump: Dump, address: u32, step: Step, s
   if sources is [only] { expect only == (bits.exactly(address), seen) }
 }
 
-test "a plain sweep of every step finds nothing that the worklist missed" (seed: Int) {
-  crash = samples.random_crash(seed)
+test "a plain sweep of every step finds nothing that the worklist missed" (
+  seed: Int,
+  is_crowded: Bool,
+) {
+  crash = if is_crowded { samples.crowded_crash(seed) } else { samples.random_crash(seed) }
   history = recover(crash.program, crash.dump)
   var swept = copy history.values
   for step, relation in history.flow.relations {

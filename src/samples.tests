@@ -45,6 +45,24 @@ pub fn random_crash(seed: Int, reads_input: Bool = true, log_size: Size? = none)
   crash(source, input, log_size else writer.rng.below(30))
 }
 
+// Many small stores to the same four words, so that a read has several that could explain it.
+pub fn crowded_crash(seed: Int) -> Crash {
+  var rng = random.new(seed), source = "jump a\na: jump b\nb:\n"
+  for _ in 0..rng.between(3, 20) {
+    address = busy_start + rng.below(4)
+    word = if rng.chance(0.3) { "r{rng.between(2, 3)}" } else { "{rng.below(8)}" }
+    stray = "in r1\nand r1, r1, {rng.between(1, 3)}"
+    source.add(match rng.below(8) {
+      0 => "store [{address}], {word}\n"
+      1 | 2 => "load r{rng.between(2, 3)}, [{address}]\n"
+      3 => "{stray}\nload r2, [{busy_start} + r1]\nstore [{busy_start} + r1], {word}\n"
+      else => "{stray}\nstore [{busy_start} + r1], {word}\n"
+    })
+  }
+
+  crash(source + "trap", List.filled_by(20, _ => u32(rng.below(4))), rng.between(1, 2))
+}
+
 type Writer { rng: Rng, reads_input: Bool }
 
 fn Writer.program(edit self) -> Text {
