@@ -10,6 +10,7 @@ pub proof fn rules_keep_the_truth(known: Equation, left: u32, right: u32, answer
   claim if answer == (left | right) { bit_or(known).allows(left, right, answer) } by bits
   claim if answer == (left ^ right) { bit_xor(known).allows(left, right, answer) } by bits
 
+  // A subtraction is the addition answer + right = left.
   if answer == left +% right { add_keeps_the_truth(known, left, right, answer) }
   if answer == left -% right {
     sum = Equation { left: known.answer, right: known.right, answer: known.left }
@@ -23,16 +24,11 @@ proof fn add_keeps_the_truth(known: Equation, left: u32, right: u32, answer: u32
 
   carry = left ^ right ^ answer
   flipped = known.answer.inverted()
-  prove flipped.allows(~answer) by bits
-  prove are_columns(left, right, ~answer, carry) by bits
-  prove are_columns(right, ~answer, left, carry) by bits
-  prove are_columns(left, ~answer, right, carry) by bits
   carries_keep_the_truth(known.left, known.right, flipped, left, right, ~answer, carry)
   found = carries(known.left, known.right, flipped)
   fourth_bit_keeps_the_truth(known.right, flipped, found, right, ~answer, left, carry)
   fourth_bit_keeps_the_truth(known.left, flipped, found, left, ~answer, right, carry)
   fourth_bit_keeps_the_truth(known.left, known.right, found, left, right, ~answer, carry)
-  inverting_keeps_the_truth(fourth_bit(known.left, known.right, found), answer)
 }
 
 // Each bit of these four words belongs to one column of a sum, as `add` describes.
@@ -46,8 +42,6 @@ proof fn carries_keep_the_truth(a: Bits, b: Bits, c: Bits, x: u32, y: u32, z: u3
 
   prove carry_up(a, b, c).allows(carry) by bits
   prove odd_parity(a, b, c).allows(carry) by bits
-  prove ((~carry >> 1) & (a.ones | b.ones | c.ones) & carry) == 0 by bits
-  prove ((carry >> 1) & (a.zeros | b.zeros | c.zeros) & ~carry) == 0 by bits
 
   seeds = carry_up(a, b, c).both(odd_parity(a, b, c))
   spreading_keeps_the_truth(seeds, a.ones | b.ones | c.ones, a.zeros | b.zeros | c.zeros, carry)
@@ -71,8 +65,4 @@ proof fn fourth_bit_keeps_the_truth(
 ) {
   require a.allows(x), b.allows(y), found.allows(carry), are_columns(x, y, z, carry)
   claim fourth_bit(a, b, found).allows(z) by bits
-}
-
-proof fn inverting_keeps_the_truth(value: Bits, word: u32) {
-  claim value.inverted().allows(word) == value.allows(~word) by bits
 }

@@ -84,7 +84,6 @@ pub proof fn learning_keeps_the_truth(comparison: Comparison, sides: Sides, left
   // The signed comparisons are the unsigned ones, on words whose signs are flipped.
   flipped = flip_signs(sides)
   prove (i32.wrap(left) < i32.wrap(right)) == ((left ^ sign_bit) < (right ^ sign_bit)) by bits
-  flipping_keeps_the_truth(sides, left, right)
   order_keeps_the_truth(flipped, left ^ sign_bit, right ^ sign_bit)
   flipping_keeps_the_truth(less(flipped), left, right)
   flipping_keeps_the_truth(not_less(flipped), left, right)
