@@ -5,6 +5,8 @@
   memory, and its log keeps only the branches that were taken, as a processor's does.
 - The spec doesn't say whether a history is still shown after a contradiction. It isn't, since
   nothing says which piece of evidence is the false one, and so no bit could be trusted.
+- A dump doesn't name its program. Given the wrong one, recovery will often find a contradiction,
+  but it may not, and rule 1 then doesn't hold. Should dumps carry a fingerprint of the program?
 
 ## Rules that must always hold
 1. Every bit that I'm shown as known is what the machine really held.
@@ -14,6 +16,15 @@
 4. Evidence that contradicts the dump is reported with its step, and an honest dump is never
    called a contradiction.
 5. A value isn't left blank when undoing an addition, following a copy or learning from a
-   comparison would give it.
+   comparison would give it. A copy through memory counts once its address is known.
 
 ## Other rules
+- Step 0 is the oldest branch in the log, or the run's first instruction if none was dropped. The
+  last step is the crash.
+- Only the first contradiction is reported. Its step is where the evidence met, which needn't be
+  where it went wrong.
+- A word of the dump that nothing explains is reported at the last step known to use its address,
+  or else at the crash.
+- `step` refuses a move past either end. After a mistaken command it carries on at a terminal, but
+  exits with 2 if its commands come from a file or a pipe.
+- A dump that's cut short, repeats a line that comes once, or gives a word twice is refused.
