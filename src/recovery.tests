@@ -38,14 +38,20 @@ test "registers start at 0 only if the log reaches the start" {
   expect history_of(source, log_size: 1).register(each(1, 2), 0) == bits.unknown
 }
 
-test "every known bit is what the machine held" (seed: Int, is_crowded: Bool) {
-  crash = if is_crowded { samples.crowded_crash(seed) } else { samples.random_crash(seed) }
+test "every known bit is what the machine held" (seed: Int) {
+  crash = each(samples.Kind.all).crash(seed)
   history = recover(crash.program, crash.dump)
+  watched = crash.watched_addresses()
   var real = crash.rewind(history.visits.size)
-  for step in 0..history.visits.size {
+  for step, ran in crash.real_steps(history.visits.size) {
     for number, word in real.registers { expect history.register(number, step).allows(word) }
-    for address in samples.busy_start - 1..=samples.busy_end {
-      expect history.word(u32(address), step).allows(real.memory[address])
+    for address in watched {
+      expect history.word(address, step).allows(real.memory[address])
+    }
+
+    match ran.address() {
+      some(address) => expect history.address(step)?.allows(address) == true
+      none => expect history.address(step) is none
     }
 
     _ = real.step()
@@ -102,6 +108,20 @@ test "a store to an unknown address casts doubt on just the words that it could 
   wipe = "store [{address}], 0\nmov r2, 0"
   source = "data {address} 5\n{stray_store}\nload r2, [{address}]\n{wipe}\nstore [0x21], 0\ntrap"
   expect "{history_of(source, [1]).register(2, 5)}" == expected
+}
+
+test "a store that could be anywhere casts doubt on both ends of memory" {
+  address = each(0x10, 0xffff)
+  source = "in r1\nstore [r1], 7\nin r1\nstore [r1], 7\nmov r1, 0\nstore [{address}], 0\ntrap"
+  history = history_of(source, [0x20, 0x20])
+  expect "{history.word(u32(address), 1)}" == "00000000"
+  expect "{history.word(u32(address), 2)}" == "0000000[0___]"
+}
+
+test "a lost store is placed at either end of memory" {
+  address = each(u32(0x10), 0xffff)
+  history = history_of("in r1\nstore [r1 - 1], 7\nmov r1, 0\ntrap", [address + 1])
+  expect history.register(1, 1) == bits.exactly(address + 1)
 }
 
 test "each further store to an unknown address widens the doubt" {
@@ -201,11 +221,8 @@ fn expect_settled_read(history: History, dump: Dump, address: u32, step: Step, s
   if sources is [only] { expect only == (bits.exactly(address), seen) }
 }
 
-test "a plain sweep of every step finds nothing that the worklist missed" (
-  seed: Int,
-  is_crowded: Bool,
-) {
-  crash = if is_crowded { samples.crowded_crash(seed) } else { samples.random_crash(seed) }
+test "a plain sweep of every step finds nothing that the worklist missed" (seed: Int) {
+  crash = each(samples.Kind.all).crash(seed)
   history = recover(crash.program, crash.dump)
   var swept = copy history.values
   for step, relation in history.flow.relations {
@@ -216,8 +233,8 @@ test "a plain sweep of every step finds nothing that the worklist missed" (
     }
   }
 
-  for address in samples.busy_start..samples.busy_end {
+  for address in crash.watched_addresses() {
     final = bits.exactly(crash.dump.memory[address])
-    expect_settled_read(history, crash.dump, u32(address), history.visits.size, final)
+    expect_settled_read(history, crash.dump, address, history.visits.size, final)
   }
 }

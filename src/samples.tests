@@ -4,7 +4,7 @@ import ./assembly
 import ./bits { Bits }
 import ./dump { Dump }
 import ./emulator { Emulator }
-import ./machine { Comparison, Operation, Program }
+import ./machine { Comparison, Instruction, Operand, Operation, Program, register_count }
 
 // `length` counts the instructions that ran, including the one that crashed.
 pub data Crash { program: Program, input: List<u32>, dump: Dump, length: Size }
@@ -30,8 +30,58 @@ pub fn Crash.rewind(self, steps: Size) -> Emulator {
   emulator
 }
 
-// Random programs keep to a few words from here on, and a few registers, so that their steps
-// overlap.
+// One instruction that really ran, with the registers as it began.
+pub data RealStep { position: Size, instruction: Instruction, registers: [u32; register_count] }
+
+// Lists the run's last `steps` steps.
+pub fn Crash.real_steps(self, steps: Size) -> List<RealStep> {
+  var real = @rewind(steps), found = List<RealStep>()
+  for _ in 0..steps {
+    instruction = @program.code[real.position].instruction
+    found.push(RealStep { position: real.position, instruction, registers: real.registers })
+    _ = real.step()
+  }
+
+  found
+}
+
+pub fn RealStep.operand(self, operand: Operand) -> u32 {
+  match operand {
+    :register(number) => @registers[number]
+    :constant(word) => word
+  }
+}
+
+pub fn RealStep.address(self) -> u32? {
+  (:load(_, base, offset) | :store(base, offset, _)) = @instruction else return none
+  @operand(base) +% @operand(offset)
+}
+
+// The words where a mistake would show: those that the run used and their neighbors, the busy ones,
+// and the ends of memory.
+pub fn Crash.watched_addresses(self) -> List<u32> {
+  var watched = Set.of([u32(machine.first_address), machine.memory_size - 1])
+  for address in busy_start - 1..=busy_end { watched.add(u32(address)) }
+  for step in @real_steps(@length) {
+    address = step.address() else continue
+    watched.extend([address -% 1, address, address +% 1])
+  }
+
+  watched.keys().filter(address => machine.is_mapped(address))
+}
+
+pub type Kind = mixed | crowded | scattered
+
+pub fn Kind.crash(self, seed: Int) -> Crash {
+  match self {
+    :mixed => random_crash(seed)
+    :crowded => crowded_crash(seed)
+    :scattered => scattered_crash(seed)
+  }
+}
+
+// Mixed and crowded programs keep to a few words from here on, and a few registers, so that their
+// steps overlap.
 pub const busy_start = 0x20
 pub const busy_end = 0x2a
 
@@ -46,7 +96,7 @@ pub fn random_crash(seed: Int, reads_input: Bool = true, log_size: Size? = none)
 }
 
 // Many small stores to the same four words, so that a read has several that could explain it.
-pub fn crowded_crash(seed: Int) -> Crash {
+fn crowded_crash(seed: Int) -> Crash {
   var rng = random.new(seed), source = "jump a\na: jump b\nb:\n"
   for _ in 0..rng.between(3, 20) {
     address = busy_start + rng.below(4)
@@ -61,6 +111,45 @@ pub fn crowded_crash(seed: Int) -> Crash {
   }
 
   crash(source + "trap", List.filled_by(20, _ => u32(rng.below(4))), rng.between(1, 2))
+}
+
+// Groups of four words: at each end of memory, and where an index carries into the high bits.
+const edges: [u32; 4] = [0x10, 0xfe, 0x7ffe, 0xfffc]
+const bad_addresses: [u32; 6] = [0, 0xf, 0x1_0000, 0x1_0010, 0x8000_0010, 0xffff_ffff]
+
+// Loads and stores at the edges, by addresses that are known, partly known or lost, and by sums
+// that wrap. It often ends on an address just outside memory.
+fn scattered_crash(seed: Int) -> Crash {
+  var rng = random.new(seed), input = List<u32>()
+  var source = "data 0x10 {rng.below(8)}\ndata 0xffff {rng.below(8)}\njump a\na: jump b\nb:\n"
+  for left in reverse 0..rng.between(3, 40) {
+    edge = edges[rng.below(edges.size)]
+    index = u32(rng.below(4))
+    is_bad = left == 0 and rng.chance(0.5)
+    address = if is_bad { bad_addresses[rng.below(bad_addresses.size)] } else { edge + index }
+    place = match rng.below(4) {
+      0 => "{address}"
+      1 | 2 if not is_bad => {
+        input.push(index)
+        source.add("in r1\nand r1, r1, 3\n")
+        "{edge} + r1"
+      }
+      else => {
+        offset = random_word(edit rng)
+        input.push(address -% offset)
+        source.add("in r1\n")
+        "r1 + {offset}"
+      }
+    }
+
+    source.add(match rng.below(5) {
+      0 | 1 => "load r{rng.between(2, 3)}, [{place}]\n"
+      2 => "store [{place}], r{rng.between(2, 3)}\n"
+      else => "store [{place}], {rng.below(16)}\n"
+    })
+  }
+
+  crash(source + "trap", input, rng.between(1, 2))
 }
 
 type Writer { rng: Rng, reads_input: Bool }
