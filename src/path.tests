@@ -17,6 +17,7 @@ test "the path is the one that the machine took" (seed: Int) {
   crash = samples.random_crash(seed)
   visits = follow(crash.program, crash.dump)
   expect visits.count(visit => visit.exit is :went_to(_)) == crash.dump.branches.size
+  expect visits.size == crash.logged_steps().size
   var real = crash.rewind(visits.size)
   for visit in visits {
     expect visit.position == real.position

@@ -7,7 +7,14 @@ import ./emulator { Emulator }
 import ./machine { Comparison, Instruction, Operand, Operation, Program, register_count }
 
 // `length` counts the instructions that ran, including the one that crashed.
-pub data Crash { program: Program, input: List<u32>, dump: Dump, length: Size }
+pub data Crash {
+  source: Text,
+  log_size: Size,
+  program: Program,
+  input: List<u32>,
+  dump: Dump,
+  length: Size,
+}
 
 pub fn crash(source: Str, input: [u32] = [], log_size: Size = 4096) -> Crash {
   program = assembly.parse(source)
@@ -15,7 +22,7 @@ pub fn crash(source: Str, input: [u32] = [], log_size: Size = 4096) -> Crash {
   for length in 1..100_000 {
     stop = emulator.step() else continue
     :crashed(cause) = stop else break
-    return Crash { program, input, dump: emulator.dump(cause), length }
+    return Crash { source, log_size, program, input, dump: emulator.dump(cause), length }
   }
 
   panic("the sample didn't crash")
@@ -55,6 +62,27 @@ pub fn RealStep.operand(self, operand: Operand) -> u32 {
 pub fn RealStep.address(self) -> u32? {
   (:load(_, base, offset) | :store(base, offset, _)) = @instruction else return none
   @operand(base) +% @operand(offset)
+}
+
+pub fn RealStep.takes_branch(self) -> Bool {
+  match @instruction {
+    :branch(comparison, left, right, _) => comparison.holds(@operand(left), @operand(right))
+    :jump(_) | :call(_, _) | :jump_to(_) => true
+    else => false
+  }
+}
+
+// The steps that the dump's log reaches.
+pub fn Crash.logged_steps(self) -> List<RealStep> {
+  steps = @real_steps(@length)
+  if @dump.dropped == 0 { return steps }
+  var first = steps.size - 1, branches = 0
+  while branches < @dump.branches.size {
+    first -= 1
+    if steps[first].takes_branch() { branches += 1 }
+  }
+
+  copy steps[first..]
 }
 
 // The words where a mistake would show: those that the run used and their neighbors, the busy ones,
