@@ -118,3 +118,23 @@ test "unknown bits are left blank" {
   expect "{unknown}" == "________"
   expect "{partly(0xa000_01c8, 0xf0ff_ff69)}" == "a_0001[_10_][1__0]"
 }
+
+test "the text shows each known bit in its place, and no other" (word: u32, mask: u32) {
+  var spelled = "", is_in_brackets = false
+  text = "{partly(word, mask)}"
+  for byte in text.bytes {
+    match byte {
+      '[' | ']' => is_in_brackets = byte == '['
+      else => spelled.add(
+        if is_in_brackets { "{Char(byte)}" } else { byte.to_digit(16)?.to_radix(2, 4) else "____" }
+      )
+    }
+  }
+
+  expect spelled.size == 32
+  for place in 0..32 {
+    bit = u32(1) << (31 - place)
+    expect spelled[place]
+      == if (mask & bit) == 0 { '_' } else if (word & bit) == 0 { '0' } else { '1' }
+  }
+}

@@ -1,5 +1,7 @@
 // These tests run the real main on a simulated machine.
+import random
 import server/scenarios { CommandResult, run_command, start_command, write_file }
+import ./samples { Crash, Kind, RealStep }
 
 const meter: Str = embed "../examples/meter.asm"
 const meter_input: Str = embed "../examples/meter.in"
@@ -117,5 +119,129 @@ test "a mistaken command stops a script, but not a person" with scenarios {
     person.type_text("next\rregs\rquit\r")
     expect person.wait_for_exit(1m) == 0
     expect person.stdout().contains("(backward) ") and person.stdout().contains("r15 =")
+  })
+}
+
+// Whether the text is the real one, apart from digits and bits that it leaves blank.
+fn agrees(shown: Str, real: Str) -> Bool {
+  var at = 0
+  for byte in real.bytes {
+    next = shown.get(at) else return false
+    at += 1
+    if next == byte { continue }
+    digit = byte.to_digit(16) else return false
+    if next == '_' { continue }
+    spelled = shown.bytes.slice(at - 1, at + 5) else return false
+    if spelled[0] != '[' or spelled[5] != ']' { return false }
+    for place, bit in digit.to_radix(2, 4).bytes {
+      if spelled[1 + place] != '_' and spelled[1 + place] != bit { return false }
+    }
+
+    at += 5
+  }
+
+  at == shown.size
+}
+
+expect agrees("r1 = _[1__0]", "r1 = 5c") and not agrees("r1 = _[1__0]", "r1 = 5d")
+
+// The line that a step would have if nothing were blank.
+fn real_line(crash: Crash, real: [RealStep], step: Int) -> Text {
+  ran = real[step]
+  address = ran.address()?.hex(8) else ""
+  effect = if step == real.size - 1 {
+    "crash: {crash.dump.cause.name} {address}"
+  } else {
+    match ran.instruction {
+      :load(to, _, _) => "r{to} = {real[step + 1].registers[to].hex(8)} from @{address}"
+      :store(_, _, word) => "@{address} = {ran.operand(word).hex(8)}"
+      :branch(_, left, right, _) => {
+        outcome = if ran.takes_branch() { "taken" } else { "not taken" }
+        "{ran.operand(left).hex(8)}, {ran.operand(right).hex(8)}: {outcome}"
+      }
+      else => if ran.written_register() is some(to) {
+        "r{to} = {real[step + 1].registers[to].hex(8)}"
+      } else {
+        ""
+      }
+    }
+  }
+
+  statement = crash.program.code[ran.position]
+  numbers = "{step}".pad_start(7) + "{statement.line_number}".pad_start(6)
+  line = "{numbers}  {statement.text.pad_end(24)}  {effect}"
+  "{line.trim_end()}\n"
+}
+
+const heading = "   step  line  instruction               effect\n"
+
+// With no input and the whole log, nothing may be blank.
+fn sample(seed: Int, kind: Kind?) -> Crash {
+  kind?.crash(seed) else samples.random_crash(seed, reads_input: false, log_size: 4096)
+}
+
+// The dump is made by `run`, so that the whole way from a crash to the screen is tried.
+fn with_dump_of(crash: Crash, scene: fn()) {
+  with_tool(() => {
+    write_file("a.asm", crash.source)
+    write_file("a.in", crash.input.map(word => "{word}").join(" "))
+    write_file("a.dump", run_command("run a.asm --input a.in --branches {crash.log_size}").stdout)
+    scene()
+  })
+}
+
+test "history prints what really happened" (seed: Int, kind: Kind?, last: u8) with scenarios {
+  crash = sample(seed, kind)
+  real = crash.logged_steps()
+  lines = List.filled_by(real.size, step => real_line(crash, real, step))
+  with_dump_of(crash, () => {
+    for (option, listed) in [("", lines[..]), ("--last {last}", lines.last_items(last))] {
+      shown = run_command("history a.asm a.dump {option}")
+      expect shown.exit_code == 0 and agrees(shown.stdout, heading + listed.join(""))
+      if kind is none { expect shown.stdout == heading + listed.join("") }
+    }
+  })
+}
+
+test "step prints what the machine really held" (seed: Int, kind: Kind?) with scenarios {
+  var rng = random.new(seed)
+  crash = sample(seed, kind)
+  real = crash.logged_steps()
+  watched = crash.watched_addresses()
+  var cursor = real.size - 1, commands = "", expected = heading + real_line(crash, real, cursor)
+  for _ in 0..10 {
+    goal = rng.below(real.size)
+    commands.add(
+      if rng.chance(0.3) {
+        "goto {goal}\n"
+      } else if goal < cursor {
+        "back {cursor - goal}\n"
+      } else {
+        "next {goal - cursor}\n"
+      }
+    )
+
+    cursor = goal
+    expected.add(real_line(crash, real, cursor))
+
+    commands.add("regs\n")
+    for number, word in real[cursor].registers {
+      expected.add("r{number}".pad_start(5) + " = {word.hex(8)}")
+      if number % 4 == 3 { expected.push('\n') }
+    }
+
+    start = watched[rng.below(watched.size)]
+    count = min(u32(rng.between(1, 4)), 0x1_0000 - start)
+    commands.add("mem {start} {count}\n")
+    machine = crash.rewind(real.size - cursor)
+    for address in start..start + count {
+      expected.add("  @{address.hex(8)} = {machine.memory[address].hex(8)}\n")
+    }
+  }
+
+  with_dump_of(crash, () => {
+    shown = run_command("step a.asm a.dump", input: commands)
+    expect shown.exit_code == 0 and agrees(shown.stdout, expected)
+    if kind is none { expect shown.stdout == expected }
   })
 }

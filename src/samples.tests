@@ -64,6 +64,13 @@ pub fn RealStep.address(self) -> u32? {
   @operand(base) +% @operand(offset)
 }
 
+pub fn RealStep.written_register(self) -> Int? {
+  match @instruction {
+    :move(to, _) | :compute(_, to, _, _) | :load(to, _, _) | :input(to) | :call(to, _) => to
+    else => none
+  }
+}
+
 pub fn RealStep.takes_branch(self) -> Bool {
   match @instruction {
     :branch(comparison, left, right, _) => comparison.holds(@operand(left), @operand(right))

@@ -44,3 +44,41 @@ test "a mistaken command leaves the cursor where it was" {
   expect stepper.obey(command) fails Mistake { .. }
   expect stepper.cursor == 6
 }
+
+// Where `last` stops, if it's typed at the step.
+fn Stepper.last_from(edit self, step: Step, place: Str) -> Step? {
+  _ = @obey("goto {step}") catch _ { panic("the step is in the history") }
+  _ = @obey("last {place}") catch _ { return none }
+  @cursor
+}
+
+test "last stops at the step that really last wrote a register" (seed: Int) {
+  crash = each(samples.Kind.all).crash(seed)
+  real = crash.logged_steps()
+  var stepper = Stepper(recovery.recover(crash.program, crash.dump))
+  for step in 0..real.size {
+    for number in [0, 1, 2, 3, 13, 14, 15] {
+      expect stepper.last_from(step, "r{number}")
+        == real[..step].find_last_where(ran => ran.written_register() == number)
+    }
+  }
+}
+
+test "last stops at each store that may have written an address, and never passes one that did" (
+  seed: Int,
+) {
+  crash = each(samples.Kind.all).crash(seed)
+  real = crash.logged_steps()
+  var stepper = Stepper(recovery.recover(crash.program, crash.dump))
+  for address in crash.watched_addresses() {
+    var stop = stepper.last_from(real.size - 1, "{address}")
+    for step, ran in reverse real[..real.size - 1] {
+      is_store = ran.instruction is :store(_, _, _)
+      if is_store and ran.address() == address { expect stop == step }
+      expect (stop == step) == (is_store and stepper.history.address(step)?.allows(address) == true)
+      if stop == step { stop = stepper.last_from(step, "{address}") }
+    }
+
+    expect stop is none
+  }
+}
