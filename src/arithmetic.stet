@@ -16,6 +16,11 @@ pub fn Equation.is_possible(self) -> Bool {
   @left.is_possible() and @right.is_possible() and @answer.is_possible()
 }
 
+spec fn Equation.covers(self, other: Equation) -> Bool {
+  not other.is_possible()
+    or (@left.covers(other.left) and @right.covers(other.right) and @answer.covers(other.answer))
+}
+
 pub fn Equation.either(self, other: Equation) -> Equation {
   Equation {
     left: @left.either(other.left),
@@ -110,29 +115,53 @@ pub fn bit_xor(equation: Equation) -> Equation {
 
 fn differences(a: Bits, b: Bits) -> Bits { bits.partly(a.ones ^ b.ones, a.known() & b.known()) }
 
-pub fn shift_left(equation: Equation) -> Equation {
-  shift(equation, (word, count) => word <<% count, (word, count) => word >> count)
-}
+type Count = u32 where it < 32
+type Direction = left | right
 
-pub fn shift_right(equation: Equation) -> Equation {
-  shift(equation, (word, count) => word >> count, (word, count) => word <<% count)
-}
+pub fn shift_left(equation: Equation) -> Equation { shift(equation, :left) }
+pub fn shift_right(equation: Equation) -> Equation { shift(equation, :right) }
 
 // Tries each count that the right operand allows, and keeps what all of those that fit agree on.
-fn shift(equation: Equation, forth: fn(u32, u32) -> u32, back: fn(u32, u32) -> u32) -> Equation {
-  Equation { left, right, answer } = equation
-  var agreed = no_solution
-  for count in (right.smallest() & 31)..=(right.largest() & 31) {
-    shifted_in = ~forth(all_bits, count)
-    shifted = Bits { zeros: forth(left.zeros, count) | shifted_in, ones: forth(left.ones, count) }
-    with_count = Equation {
-      left: left.both(Bits { zeros: back(answer.zeros, count), ones: back(answer.ones, count) }),
-      right: right.both(bits.partly(count, 31)),
-      answer: answer.both(shifted),
-    }
+fn shift(equation: Equation, direction: Direction) -> Equation {
+  spec first = equation.right.smallest() & 31
+  claim never panics
+  claim every count in first..=(equation.right.largest() & 31) {
+    result.covers(shift_by(equation, direction, count))
+  }
 
+  var agreed = no_solution
+  for count in (equation.right.smallest() & 31)..(equation.right.largest() & 31) + 1 {
+    invariant every tried in first..count { agreed.covers(shift_by(equation, direction, tried)) }
+
+    with_count = shift_by(equation, direction, count)
     if with_count.is_possible() { agreed = agreed.either(with_count) }
   }
 
   agreed
+}
+
+fn shift_by(equation: Equation, direction: Direction, count: Count) -> Equation {
+  Equation { left, right, answer } = equation
+  Equation {
+    left: left.both(direction.unshifted(answer, count)),
+    right: right.both(bits.partly(count, 31)),
+    answer: answer.both(direction.shifted(left, count)),
+  }
+}
+
+fn Direction.shifted(self, value: Bits, count: Count) -> Bits {
+  shifted_in = ~@forth(all_bits, count)
+  Bits { zeros: @forth(value.zeros, count) | shifted_in, ones: @forth(value.ones, count) }
+}
+
+fn Direction.unshifted(self, value: Bits, count: Count) -> Bits {
+  Bits { zeros: @back(value.zeros, count), ones: @back(value.ones, count) }
+}
+
+fn Direction.forth(self, word: u32, count: Count) -> u32 {
+  if self is :left { word <<% count } else { word >> count }
+}
+
+fn Direction.back(self, word: u32, count: Count) -> u32 {
+  if self is :left { word >> count } else { word <<% count }
 }

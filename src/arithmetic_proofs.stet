@@ -9,6 +9,8 @@ pub proof fn rules_keep_the_truth(known: Equation, left: u32, right: u32, answer
   claim if answer == (left & right) { bit_and(known).allows(left, right, answer) } by bits
   claim if answer == (left | right) { bit_or(known).allows(left, right, answer) } by bits
   claim if answer == (left ^ right) { bit_xor(known).allows(left, right, answer) } by bits
+  claim if answer == left <<% (right & 31) { shift_left(known).allows(left, right, answer) }
+  claim if answer == left >> (right & 31) { shift_right(known).allows(left, right, answer) }
 
   // A subtraction is the addition answer + right = left.
   if answer == left +% right { add_keeps_the_truth(known, left, right, answer) }
@@ -16,6 +18,9 @@ pub proof fn rules_keep_the_truth(known: Equation, left: u32, right: u32, answer
     sum = Equation { left: known.answer, right: known.right, answer: known.left }
     add_keeps_the_truth(sum, answer, right, left)
   }
+
+  shift_keeps_the_truth(known, :left, left, right, answer)
+  shift_keeps_the_truth(known, :right, left, right, answer)
 }
 
 proof fn add_keeps_the_truth(known: Equation, left: u32, right: u32, answer: u32) {
@@ -65,4 +70,48 @@ proof fn fourth_bit_keeps_the_truth(
 ) {
   require a.allows(x), b.allows(y), found.allows(carry), are_columns(x, y, z, carry)
   claim fourth_bit(a, b, found).allows(z) by bits
+}
+
+proof fn shift_keeps_the_truth(
+  known: Equation,
+  direction: Direction,
+  left: u32,
+  right: u32,
+  answer: u32,
+) {
+  require known.allows(left, right, answer)
+  claim if answer == direction.forth(left, right & 31) {
+    shift(known, direction).allows(left, right, answer)
+  }
+
+  count = right & 31
+  prove (known.right.smallest() & 31) <= count <= (known.right.largest() & 31) by bits
+  if answer == direction.forth(left, count) {
+    moving_keeps_the_truth(known.left, direction, left, count)
+    moving_back_keeps_the_truth(known.answer, direction, left, count)
+    prove bits.partly(count, 31).allows(right) by bits
+    prove shift_by(known, direction, count).allows(left, right, answer)
+  }
+}
+
+proof fn moving_keeps_the_truth(known: Bits, direction: Direction, word: u32, count: Count) {
+  require known.allows(word)
+  claim direction.shifted(known, count).allows(direction.forth(word, count)) by {
+    cases direction, count
+  }
+}
+
+proof fn moving_back_keeps_the_truth(known: Bits, direction: Direction, word: u32, count: Count) {
+  require known.allows(direction.forth(word, count))
+  claim direction.unshifted(known, count).allows(word)
+
+  masks_move_back(word, known.zeros, count)
+  masks_move_back(word, known.ones, count)
+}
+
+proof fn masks_move_back(word: u32, mask: u32, count: Count) {
+  claim if ((word <<% count) & mask) == 0 { (word & (mask >> count)) == 0 } by { cases count }
+  claim if ((word >> count) & mask) == 0 { (word & (mask <<% count)) == 0 } by { cases count }
+  claim if (~(word <<% count) & mask) == 0 { (~word & (mask >> count)) == 0 } by { cases count }
+  claim if (~(word >> count) & mask) == 0 { (~word & (mask <<% count)) == 0 } by { cases count }
 }

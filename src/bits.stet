@@ -45,6 +45,17 @@ pub fn Bits.smallest(self) -> u32 { @ones }
 pub fn Bits.largest(self) -> u32 { ~@zeros }
 pub fn Bits.inverted(self) -> Bits { Bits { zeros: @ones, ones: @zeros } }
 
+// Whether this allows every word that the other does.
+pub spec fn Bits.covers(self, other: Bits) -> Bool {
+  opaque
+
+  claim every word: u32 {
+    if result and other.allows(word) { @allows(word) }
+  }
+
+  not other.is_possible() or ((@zeros & ~other.zeros) == 0 and (@ones & ~other.ones) == 0)
+}
+
 // What's known of a word that fits both.
 pub fn Bits.both(self, other: Bits) -> Bits {
   claim every word: u32 {
@@ -58,6 +69,11 @@ pub fn Bits.both(self, other: Bits) -> Bits {
 pub fn Bits.either(self, other: Bits) -> Bits {
   claim every word: u32 {
     if @allows(word) or other.allows(word) { result.allows(word) }
+  }
+
+  claim result.covers(self) and result.covers(other)
+  claim every part: Bits {
+    if @covers(part) or other.covers(part) { result.covers(part) }
   }
 
   if not @is_possible() { return other }
