@@ -89,6 +89,11 @@ pub fn Bits.can_equal(self, other: Bits) -> Bool {
   @both(other).is_possible()
 }
 
+pub proof fn limits_hold(value: Bits, word: u32) {
+  require value.allows(word)
+  claim value.smallest() <= word <= value.largest() by bits
+}
+
 // Extends each set bit toward bit 0, for as long as the bits that it reaches are in `through`.
 pub fn spread_down(seeds: u32, through: u32) -> u32 {
   var reached = seeds, open = through

@@ -101,3 +101,10 @@ proof fn flipping_keeps_the_truth(sides: Sides, left: u32, right: u32) {
   claim flip_signs(sides).allow(left, right)
     == sides.allow(left ^ sign_bit, right ^ sign_bit) by bits
 }
+
+pub proof fn limits_keep_the_truth(value: Bits, word: u32, limit: u32) {
+  require value.allows(word)
+  claim if word <= limit { at_most(value, limit).allows(word) } by bits
+  claim if word >= limit { at_least(value, limit).allows(word) } by bits
+  claim if word != limit { other_than(value, bits.exactly(limit)).allows(word) } by bits
+}

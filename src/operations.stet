@@ -1,5 +1,7 @@
 // Chooses the rule for each operation, and has the rules for products and quotients. Those are
 // built from the others, and may leave a bit blank that a search could settle.
+part operations_proofs
+
 import ./arithmetic { Equation, no_solution }
 import ./bits { Bits, all_bits, exactly }
 import ./comparisons { Sides }
