@@ -1,6 +1,6 @@
 // Chooses the rule for each operation, and has the rules for products and quotients. Those are
 // built from the others, and may leave a bit blank that a search could settle.
-part operations_proofs
+part operations_proofs, product_proofs
 
 import ./arithmetic { Equation, no_solution }
 import ./bits { Bits, all_bits, exactly }
@@ -9,6 +9,9 @@ import ./machine { Operation }
 
 // Adds what follows from the operation having given its answer, and so not having crashed.
 pub fn learn(operation: Operation, known: Equation) -> Equation {
+  proved require known.is_possible()
+  claim never panics
+
   match operation {
     :add => arithmetic.add(known)
     :subtract => arithmetic.subtract(known)
@@ -24,6 +27,9 @@ pub fn learn(operation: Operation, known: Equation) -> Equation {
 }
 
 fn multiply(known: Equation) -> Equation {
+  proved require known.is_possible()
+  claim never panics
+
   Equation { left, right, answer } = known
   if exponent(right) is some(count) {
     return Equation { ..arithmetic.shift_left(Equation { ..known, right: count }), right }
@@ -44,9 +50,18 @@ fn multiply(known: Equation) -> Equation {
 // A product's low bits depend only on its factors' low bits. If it can't wrap, its range gives some
 // high bits too.
 fn product(a: Bits, b: Bits) -> Bits {
+  proved require a.is_possible(), b.is_possible()
+  claim never panics
+
   width = min(low_run(a.known()) + low_run(b.zeros), low_run(b.known()) + low_run(a.zeros))
   low = low_bits(a.ones *% b.ones, min(width, 32))
   largest = u32.of(u64(a.largest()) * u64(b.largest())) else return low
+  proof {
+    bits.limits_hold(a, a.ones)
+    bits.limits_hold(b, b.ones)
+    product_grows(a.smallest(), b.smallest(), a.largest(), b.largest())
+  }
+
   within(low, a.smallest() * b.smallest(), largest)
 }
 
@@ -61,17 +76,30 @@ fn other_factor(factor: Bits, answer: Bits) -> Bits {
 // An odd number is its own inverse in the low 3 bits, and each round of Newton's method doubles
 // that.
 fn inverse(odd: u32) -> u32 {
+  claim if odd % 2 == 1 { has_twos(odd * result - 1, 32) }
+
+  proof odd_squares(odd)
   var guess = odd
-  for _ in 0..4 { guess = guess *% (2 -% odd *% guess) }
+  for round in 0..4 {
+    invariant if odd % 2 == 1 { has_twos(odd * guess - 1, min(3 << round, 32)) }
+
+    proof newton_doubles(odd, guess, min(3 << round, 32))
+    guess = guess *% (2 -% odd *% guess)
+  }
+
   guess
 }
 
 fn with_nonzero_divisor(known: Equation) -> Equation? {
+  claim if result is some(nonzero) { nonzero.right.largest() > 0 } by bits
+
   right = comparisons.other_than(known.right, exactly(0))
   if right.is_possible() { Equation { ..known, right } } else { none }
 }
 
 fn divide(known: Equation) -> Equation {
+  require known.right.largest() > 0
+
   Equation { left, right, answer } = known
   if exponent(right) is some(count) {
     return Equation { ..arithmetic.shift_right(Equation { ..known, right: count }), right }
@@ -88,6 +116,8 @@ fn divide(known: Equation) -> Equation {
 }
 
 fn remainder(known: Equation) -> Equation {
+  require known.right.largest() > 0
+
   Equation { left, right, answer } = known
   if exponent(right) is not none {
     masked = arithmetic.bit_and(Equation { ..known, right: exactly(right.ones - 1) })
@@ -116,6 +146,14 @@ fn exponent(value: Bits) -> Bits? {
 }
 
 // Counts the set bits at the low end of a mask.
-fn low_run(mask: u32) -> Int { (~mask).trailing_zeros() }
+fn low_run(mask: u32) -> Int {
+  claim 0 <= result <= 32
 
-fn low_bits(word: u32, width: Int) -> Bits { bits.partly(word, u32((1 << width) - 1)) }
+  (~mask).trailing_zeros()
+}
+
+fn low_bits(word: u32, width: Int) -> Bits {
+  require 0 <= width <= 32
+
+  bits.partly(word, u32((1 << width) - 1))
+}

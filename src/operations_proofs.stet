@@ -1,7 +1,24 @@
-// Why the rules for quotients and remainders are sound.
+// Why `learn` is sound, and the rules for quotients and remainders.
 part of operations
 
-pub proof fn dividing_keeps_the_truth(known: Equation, left: u32, right: u32, answer: u32) {
+// No operation's rule ever rules out the words that the machine really used.
+pub proof fn learning_keeps_the_truth(
+  operation: Operation,
+  known: Equation,
+  left: u32,
+  right: u32,
+  answer: u32,
+) {
+  require known.allows(left, right, answer), operation.apply(left, right) == answer
+  claim learn(operation, known).allows(left, right, answer)
+
+  arithmetic.rules_keep_the_truth(known, left, right, answer)
+  if right != 0 { dividing_keeps_the_truth(known, left, right, answer) }
+  if operation is :multiply { multiplying_keeps_the_truth(known, left, right, answer) }
+  cases operation
+}
+
+proof fn dividing_keeps_the_truth(known: Equation, left: u32, right: u32, answer: u32) {
   require known.allows(left, right, answer), right != 0
   claim if answer == left / right { learn(:divide, known).allows(left, right, answer) }
   claim if answer == left % right { learn(:remainder, known).allows(left, right, answer) }

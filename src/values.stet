@@ -6,6 +6,7 @@ import ./bits { Bits }
 pub type Value = distinct u32
 
 pub type Values { known: List<Bits>, changed: List<Value> }
+  claim every each in @known { each.is_possible() }
 
 // What was learned can't be squared with what was known.
 pub data Clash {}
@@ -13,6 +14,8 @@ pub data Clash {}
 pub fn Values.new() -> Values { Values { known: [], changed: [] } }
 
 pub fn Values.add(edit self, known: Bits) -> Value {
+  proved require known.is_possible()
+
   @known.push(known)
   Value(u32(@known.size - 1))
 }
