@@ -1,6 +1,7 @@
 // Runs a program forward, as the machine in the field does.
 import ./dump { Branch, Dump }
 import ./machine { Cause, Instruction, Operand, Position, Program, register_count }
+import ./runs { State }
 
 pub type Stop = halted | crashed(Cause)
 
@@ -33,6 +34,17 @@ pub fn Emulator.run(edit self, max_steps: Size?) -> Stop? {
 
 // Runs one instruction. One that stops the machine changes nothing.
 pub fn Emulator.step(edit self) -> Stop? {
+  spec before = old @state()
+  claim @code == old @code
+  claim match result {
+    none => before.exit(@code[before.position], @code.size) is some(exit)
+      and exit is not :crashed(_)
+      and before.leads_to(@code[before.position], @code.size, exit, @state())
+    some(:crashed(cause)) =>
+      before.leads_to(@code[before.position], @code.size, :crashed(cause), @state())
+    some(:halted) => @state() == before
+  }
+
   if @position == @code.size { return :halted }
   var taken: Position? = none
   match @code[@position] {
@@ -79,6 +91,10 @@ pub fn Emulator.dump(self, cause: Cause) -> Dump {
     branches: @log.into_list(),
     dropped: @dropped,
   }
+}
+
+spec fn Emulator.state(self) -> State {
+  State { position: @position, registers: @registers, memory: @memory }
 }
 
 fn Emulator.value(self, operand: Operand) -> u32 {
