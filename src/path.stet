@@ -1,6 +1,9 @@
 // Works out which instructions ran, from the branches that were taken.
+part path_proofs
+
 import ./dump { Branch, Dump }
 import ./machine { Cause, Instruction, Position, Program, Statement }
+import ./runs { Run, any_run }
 
 // One run of one instruction. Step 0 is the oldest that the log reaches, and the last is the crash.
 pub type Step = Size
@@ -14,17 +17,31 @@ pub type Exit = fell_through | went_to(Position) | crashed(Cause)
 pub data Visit { position: Position, exit: Exit }
 
 // Returns a visit for each step.
-pub fn follow(program: Program, dump: Dump) -> List<Visit> {
-  var walk = Walk { code: program.code, position: start(dump) }
-  for branch in dump.branches {
-    if not can_take(walk.advance_to(branch.from), branch, program.code.size) {
+pub fn follow(program: Program, dump: Dump, run: ProofOnly<Run> = any_run()) -> List<Visit> {
+  // An honest log is never refused, and gives the steps that ran, in their order.
+  spec is_honest = run.crashes(program.code) and run.fits_log(dump)
+  claim if is_honest { succeeds and result == run.visits }
+
+  var walk = Walk { code: program.code, position: start(dump), run }
+  proof if is_honest { step_is_allowed(run, program.code, 0) }
+  for index, branch in dump.branches {
+    invariant walk.code == program.code and walk.run == run
+    invariant if is_honest {
+      walk.is_on_track() and walk.branches_ahead() == dump.branches[index..]
+    }
+
+    instruction = walk.advance_to(branch.from)
+    proof if is_honest { step_is_allowed(run, program.code, walk.visits.size) }
+    if not can_take(instruction, branch, program.code.size) {
       fail walk.contradiction("the log says that this went to position {branch.to}, but it can't")
     }
 
     walk.leave(:went_to(branch.to))
   }
 
-  if not can_cause(walk.advance_to(dump.position), dump.cause) {
+  instruction = walk.advance_to(dump.position)
+  proof if is_honest { step_is_allowed(run, program.code, walk.visits.size) }
+  if not can_cause(instruction, dump.cause) {
     fail walk.contradiction("the dump says that this crashed with {dump.cause.name}, but it can't")
   }
 
@@ -37,11 +54,31 @@ fn start(dump: Dump) -> Position {
   if dump.covers_whole_run() { 0 } else { dump.branches.first()?.from else dump.position }
 }
 
-type Walk { code: [Statement], position: Position, visits: List<Visit> = [] }
+type Walk { code: [Statement], position: Position, visits: List<Visit> = [], run: ProofOnly<Run> }
 
 // Goes straight on, taking no branch, and returns the instruction at `goal`.
 fn Walk.advance_to(edit self, goal: Position) -> Instruction {
+  spec is_honest = (old self).is_on_track() and goal == next_stop(old @run, old @visits.size)
+  claim @code == old @code and @run == old @run
+  claim if is_honest {
+    succeeds
+      and @is_on_track()
+      and @branches_ahead() == (old self).branches_ahead()
+      and @run.visits[@visits.size].exit is not :fell_through
+      and result == @code[@position].instruction
+  }
+
   loop {
+    invariant @code == old @code and @run == old @run
+    invariant if is_honest {
+      @is_on_track() and @branches_ahead() == (old self).branches_ahead()
+    }
+
+    proof if is_honest {
+      step_is_allowed(@run, @code, @visits.size)
+      stops_are_ahead(@run, @code, @visits.size)
+    }
+
     statement = @code.get(@position) else fail @contradiction("the path leaves the program")
     if @position == goal { return statement.instruction }
     if @position > goal or not can_fall_through(statement.instruction) {

@@ -1,7 +1,8 @@
 // What the machine really did, in the words that the claims use. None of this is built. It's
 // written apart from the emulator, which is proved to agree with it.
-import ./machine { Instruction, Operand, Position, Program, Register, register_count }
-import ./path { Exit }
+import ./dump { Branch, Dump }
+import ./machine { Instruction, Operand, Position, Program, Register, Statement, register_count }
+import ./path { Exit, Visit }
 
 // The machine, as a step begins.
 pub spec data State { position: Position, registers: [u32; register_count], memory: List<u32> }
@@ -101,4 +102,59 @@ pub spec fn State.leads_to(
     :went_to(target) => next.position == target and @gives(instruction, next)
     :crashed(_) => next == self
   }
+}
+
+// Some consecutive steps of a real run, with the state before each, and after the last.
+//
+// A function whose claims are about the truth takes a run as a proof-only argument. Code can't read
+// that, so the function does the same whichever run it's given, and its claims hold for all of
+// them.
+pub spec data Run { visits: List<Visit> = [], states: List<State> = [] }
+
+pub fn any_run() -> ProofOnly<Run> { proof_only(Run {}) }
+
+// Whether the dump is honest, and the run is the part that its log reaches.
+pub spec fn Run.left(self, program: Program, dump: Dump) -> Bool {
+  @crashes(program.code) and @fits_log(dump) and @fits_words(program, dump)
+}
+
+// Whether every step obeys the code, and the last one crashes.
+pub spec fn Run.crashes(self, code: [Statement]) -> Bool {
+  @visits.size > 0 and @states.size == @visits.size + 1 and every step in 0..@visits.size {
+    @obeys(code, step) and (@visits[step].exit is :crashed(_)) == (step == @visits.size - 1)
+  }
+}
+
+pub spec fn Run.obeys(self, code: [Statement], step: Int) -> Bool {
+  opaque
+  @visits.get(step) is some(visit)
+    and @state(step).position == visit.position
+    and code.get(visit.position) is some(statement)
+    and @state(step).leads_to(statement.instruction, code.size, visit.exit, @state(step + 1))
+}
+
+// A log that has lost branches reaches back to its oldest one, or else just has the crash.
+pub spec fn Run.fits_log(self, dump: Dump) -> Bool {
+  @visits.first() is some(first)
+    and (if dump.dropped == 0 { first.position == 0 } else { first.exit is not :fell_through })
+    and @branches_from(0) == dump.branches
+    and @visits.last() == Visit { position: dump.position, exit: :crashed(dump.cause) }
+}
+
+pub spec fn Run.fits_words(self, program: Program, dump: Dump) -> Bool {
+  (first, last) = (@state(0), @state(@visits.size))
+  is_fresh = first.memory == program.memory and every word in first.registers { word == 0 }
+  (dump.dropped > 0 or is_fresh) and last.registers == dump.registers and last.memory == dump.memory
+}
+
+pub spec fn Run.state(self, step: Int) -> State {
+  @states.get(step) else State { position: 0, registers: [0; register_count], memory: [] }
+}
+
+pub spec fn Run.branches_from(self, step: Int) -> [Branch] {
+  decreases @visits.size - step
+
+  visit = @visits.get(step) else return []
+  later = @branches_from(step + 1)
+  if visit.exit is :went_to(to) { [Branch { from: visit.position, to }] + later } else { later }
 }
