@@ -5,25 +5,59 @@ import ./bits { Bits }
 // One word that the machine held, such as the answer of one run of one instruction.
 pub type Value = distinct u32
 
-pub type Values { known: List<Bits>, changed: List<Value> }
+pub type Values { known: List<Bits>, changed: List<Value>, pub readonly truth: ProofOnly<Truth> }
   claim every each in @known { each.is_possible() }
+  claim @truth.words.size == @known.size
+
+// The word that each value really was, for claims.
+pub spec data Truth { words: List<u32> = [] }
+
+pub spec fn Truth.has(self, value: Value) -> Bool { u32(value) < @words.size }
+pub spec fn Truth.of(self, value: Value) -> u32 { @words.get(u32(value)) else 0 }
+
+pub spec fn Truth.extends(self, earlier: Truth) -> Bool {
+  earlier.words.size <= @words.size
+    and every index in 0..earlier.words.size { @words[index] == earlier.words[index] }
+}
+
+// Whether every known bit is right.
+pub spec fn Values.are_true(self) -> Bool {
+  opaque
+  every index, known in @known { known.allows(@truth.words[index]) }
+}
 
 // What was learned can't be squared with what was known.
 pub data Clash {}
 
-pub fn Values.new() -> Values { Values { known: [], changed: [] } }
+pub fn Values.new() -> Values {
+  claim result.are_true()
 
-pub fn Values.add(edit self, known: Bits) -> Value {
+  Values { known: [], changed: [], truth: proof_only(Truth {}) }
+}
+
+pub fn Values.add(edit self, known: Bits, real: ProofOnly<u32>) -> Value {
   proved require known.is_possible()
+  claim @truth.extends(old @truth) and @truth.has(result) and @truth.of(result) == real
+  claim if (old self).are_true() and known.allows(real) { @are_true() }
 
   @known.push(known)
+  @truth = proof_only(Truth { words: @truth.words + [real] })
   Value(u32(@known.size - 1))
 }
 
 pub fn Values.count(self) -> Size { @known.size }
-pub fn Values.of(self, value: Value) -> Bits { @known[u32(value)] }
+
+pub fn Values.of(self, value: Value) -> Bits {
+  claim result.is_possible()
+  claim if @are_true() { result.allows(@truth.of(value)) }
+
+  @known[u32(value)]
+}
 
 pub fn Values.learn(edit self, value: Value, learned: Bits) {
+  claim @truth == old @truth
+  claim if (old self).are_true() and learned.allows(@truth.of(value)) { succeeds and @are_true() }
+
   edit known = @known[u32(value)]
   combined = known.both(learned)
   if combined == known { return }
@@ -32,11 +66,15 @@ pub fn Values.learn(edit self, value: Value, learned: Bits) {
   @changed.push(value)
 }
 
-pub fn Values.next_changed(edit self) -> Value? { @changed.pop() }
+pub fn Values.next_changed(edit self) -> Value? {
+  claim @truth == old @truth and @are_true() == (old self).are_true()
+
+  @changed.pop()
+}
 
 test "only new knowledge counts as a change, and a clash changes nothing" {
   var values = Values()
-  value = values.add(bits.partly(1, 1))
+  value = values.add(bits.partly(1, 1), proof_only(3))
   values.learn(value, bits.unknown)
   expect values.learn(value, bits.exactly(2)) fails Clash {}
   expect values.next_changed() is none

@@ -1,0 +1,224 @@
+// Why the relations and the spans are true of the run that they were built from.
+part of flow
+
+// An instruction and its simpler form do the same thing.
+proof fn simplifying_changes_nothing(
+  instruction: Instruction,
+  before: State,
+  code_size: Int,
+  exit: Exit,
+  after: State,
+) {
+  spec simple = simplified(instruction)
+  claim before.leads_to(simple, code_size, exit, after)
+    == before.leads_to(instruction, code_size, exit, after)
+  claim simple == instruction
+    or (simple is not :load(_, _, _) | :store(_, _, _)
+      and instruction is not :load(_, _, _) | :store(_, _, _))
+
+  unfold before.leads_to(simple, code_size, exit, after)
+  unfold before.leads_to(instruction, code_size, exit, after)
+  if instruction is :compute(_, _, left, _) {
+    word = before.operand(left)
+    prove word +% word == word <<% 1
+      and (word ^ word) == 0
+      and (word & word) == word
+      and (word | word) == word by bits
+  }
+}
+
+spec fn Builder.state(self) -> State { @run.state(@relations.size) }
+
+// It's at the same step as before, and may have more values.
+spec fn Builder.follows(self, earlier: Builder) -> Bool {
+  @run == earlier.run
+    and @relations == earlier.relations
+    and @values.truth.extends(earlier.values.truth)
+}
+
+// Every register is right up to the current step, and one that it has written is right up to the
+// next.
+spec fn Builder.is_true(self, written: Register?) -> Bool {
+  @values.are_true()
+    and (every word, value in @constants {
+      @values.truth.has(value) and @values.truth.of(value) == word
+    })
+    and @spans.size == register_count
+    and every number in 0..register_count {
+      @knows(number, if written == number { @relations.size + 1 } else { @relations.size })
+    }
+}
+
+spec fn Builder.knows(self, number: Int, last: Int) -> Bool {
+  0 <= number < min(@spans.size, register_count)
+    and spans_are_true(@spans[number], @values.truth, @run, number, last)
+}
+
+spec fn written_by(instruction: Instruction, exit: Exit) -> Register? {
+  if exit is :crashed(_) { none } else { runs.written(instruction) }
+}
+
+// Whether the register held each span's value throughout that span, as far as step `last`.
+spec fn spans_are_true(spans: [Span], truth: Truth, run: Run, number: Register, last: Int) -> Bool {
+  opaque
+  spans.size > 0 and every index, span in spans {
+    truth.has(span.value) and span.from <= last and every step in span.from..=last {
+      if index + 1 == spans.size or step < spans[index + 1].from {
+        truth.of(span.value) == run.state(step).registers[number]
+      }
+    }
+  }
+}
+
+proof fn spans_stay_true(
+  spans: [Span],
+  truth: Truth,
+  more: Truth,
+  run: Run,
+  number: Register,
+  last: Int,
+) {
+  require spans_are_true(spans, truth, run, number, last), more.extends(truth)
+  claim spans_are_true(spans, more, run, number, last)
+
+  unfold spans_are_true(spans, truth, run, number, last)
+  unfold spans_are_true(spans, more, run, number, last)
+}
+
+proof fn spans_grow(
+  spans: [Span],
+  span: Span,
+  truth: Truth,
+  run: Run,
+  number: Register,
+  last: Int,
+) {
+  require spans_are_true(spans, truth, run, number, last), span.from == last + 1
+  require truth.has(span.value), truth.of(span.value) == run.state(last + 1).registers[number]
+  claim spans_are_true(spans + [span], truth, run, number, last + 1)
+
+  unfold spans_are_true(spans, truth, run, number, last)
+  unfold spans_are_true(spans + [span], truth, run, number, last + 1)
+}
+
+proof fn spans_carry_on(spans: [Span], truth: Truth, run: Run, number: Register, last: Int) {
+  require spans_are_true(spans, truth, run, number, last)
+  require run.state(last + 1).registers[number] == run.state(last).registers[number]
+  claim spans_are_true(spans, truth, run, number, last + 1)
+
+  unfold spans_are_true(spans, truth, run, number, last)
+  unfold spans_are_true(spans, truth, run, number, last + 1)
+}
+
+proof fn registers_move_on(
+  builder: Builder,
+  next: Builder,
+  instruction: Instruction,
+  exit: Exit,
+  code_size: Int,
+) {
+  spec step = builder.relations.size
+
+  require builder.is_true(written_by(instruction, exit))
+  require builder.state().leads_to(instruction, code_size, exit, builder.run.state(step + 1))
+  require identical(next, Builder { ..builder, relations: next.relations }),
+    next.relations.size == step + 1
+
+  claim next.is_true(none)
+
+  unfold builder.state().leads_to(instruction, code_size, exit, builder.run.state(step + 1))
+  prove every number in 0..register_count { next.knows(number, step + 1) } by {
+    if written_by(instruction, exit) != number {
+      spans_carry_on(builder.spans[number], builder.values.truth, builder.run, number, step)
+    }
+  }
+}
+
+pub proof fn register_is_true(flow: Flow, truth: Truth, run: Run, number: Register, step: Step) {
+  require flow.tracks_registers(truth, run), step <= run.visits.size
+  claim if flow.register(number, step) returns value {
+    truth.of(value) == run.state(step).registers[number]
+  }
+
+  unfold spans_are_true(flow.spans[number], truth, run, number, run.visits.size)
+}
+
+spec fn Place.is_within(self, truth: Truth) -> Bool {
+  truth.has(@base) and truth.has(@offset) and truth.has(@address)
+}
+
+spec fn Relation.is_within(self, truth: Truth) -> Bool {
+  match self {
+    :nothing => true
+    :same(a, b) | :compare(_, _, a, b) => truth.has(a) and truth.has(b)
+    :compute(_, a, b, c) => truth.has(a) and truth.has(b) and truth.has(c)
+    :load(place, word) | :store(place, word) => place.is_within(truth) and truth.has(word)
+    :fault(place) => place.is_within(truth)
+  }
+}
+
+proof fn relations_stay_true(
+  relations: [Relation],
+  truth: Truth,
+  more: Truth,
+  run: Run,
+  code: [Statement],
+) {
+  require are_true(relations, truth, run, code), more.extends(truth)
+  claim are_true(relations, more, run, code)
+
+  prove every step, relation in relations {
+    relation.describes(
+      more,
+      code[run.state(step).position].instruction,
+      run.state(step),
+      run.state(step + 1),
+    )
+  } by {
+    relation_stays_true(
+      relation,
+      truth,
+      more,
+      code[run.state(step).position].instruction,
+      run.state(step),
+      run.state(step + 1),
+    )
+  }
+}
+
+proof fn relation_stays_true(
+  relation: Relation,
+  truth: Truth,
+  more: Truth,
+  instruction: Instruction,
+  before: State,
+  after: State,
+) {
+  require relation.describes(truth, instruction, before, after), more.extends(truth)
+  claim relation.describes(more, instruction, before, after)
+
+  unfold relation.describes(truth, instruction, before, after)
+  unfold relation.describes(more, instruction, before, after)
+  cases relation
+}
+
+proof fn relations_grow(
+  relations: [Relation],
+  relation: Relation,
+  truth: Truth,
+  run: Run,
+  code: [Statement],
+) {
+  spec before = run.state(relations.size)
+  spec after = run.state(relations.size + 1)
+
+  require are_true(relations, truth, run, code), before.position < code.size
+  require relation.describes(truth, simplified(code[before.position].instruction), before, after)
+
+  claim are_true(relations + [relation], truth, run, code)
+
+  instruction = code[before.position].instruction
+  unfold relation.describes(truth, simplified(instruction), before, after)
+  unfold relation.describes(truth, instruction, before, after)
+  prove relation.describes(truth, instruction, before, after)
+}
