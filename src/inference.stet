@@ -1,5 +1,6 @@
 // Learns from one step by itself.
 import ./arithmetic { Equation }
+import ./bits { Bits }
 import ./comparisons { Sides, at_least, at_most }
 import ./flow { Relation }
 import ./machine { Operation, first_address, memory_size }
@@ -7,6 +8,12 @@ import ./operations
 import ./values { Clash, Value, Values }
 
 pub fn apply(relation: Relation, edit values: Values) {
+  // A step that really ran never clashes, and teaches nothing false.
+  claim values.truth == old values.truth
+  claim if (old values).are_true() and relation.holds(values.truth) {
+    succeeds and values.are_true()
+  }
+
   match relation {
     :nothing => {}
     :same(from, to) => {
@@ -17,26 +24,64 @@ pub fn apply(relation: Relation, edit values: Values) {
     :compare(comparison, held, left, right) => {
       sides = Sides { left: values.of(left), right: values.of(right) }
       learned = comparisons.learn(comparison, held, sides)
+      proof if values.are_true() {
+        comparisons.learning_keeps_the_truth(
+          comparison,
+          sides,
+          values.truth.of(left),
+          values.truth.of(right),
+        )
+      }
+
       values.learn(left, learned.left)
       values.learn(right, learned.right)
     }
     :load(place, _) | :store(place, _) => {
       solve(:add, place.base, place.offset, place.address, edit values)
-      mapped = at_least(at_most(values.of(place.address), memory_size - 1), first_address)
-      values.learn(place.address, mapped)
+      values.learn(place.address, mapped(values.of(place.address)))
     }
     :fault(place) => {
       solve(:add, place.base, place.offset, place.address, edit values)
-      address = values.of(place.address)
-      unmapped = at_most(address, first_address - 1).either(at_least(address, memory_size))
-      values.learn(place.address, unmapped)
+      values.learn(place.address, unmapped(values.of(place.address)))
     }
   }
 }
 
+fn mapped(address: Bits) -> Bits {
+  claim every word: u32 {
+    if address.allows(word) and 0x10 <= word <= 0xffff { result.allows(word) }
+  } by bits
+
+  at_least(at_most(address, memory_size - 1), first_address)
+}
+
+fn unmapped(address: Bits) -> Bits {
+  claim every word: u32 {
+    if address.allows(word) and not 0x10 <= word <= 0xffff { result.allows(word) }
+  } by bits
+
+  at_most(address, first_address - 1).either(at_least(address, memory_size))
+}
+
 fn solve(operation: Operation, left: Value, right: Value, answer: Value, edit values: Values) {
+  spec truth = old values.truth
+  spec is_true =
+    (old values).are_true() and operation.apply(truth.of(left), truth.of(right)) == truth.of(answer)
+  claim values.truth == truth
+  claim if is_true { succeeds and values.are_true() }
+
   known = Equation { left: values.of(left), right: values.of(right), answer: values.of(answer) }
   learned = operations.learn(operation, known)
+  proof if is_true {
+    operations.learning_keeps_the_truth(
+      operation,
+      known,
+      truth.of(left),
+      truth.of(right),
+      truth.of(answer),
+    )
+  }
+
   if not learned.is_possible() { fail Clash {} }
   values.learn(left, learned.left)
   values.learn(right, learned.right)
