@@ -56,6 +56,15 @@ pub spec fn Bits.covers(self, other: Bits) -> Bool {
   not other.is_possible() or ((@zeros & ~other.zeros) == 0 and (@ones & ~other.ones) == 0)
 }
 
+pub proof fn covering_is_transitive(a: Bits, b: Bits, c: Bits) {
+  about a.covers(b), b.covers(c)
+  claim if a.covers(b) and b.covers(c) { a.covers(c) }
+
+  unfold a.covers(b)
+  unfold b.covers(c)
+  unfold a.covers(c)
+}
+
 // What's known of a word that fits both.
 pub fn Bits.both(self, other: Bits) -> Bits {
   claim every word: u32 {

@@ -1,5 +1,7 @@
 // The stores whose addresses aren't fully known, indexed so that a search skips the stretches of
 // the path where none could matter.
+part doubts_proofs
+
 import ./bits { Bits, impossible }
 import ./path { Step }
 
@@ -17,24 +19,65 @@ pub fn Doubt.could_put(self, word: Bits, address: u32) -> Bool {
   @address.allows(address) and @word.can_equal(word)
 }
 
+// Whether this is at least as vague as the other.
+pub spec fn Doubt.covers(self, other: Doubt) -> Bool {
+  @address.covers(other.address) and @word.covers(other.word)
+}
+
 // Level 0 has an entry for each step, and each level above it has one for each pair below.
 pub type Doubts { levels: List<List<Doubt>> }
+  claim every height in 1..@levels.size { @levels[height].size == @levels[height - 1].size / 2 }
+  claim every height in 1..@levels.size {
+    every at, entry in @levels[height] { covers_pair(entry, @levels[height - 1], at) }
+  }
+
+pub spec fn Doubts.entries(self) -> [Doubt] {
+  if @levels.size == 0 { [] } else { @levels[0] }
+}
 
 pub fn Doubts.new(steps: Size) -> Doubts {
+  claim result.entries().size == steps
+  claim every entry in result.entries() { entry == no_doubt }
+
+  proof halving(steps)
   Doubts {
     levels: List.filled_by(steps.bit_width(), height => List.filled(steps >> height, no_doubt)),
   }
 }
 
-pub fn Doubts.of(self, step: Step) -> Doubt { @levels[0][step] }
+pub fn Doubts.of(self, step: Step) -> Doubt {
+  claim step < @entries().size and result == @entries()[step]
+
+  @levels[0][step]
+}
 
 // Returns whether that changed anything.
 pub fn Doubts.set(edit self, step: Step, doubt: Doubt?) -> Bool {
+  claim step < (old self).entries().size
+  claim @entries() == (old self).entries().with_item_at(step, doubt else no_doubt)
+
   var at = step, entry = doubt else no_doubt
   if entry == @of(step) { return false }
-  for edit level in @levels {
+  for height in 0..@levels.size {
+    // Only the entry at `at`, on this level, is out of date.
+    invariant @levels.size == old @levels.size and at >= 0
+    invariant every h in 0..@levels.size { @levels[h].size == (old @levels)[h].size }
+    invariant every h in 1..@levels.size {
+      every i, above in @levels[h] {
+        covers_pair(if h == height and i == at { entry } else { above }, @levels[h - 1], i)
+      }
+    }
+
+    invariant if height == 0 {
+      at == step and entry == (doubt else no_doubt) and @levels[0] == (old @levels)[0]
+    } else {
+      @levels[0] == (old @levels)[0].with_item_at(step, doubt else no_doubt)
+    }
+
+    edit level = @levels[height]
     if level[at] == entry { break }
     level[at] = entry
+    prove at ^ 1 == if at % 2 == 0 { at + 1 } else { at - 1 }
     sibling = level.get(at ^ 1) else break
     entry = Doubt {
       address: entry.address.either(sibling.address),
@@ -50,16 +93,43 @@ pub fn Doubts.set(edit self, step: Step, doubt: Doubt?) -> Bool {
 // Finds the last store in `from..to` that matters. If `matters` is true of a store, it has to be
 // true of anything vaguer.
 pub fn Doubts.latest(self, from: Step, to: Step, matters: fn(Doubt) -> Bool) -> Step? {
+  spec is_monotonic = every vague: Doubt {
+    every doubt: Doubt {
+      if vague.covers(doubt) and matters(doubt) { matters(vague) }
+    }
+  }
+
+  claim if result is some(step) {
+    from <= step < min(to, @entries().size) and matters(@entries()[step])
+  }
+
+  // No store is missed.
+  claim if is_monotonic {
+    every step, doubt in @entries() {
+      if from <= step < to and matters(doubt) { result is some(found) and step <= found }
+    }
+  }
+
   var height = 0, end = to  // The entries before `end`, at this height, are left to search.
   while (end << height) > from {
+    invariant height >= 0 and end >= 0 and end << height <= to
+    invariant if is_monotonic {
+      every step, doubt in @entries() {
+        if end << height <= step < to { not matters(doubt) }
+      }
+    }
+
     if matters(@levels[height][end - 1]) {
       if height == 0 { return end - 1 }
+      proof shift_of_sum(height - 1, 1)
       height -= 1
       end *= 2
     } else {
+      proof entries_cover_their_steps(self, height, end - 1)
       end -= 1
       if end == 0 { break }
       climb = end.trailing_zeros()
+      proof climbing_keeps_the_place(end, height)
       height += climb
       end >>= climb
     }

@@ -1,0 +1,40 @@
+// Why a search may skip the steps below an entry that doesn't matter.
+part of doubts
+
+spec fn covers_pair(entry: Doubt, below: [Doubt], at: Int) -> Bool {
+  0 <= at
+    and 2 * at + 1 < below.size
+    and entry.covers(below[2 * at])
+    and entry.covers(below[2 * at + 1])
+}
+
+proof fn entries_cover_their_steps(doubts: Doubts, height: Int, at: Int) {
+  require 0 <= height < doubts.levels.size, 0 <= at < doubts.levels[height].size
+  decreases height
+  claim every step, doubt in doubts.entries() {
+    if at << height <= step < (at + 1) << height { doubts.levels[height][at].covers(doubt) }
+  }
+
+  if height > 0 {
+    shift_of_sum(height - 1, 1)
+    prove at << height == (2 * at) << (height - 1)
+      and (at + 1) << height == (2 * at + 2) << (height - 1)
+    prove covers_pair(doubts.levels[height][at], doubts.levels[height - 1], at)
+    entries_cover_their_steps(doubts, height - 1, 2 * at)
+    entries_cover_their_steps(doubts, height - 1, 2 * at + 1)
+  }
+}
+
+proof fn halving(steps: Size) {
+  claim every height in 1..64 { steps >> height == (steps >> (height - 1)) / 2 } by { cases height }
+}
+
+proof fn climbing_keeps_the_place(end: Size, height: Int) {
+  require end > 0, height >= 0
+
+  spec climb = end.trailing_zeros()
+  claim climb < 63 and (end >> climb) << (height + climb) == end << height
+
+  prove climb < 63 and (end >> climb) << climb == end
+  shift_of_sum(climb, height)
+}
