@@ -3,6 +3,8 @@
 // A load or a store is *placed* once its whole address is known. A *read* is a placed load, or a
 // word of the dump. There's one rule: a read sees what its address held after the previous placed
 // access, or else what one of the unplaced stores since then put there.
+part memory_proofs
+
 import bitset { BitSet }
 import sorted { SortedMap }
 import ./bits { Bits, exactly }
@@ -150,18 +152,52 @@ fn Memory.explain(
   values: Values,
   witness: fn(Step),
 ) -> Explanation {
-  kept = seen.both(@held_after(previous, address, values))
-  var found = Explanation { word: kept, sources: Int(kept.is_possible()) }
+  spec from = previous?.step else 0
+  spec kept = seen.both(@held_after(previous, address, values))
+
+  // Every store that could have put the word there casts doubt on it, and no other store does.
+  claim result.counts(kept, none) and @has_counted(result, address, seen, from, step)
+  claim if every store, doubt in @doubts.entries() {
+    not (from <= store < step and doubt.could_put(seen, address))
+  } {
+    result.word == kept
+  }
+
+  held = seen.both(@held_after(previous, address, values))
+  var found = Explanation { word: held, sources: Int(held.is_possible()) }
+  proof bits.covering_is_reflexive(held)
   loop {
+    invariant found.counts(held, none)
+      and @has_counted(found, address, seen, found.suspect else step, step)
+    invariant match found.suspect {
+      none => found.word == held
+      some(store) => from <= store < min(step, @doubts.entries().size)
+        and @doubts.entries()[store].could_put(seen, address)
+    }
+
+    prove every vague: Doubt {
+      every doubt: Doubt {
+        if vague.covers(doubt) and found.would_change(doubt, address, seen) {
+          found.would_change(vague, address, seen)
+        }
+      }
+    } by {
+      vaguer_doubts_matter(found, vague, doubt, address, seen)
+    }
+
     store = @doubts.latest(previous?.step else 0, found.suspect else step, doubt => {
-      doubt.could_put(seen, address)
-        and (found.sources < 2 or found.word.either(seen.both(doubt.word)) != found.word)
+      found.would_change(doubt, address, seen)
     }) else return found
 
     witness(store)
     word = found.word.either(seen.both(@doubts.of(store).word))
     found = Explanation { word, sources: found.sources + 1, suspect: store }
   }
+}
+
+// Once there are two sources, another only matters if it makes the word vaguer.
+fn Explanation.would_change(self, doubt: Doubt, address: u32, seen: Bits) -> Bool {
+  doubt.could_put(seen, address) and (@sources < 2 or @word.either(seen.both(doubt.word)) != @word)
 }
 
 fn Memory.held_after(self, previous: Access?, address: u32, values: Values) -> Bits {
