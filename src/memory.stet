@@ -12,7 +12,8 @@ import ./doubts { Doubt, Doubts }
 import ./flow { Relation }
 import ./machine { memory_size }
 import ./path { Step }
-import ./values { Value, Values }
+import ./runs { Run }
+import ./values { Truth, Value, Values }
 import ./worklist { Worklist }
 
 pub type Memory {
@@ -28,6 +29,37 @@ pub type Memory {
 
   // For each unplaced store, the reads whose conclusions it held back.
   watchers: Map<Step, List<Size>> = Map(),
+
+  pub readonly facts: ProofOnly<Facts>,
+}
+  claim @placed.is_valid()
+
+// What really happened, for claims.
+pub spec data Facts { run: Run, relations: List<Relation>, truth: Truth }
+
+// Whether all that's noted here is true. Some stores may not have been noted yet.
+pub spec fn Memory.is_sound(self) -> Bool {
+  opaque
+  @fits_run() and @has_true_places()
+}
+
+// Whether the step, if it's a store, is either placed or else in doubt wherever it could have gone.
+pub spec fn Memory.has_noted(self, step: Int) -> Bool {
+  opaque
+  some(:store(place, word)) = @facts.relations.get(step) else return true
+  address = @facts.truth.of(place.address)
+  @is_placed(address, step)
+    or (@doubts.entries().get(step) is some(doubt)
+      and doubt.address.allows(address)
+      and doubt.word.allows(@facts.truth.of(word)))
+}
+
+// Whether reads can be settled from these values.
+pub spec fn Memory.is_ready(self, values: Values) -> Bool {
+  @is_sound()
+    and values.are_true()
+    and values.truth == @facts.truth
+    and every step in 0..@facts.relations.size { @has_noted(step) }
 }
 
 // Nothing could have put there what a read saw.
@@ -39,7 +71,15 @@ type Access { step: Step, word: Value }
 // is exact up to 2.
 type Explanation { word: Bits, sources: Size, suspect: Step? = none }
 
-pub fn Memory.new(steps: Size, take initial: List<u32>?, take final: List<u32>) -> Memory {
+pub fn Memory.new(
+  steps: Size,
+  take initial: List<u32>?,
+  take final: List<u32>,
+  facts: ProofOnly<Facts>,
+) -> Memory {
+  claim result.facts == facts
+  claim if facts.fit(steps, initial, final) { result.is_sound() }
+
   var pending_reads = Worklist(steps + memory_size)
   if initial is some(words) {
     for address, word in words {
@@ -47,11 +87,36 @@ pub fn Memory.new(steps: Size, take initial: List<u32>?, take final: List<u32>) 
     }
   }
 
-  Memory { steps, initial, final, doubts: Doubts(steps), pending_reads }
+  Memory { steps, initial, final, doubts: Doubts(steps), pending_reads, facts }
 }
 
 // Takes note of what's now known of a step, and queues the reads that it affects.
 pub fn Memory.update(edit self, step: Step, relation: Relation, values: Values) {
+  spec is_true = (old self).is_sound()
+    and values.are_true()
+    and values.truth == old @facts.truth
+    and (old @facts.relations).get(step) == relation
+  claim @facts == old @facts
+  claim if is_true { @is_sound() and @has_noted(step) } by {
+    unfold (old self).is_sound()
+    unfold @is_sound()
+    unfold @has_noted(step)
+  }
+
+  claim if is_true {
+    every other in 0..@facts.relations.size {
+      if (old self).has_noted(other) { @has_noted(other) }
+    }
+  } by {
+    unfold (old self).is_sound()
+    prove every other in 0..@facts.relations.size {
+      if other != step and (old self).has_noted(other) { @has_noted(other) }
+    } by {
+      unfold (old self).has_noted(other)
+      unfold @has_noted(other)
+    }
+  }
+
   (:load(place, word) | :store(place, word)) = relation else return
   address = values.of(place.address)
   if relation is :store(_, _) {
@@ -70,7 +135,15 @@ pub fn Memory.update(edit self, step: Step, relation: Relation, values: Values) 
 // Learns from one queued read, or returns false if there's none. Every step whose values have
 // changed has to have been through `update`.
 pub fn Memory.settle_next(edit self, relations: [Relation], edit values: Values) -> Bool {
-  read = @pending_reads.next() else return false
+  // A real read always has a source, and nothing false is learned from it.
+  spec is_true = (old self).is_ready(old values) and relations == old @facts.relations
+  claim @facts == old @facts and values.truth == old values.truth
+  claim if is_true { succeeds and @is_ready(values) }
+
+  next = @pending_reads.next()
+  proof if is_true { queues_are_no_evidence(old self, self, values) }
+  read = next else return false
+  proof if is_true { reads_are_true(self, read) }
   if read >= @steps {
     address = u32(read - @steps)
     _ = @settle(read, address, exactly(@final[address]), relations, edit values)
@@ -85,8 +158,16 @@ pub fn Memory.settle_next(edit self, relations: [Relation], edit values: Values)
 
 // What the address held as the step began. No read may be left to settle.
 pub fn Memory.word(self, address: u32, step: Step, relations: [Relation], values: Values) -> Bits {
+  spec is_true = @is_ready(values) and relations == @facts.relations and step <= relations.size
+  claim if is_true { result.allows(@facts.word(address, step)) }
+
   seen = @seen_later(address, step, relations, values)
-  found = @explain(address, @last_access(address, step), step, seen, values, _ => {})
+  previous = @last_access(address, step)
+  found = @explain(address, previous, step, seen, values, _ => {})
+  proof if is_true {
+    real_source_is_counted(self, found, address, previous, step, seen, values)
+  }
+
   if found.sources == 0 { panic("a settled read has a source") }
   found.word
 }
@@ -99,13 +180,29 @@ fn Memory.seen_later(
   relations: [Relation],
   values: Values,
 ) -> Bits {
+  spec is_true = @is_ready(values) and relations == @facts.relations and step <= relations.size
+  claim if is_true { result.allows(@facts.word(address, step)) }
+
   (read_at, seen) = match @first_access(address, step) {
     none => (@steps, exactly(@final[address]))
     some(access) if relations[access.step] is :load(_, _) => (access.step, values.of(access.word))
     some(_) => return bits.unknown
   }
 
+  prove every vague: Doubt {
+    every doubt: Doubt {
+      if vague.covers(doubt) and doubt.could_put(seen, address) { vague.could_put(seen, address) }
+    }
+  } by {
+    vaguer_doubts_fit(vague, doubt, address, seen)
+  }
+
   overwrite = @doubts.latest(step, read_at, doubt => doubt.could_put(seen, address))
+  proof if is_true {
+    reads_are_true(self, read_at)
+    unplaced_stores_are_in_doubt(self, address, step, read_at, seen, values)
+  }
+
   if overwrite is none { seen } else { bits.unknown }
 }
 
@@ -118,11 +215,23 @@ fn Memory.settle(
   relations: [Relation],
   edit values: Values,
 ) -> Bits {
+  spec real = (old @facts).word(address, min(read, old @steps))
+  spec is_true =
+    (old self).is_ready(old values) and relations == old @facts.relations and seen.allows(real)
+  claim @facts == old @facts and values.truth == old values.truth
+  claim if is_true { succeeds and @is_ready(values) and result.allows(real) }
+
   step = min(read, @steps)
   previous = @last_access(address, step)
   var witnesses = List<Step>()
   found = @explain(address, previous, step, seen, values, store => witnesses.push(store))
+  proof if is_true {
+    reads_are_true(self, step)
+    real_source_is_counted(self, found, address, previous, step, seen, values)
+  }
+
   for store in witnesses { @watchers.get_or_insert(store, []).push(read) }
+  proof if is_true { queues_are_no_evidence(old self, self, values) }
 
   if found.sources == 0 { fail @unexplained(address, previous, step, seen, values) }
   if found.sources > 1 { return found.word }
@@ -138,6 +247,9 @@ fn Memory.settle(
 }
 
 fn learn_compatible(edit values: Values, value: Value, learned: Bits) {
+  claim values.truth == old values.truth
+  claim if (old values).are_true() and learned.allows(values.truth.of(value)) { values.are_true() }
+
   values.learn(value, learned) catch _ { panic("a read's sources are chosen to fit it") }
 }
 
@@ -226,6 +338,8 @@ fn Memory.unexplained(
 
 // The last placed access to the address before the step.
 fn Memory.last_access(self, address: u32, before: Step) -> Access? {
+  claim if @is_sound() { @is_last_access(result, address, before) } by { unfold @is_sound() }
+
   var earlier = @placed.iter().less_than(key(address, before)).descending()
   entry = try earlier.next()
   access_to(address, entry.key, entry.value)
@@ -233,13 +347,24 @@ fn Memory.last_access(self, address: u32, before: Step) -> Access? {
 
 // The first placed access to the address at or after the step.
 fn Memory.first_access(self, address: u32, from: Step) -> Access? {
+  claim if @is_sound() {
+    @has_no_place(address, from, result?.step else @steps)
+      and if result is some(access) { from <= access.step and @facts.has(access, address) }
+  } by {
+    unfold @is_sound()
+  }
+
   var later = @placed.iter().at_least(key(address, from))
   entry = try later.next()
   access_to(address, entry.key, entry.value)
 }
 
 // Orders accesses by address, and then by step.
-fn key(address: u32, step: Step) -> u64 { (u64(address) << 32) | u64(u32(step)) }
+fn key(address: u32, step: Step) -> u64 {
+  claim step < 1 << 32 and result == (address << 32) + step
+
+  (u64(address) << 32) | u64(u32(step))
+}
 
 fn access_to(address: u32, found: u64, word: Value) -> Access? {
   if (found >> 32) == address { Access { step: u32.wrap(found), word } } else { none }

@@ -1,6 +1,192 @@
 // Why a read's sources include the real one.
 part of memory
 
+pub spec fn Facts.word(self, address: Int, step: Int) -> u32 { @run.state(step).word(address) }
+
+// Whether the run has these relations and this many steps, and starts and ends with this memory.
+pub spec fn Facts.fit(self, steps: Int, initial: List<u32>?, final: [u32]) -> Bool {
+  @are_tracked()
+    and steps == @relations.size
+    and final == @run.state(steps).memory
+    and if initial is some(words) { words == @run.state(0).memory }
+}
+
+pub spec fn Facts.are_tracked(self) -> Bool {
+  opaque
+  every step, relation in @relations {
+    relation.tracks_memory(@truth, @run.state(step), @run.state(step + 1))
+  }
+}
+
+spec fn Facts.has(self, access: Access, address: Int) -> Bool {
+  @relations.get(access.step) is some(:load(place, word) | :store(place, word))
+    and word == access.word
+    and @truth.of(place.address) == address
+}
+
+// The word that the step stored at the address, if it did.
+spec fn Facts.stored(self, address: Int, step: Int) -> u32? {
+  some(:store(place, word)) = @relations.get(step) else return none
+  if @truth.of(place.address) == address { @truth.of(word) } else { none }
+}
+
+// The last step in `from..to` that really stored to the address.
+spec fn Facts.last_store(self, address: Int, from: Int, to: Int) -> Int? {
+  decreases to - from
+  claim if result is some(step) { from <= step < to and @stored(address, step) is not none }
+
+  if to <= from { return none }
+  if @stored(address, to - 1) is none { @last_store(address, from, to - 1) } else { to - 1 }
+}
+
+proof fn words_come_from_stores(facts: Facts, address: u32, from: Int, to: Int) {
+  require facts.are_tracked(), 0 <= from <= to <= facts.relations.size
+  decreases to - from
+  claim match facts.last_store(address, from, to) {
+    some(store) => facts.stored(address, store) == facts.word(address, to)
+    none => facts.word(address, from) == facts.word(address, to)
+  }
+
+  if from == to { return }
+  words_come_from_stores(facts, address, from, to - 1)
+  step_is_tracked(facts, to - 1)
+}
+
+proof fn step_is_tracked(facts: Facts, step: Int) {
+  require facts.are_tracked(), 0 <= step < facts.relations.size
+  claim facts.relations[step].tracks_memory(
+    facts.truth,
+    facts.run.state(step),
+    facts.run.state(step + 1),
+  )
+
+  unfold facts.are_tracked()
+}
+
+spec fn Memory.fits_run(self) -> Bool {
+  @facts.fit(@steps, @initial, @final) and @doubts.entries().size == @steps
+}
+
+spec fn Memory.has_true_places(self) -> Bool {
+  (every entry in @placed.entries() {
+    @facts.has(Access { step: entry.key % (1 << 32), word: entry.value }, entry.key / (1 << 32))
+  })
+    and every step, relation in @facts.relations {
+      if @placed_steps.has(step) and relation is :load(place, _) | :store(place, _) {
+        @is_placed(@facts.truth.of(place.address), step)
+      }
+    }
+}
+
+spec fn Memory.is_placed(self, address: u32, step: Int) -> Bool {
+  0 <= step < 1 << 32 and @placed.has(u64((address << 32) + step))
+}
+
+spec fn Memory.has_no_place(self, address: u32, from: Int, to: Int) -> Bool {
+  every step in from..to { not @is_placed(address, step) }
+}
+
+spec fn Memory.is_last_access(self, found: Access?, address: u32, before: Int) -> Bool {
+  match found {
+    some(access) => access.step < before
+      and @facts.has(access, address)
+      and @has_no_place(address, access.step + 1, before)
+    none => @has_no_place(address, 0, before)
+  }
+}
+
+// The queue of reads and the watchers only decide what's looked at, and when.
+proof fn queues_are_no_evidence(before: Memory, after: Memory, values: Values) {
+  require before.is_ready(values)
+  require identical(after, Memory {
+    ..before,
+    pending_reads: after.pending_reads,
+    watchers: after.watchers,
+  })
+
+  claim after.is_ready(values)
+
+  unfold before.is_sound()
+  unfold after.is_sound()
+  prove every step in 0..after.facts.relations.size { after.has_noted(step) } by {
+    unfold before.has_noted(step)
+    unfold after.has_noted(step)
+  }
+}
+
+// A load, or a word of the dump, shows what its address really held.
+proof fn reads_are_true(memory: Memory, step: Int) {
+  require memory.is_sound()
+
+  spec facts = memory.facts
+  claim memory.fits_run()
+  claim if facts.relations.get(step) is some(:load(place, word)) {
+    facts.truth.of(word) == facts.word(facts.truth.of(place.address), step)
+  }
+
+  unfold memory.is_sound()
+  if 0 <= step < facts.relations.size { step_is_tracked(facts, step) }
+}
+
+// Between placed accesses, an address keeps its word unless a store that's in doubt changes it.
+proof fn unplaced_stores_are_in_doubt(
+  memory: Memory,
+  address: u32,
+  from: Int,
+  to: Int,
+  seen: Bits,
+  values: Values,
+) {
+  spec real = memory.facts.word(address, to)
+
+  require memory.is_ready(values), 0 <= from <= to <= memory.facts.relations.size
+  require memory.has_no_place(address, from, to), seen.allows(real)
+
+  claim match memory.facts.last_store(address, from, to) {
+    some(store) => memory.facts.stored(address, store) == real
+      and memory.doubts.entries().get(store) is some(doubt)
+      and doubt.could_put(seen, address)
+      and doubt.word.allows(real)
+    none => memory.facts.word(address, from) == real
+  }
+
+  unfold memory.is_sound()
+  words_come_from_stores(memory.facts, address, from, to)
+  if memory.facts.last_store(address, from, to) is some(store) { unfold memory.has_noted(store) }
+}
+
+// So an explanation allows the real word, and if it has only one source, that's the real one.
+proof fn real_source_is_counted(
+  memory: Memory,
+  found: Explanation,
+  address: u32,
+  previous: Access?,
+  step: Step,
+  seen: Bits,
+  values: Values,
+) {
+  spec facts = memory.facts
+  spec real = facts.word(address, step)
+
+  require memory.is_ready(values), step <= facts.relations.size, seen.allows(real)
+  require memory.is_last_access(previous, address, step)
+  require found.counts(seen.both(memory.held_after(previous, address, values)), none)
+  require memory.has_counted(found, address, seen, previous?.step else 0, step)
+
+  claim found.sources > 0 and found.word.allows(real)
+  claim if found.sources == 1 {
+    match found.suspect {
+      some(store) => facts.stored(address, store) == real
+      none => if previous is some(access) { facts.truth.of(access.word) == real }
+    }
+  }
+
+  reads_are_true(memory, step)
+  from = if previous is some(access) { access.step + 1 } else { 0 }
+  if from > 0 { step_is_tracked(facts, from - 1) }
+  unplaced_stores_are_in_doubt(memory, address, from, step, seen, values)
+}
+
 // Whether this allows for a source of that word, which is a store in doubt or else the word that
 // was kept.
 spec fn Explanation.counts(self, word: Bits, store: Step?) -> Bool {

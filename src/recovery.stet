@@ -4,8 +4,9 @@ import ./dump { Dump }
 import ./flow { Flow, Relation }
 import ./inference
 import ./machine { Operand, Program, Register }
-import ./memory { Memory }
+import ./memory { Facts, Memory }
 import ./path { Contradiction, Step, Visit }
+import ./runs { Run, any_run }
 import ./values { Value, Values }
 import ./worklist { Worklist }
 
@@ -18,11 +19,13 @@ pub type History {
 }
 
 // Fails with a Contradiction, if it finds one.
-pub fn recover(take program: Program, dump: Dump) -> History {
-  visits = path.follow(program, dump)
-  (relations, known) = flow.build(program, visits)
+pub fn recover(take program: Program, dump: Dump, run: ProofOnly<Run> = any_run()) -> History {
+  visits = path.follow(program, dump, run)
+  (relations, known) = flow.build(program, visits, run)
   initial: List<u32>? = if dump.covers_whole_run() { program.memory } else { none }
-  memory = Memory(visits.size, initial, dump.memory)
+  facts: ProofOnly<Facts> =
+    proof_only(Facts { run, relations: relations.relations, truth: known.truth })
+  memory = Memory(visits.size, initial, dump.memory, facts)
   var history = History { program, visits, flow: relations, values: known, memory }
   history.learn_registers(dump)
   history.settle()
