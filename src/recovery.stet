@@ -1,9 +1,11 @@
 // Learns from the evidence until there's nothing more to learn.
+part recovery_proofs
+
 import ./bits { Bits }
 import ./dump { Dump }
 import ./flow { Flow, Relation }
 import ./inference
-import ./machine { Operand, Program, Register }
+import ./machine { Operand, Program, Register, Statement }
 import ./memory { Facts, Memory }
 import ./path { Contradiction, Step, Visit }
 import ./runs { Run, any_run }
@@ -18,13 +20,41 @@ pub type History {
   memory: Memory,
 }
 
+// Whether these are the run's steps, and all that's known of them is right. The claims on the
+// methods below say what follows from that.
+pub spec fn History.is_true_of(self, run: Run) -> Bool { @run() == run and @is_true() }
+
+pub spec fn History.run(self) -> Run { @memory.facts.run }
+pub spec fn History.is_true(self) -> Bool { @is_sound() and @memory.is_ready(@values) }
+
+// As above, but some stores may not have been noted yet.
+spec fn History.is_sound(self) -> Bool {
+  @visits == @run().visits
+    and @values.are_true()
+    and @flow.is_true(@values.truth, @run(), @program.code)
+    and @memory.is_sound()
+    and @memory.facts.relations == @flow.relations
+    and @memory.facts.truth == @values.truth
+}
+
+spec fn History.is_about(self, earlier: History) -> Bool {
+  @memory.facts == earlier.memory.facts
+    and @program == earlier.program
+    and @visits == earlier.visits
+    and @flow == earlier.flow
+}
+
 // Fails with a Contradiction, if it finds one.
 pub fn recover(take program: Program, dump: Dump, run: ProofOnly<Run> = any_run()) -> History {
+  // An honest dump is never called a contradiction, and its history is true.
+  claim if run.left(program, dump) { succeeds and result.is_true_of(run) }
+
   visits = path.follow(program, dump, run)
   (relations, known) = flow.build(program, visits, run)
   initial: List<u32>? = if dump.covers_whole_run() { program.memory } else { none }
   facts: ProofOnly<Facts> =
     proof_only(Facts { run, relations: relations.relations, truth: known.truth })
+  proof if run.left(program, dump) { flows_track_memory(facts, program.code) }
   memory = Memory(visits.size, initial, dump.memory, facts)
   var history = History { program, visits, flow: relations, values: known, memory }
   history.learn_registers(dump)
@@ -36,10 +66,20 @@ pub fn History.crash_step(self) -> Step { @visits.size - 1 }
 
 // What the register held as the step began.
 pub fn History.register(self, number: Register, step: Step) -> Bits {
+  claim if @is_true() and step < @visits.size {
+    result.allows(@run().state(step).registers[number])
+  }
+
+  proof if @is_true() and step < @visits.size {
+    flow.register_is_true(@flow, @values.truth, @run(), number, step)
+  }
+
   @values.of(@flow.register(number, step))
 }
 
 pub fn History.operand(self, operand: Operand, step: Step) -> Bits {
+  claim if @is_true() and step < @visits.size { result.allows(@run().state(step).operand(operand)) }
+
   match operand {
     :register(number) => @register(number, step)
     :constant(word) => bits.exactly(word)
@@ -48,11 +88,24 @@ pub fn History.operand(self, operand: Operand, step: Step) -> Bits {
 
 // What the address held as the step began.
 pub fn History.word(self, address: u32, step: Step) -> Bits {
+  claim if @is_true() and step < @visits.size { result.allows(@run().state(step).word(address)) }
+
   @memory.word(address, step, @flow.relations, @values)
 }
 
 // The address that the step used, or crashed on.
 pub fn History.address(self, step: Step) -> Bits? {
+  spec state = @run().state(step)
+  claim if @is_true() {
+    match @program.code[state.position].instruction {
+      :load(_, base, offset) | :store(base, offset, _) =>
+        result is some(known) and known.allows(state.address(base, offset))
+      else => result is none
+    }
+  } by {
+    step_is_described(self, step)
+  }
+
   match @flow.relations[step] {
     :load(place, _) | :store(place, _) | :fault(place) => @values.of(place.address)
     else => none
@@ -70,7 +123,19 @@ pub fn History.last_possible_store(self, address: u32, before: Step) -> Step? {
 }
 
 fn History.learn_registers(edit self, dump: Dump) {
+  spec is_true = (old self).is_sound() and (old self).run().left(old @program, dump)
+  claim @is_about(old self)
+  claim if is_true { succeeds and @is_sound() }
+
   for number, word in dump.registers {
+    invariant @is_about(old self) and if is_true { @is_sound() }
+
+    proof if is_true {
+      flow.register_is_true(@flow, @values.truth, @run(), number, 0)
+      flow.register_is_true(@flow, @values.truth, @run(), number, @visits.size - 1)
+      runs.crashes_change_nothing(@run(), @program.code)
+    }
+
     {
       if dump.covers_whole_run() { @values.learn(@flow.register(number, 0), bits.exactly(0)) }
       @values.learn(@flow.register(number, @crash_step()), bits.exactly(word))
@@ -82,12 +147,28 @@ fn History.learn_registers(edit self, dump: Dump) {
 }
 
 fn History.settle(edit self) {
+  claim @is_about(old self)
+  claim if (old self).is_sound() { succeeds and @is_true() }
+
   users = Users(@flow.relations, @values)
   var pending = Worklist(@visits.size)
-  for step in 0..@visits.size { pending.add(step) }
+  for step in 0..@visits.size {
+    invariant every earlier in 0..step { pending.has(earlier) }
+
+    pending.add(step)
+  }
+
   loop {
+    invariant @is_about(old self) and if (old self).is_sound() { @is_on_course(pending) }
+
     while @values.next_changed() is some(value) {
-      for step in users.of(value) { pending.add(step) }
+      invariant @is_about(old self) and if (old self).is_sound() { @is_on_course(pending) }
+
+      for step in users.of(value) {
+        invariant if (old self).is_sound() { @is_on_course(pending) }
+
+        pending.add(step)
+      }
     }
 
     // Reads wait until the registers have settled, since by then most stores are out of doubt.
@@ -96,7 +177,15 @@ fn History.settle(edit self) {
 }
 
 fn History.visit(edit self, step: Step) {
+  claim @is_about(old self)
+  claim if (old self).is_sound() {
+    succeeds and @is_sound() and every other in 0..@visits.size {
+      if other == step or (old @memory).has_noted(other) { @memory.has_noted(other) }
+    }
+  }
+
   relation = @flow.relations[step]
+  proof if @is_sound() { step_is_described(self, step) }
   inference.apply(relation, edit @values) catch _ {
     fail @contradiction(step, inference.describe_clash(relation, @values))
   }
@@ -105,6 +194,9 @@ fn History.visit(edit self, step: Step) {
 }
 
 fn History.settle_next_read(edit self) -> Bool {
+  claim @is_about(old self)
+  claim if (old self).is_true() { succeeds and @is_true() }
+
   @memory.settle_next(@flow.relations, edit @values) catch e {
     fail @contradiction(e.step, e.reason)
   }

@@ -158,3 +158,10 @@ pub spec fn Run.branches_from(self, step: Int) -> [Branch] {
   later = @branches_from(step + 1)
   if visit.exit is :went_to(to) { [Branch { from: visit.position, to }] + later } else { later }
 }
+
+pub proof fn crashes_change_nothing(run: Run, code: [Statement]) {
+  require run.crashes(code)
+  claim run.state(run.visits.size - 1) == run.state(run.visits.size)
+
+  unfold run.obeys(code, run.visits.size - 1)
+}
