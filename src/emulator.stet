@@ -1,7 +1,10 @@
 // Runs a program forward, as the machine in the field does.
+part emulator_proofs
+
 import ./dump { Branch, Dump }
-import ./machine { Cause, Instruction, Operand, Position, Program, register_count }
-import ./runs { State }
+import ./machine { Cause, Instruction, Operand, Position, Program, Statement, register_count }
+import ./path { Exit, Visit }
+import ./runs { Run, State }
 
 pub type Stop = halted | crashed(Cause)
 
@@ -14,17 +17,34 @@ pub type Emulator {
   log: Deque<Branch> = Deque(),
   log_size: Size,
   dropped: Size = 0,
+  program: ProofOnly<Program>,
+  past: ProofOnly<Run>,  // Every step so far.
 }
 
 pub fn Emulator.new(program: Program, input: [u32], log_size: Size) -> Emulator {
+  claim result.has_run(program)
+
   code = program.code.map(statement => statement.instruction)
-  Emulator { memory: program.memory, code, input: Deque.of(copy input), log_size }
+  spec start = State { position: 0, registers: [0; register_count], memory: program.memory }
+  Emulator {
+    memory: program.memory,
+    code,
+    input: Deque.of(copy input),
+    log_size,
+    program: proof_only(program),
+    past: proof_only(Run { states: [start] }),
+  }
 }
 
 // Returns none if the program is still running after `max_steps`.
 pub fn Emulator.run(edit self, max_steps: Size?) -> Stop? {
+  claim @program == old @program and if (old self).has_run(@program) { @has_run(@program) }
+  claim if result is some(:crashed(cause)) { @is_crashing(cause) }
+
   var steps = 0
   while max_steps != steps {
+    invariant @program == old @program and if (old self).has_run(@program) { @has_run(@program) }
+
     if @step() is some(stop) { return stop }
     steps += 1
   }
@@ -34,17 +54,11 @@ pub fn Emulator.run(edit self, max_steps: Size?) -> Stop? {
 
 // Runs one instruction. One that stops the machine changes nothing.
 pub fn Emulator.step(edit self) -> Stop? {
-  spec before = old @state()
-  claim @code == old @code
-  claim match result {
-    none => before.exit(@code[before.position], @code.size) is some(exit)
-      and exit is not :crashed(_)
-      and before.leads_to(@code[before.position], @code.size, exit, @state())
-    some(:crashed(cause)) =>
-      before.leads_to(@code[before.position], @code.size, :crashed(cause), @state())
-    some(:halted) => @state() == before
-  }
+  claim @program == old @program and if (old self).has_run(@program) { @has_run(@program) }
+  claim if result is some(:crashed(cause)) { @is_crashing(cause) }
+  claim if result is not none { @state() == (old self).state() }
 
+  spec before = self
   if @position == @code.size { return :halted }
   var taken: Position? = none
   match @code[@position] {
@@ -79,10 +93,21 @@ pub fn Emulator.step(edit self) -> Stop? {
   }
 
   if taken is some(target) { @take_branch(target) } else { @position += 1 }
+  spec exit: Exit = if taken is some(target) { :went_to(target) } else { :fell_through }
+  @past = proof_only(@past.then(Visit { position: before.position, exit }, @state()))
+  prove before.state().leads_to(@code[before.position], @code.size, exit, @state())
+  proof if before.has_run(@program) { steps_add_up(before, self, exit) }
   none
 }
 
 pub fn Emulator.dump(self, cause: Cause) -> Dump {
+  // The dump is honest.
+  claim if @has_run(@program) and @is_crashing(cause) {
+    @logged_run(cause).left(@program, result)
+  } by {
+    dumps_are_honest(self, cause, result)
+  }
+
   Dump {
     cause,
     position: @position,
@@ -91,10 +116,6 @@ pub fn Emulator.dump(self, cause: Cause) -> Dump {
     branches: @log.into_list(),
     dropped: @dropped,
   }
-}
-
-spec fn Emulator.state(self) -> State {
-  State { position: @position, registers: @registers, memory: @memory }
 }
 
 fn Emulator.value(self, operand: Operand) -> u32 {

@@ -1,5 +1,7 @@
 // What the machine really did, in the words that the claims use. None of this is built. It's
 // written apart from the emulator, which is proved to agree with it.
+part runs_proofs
+
 import ./dump { Branch, Dump }
 import ./machine { Instruction, Operand, Position, Program, Register, Statement, register_count }
 import ./path { Exit, Visit }
@@ -157,11 +159,4 @@ pub spec fn Run.branches_from(self, step: Int) -> [Branch] {
   visit = @visits.get(step) else return []
   later = @branches_from(step + 1)
   if visit.exit is :went_to(to) { [Branch { from: visit.position, to }] + later } else { later }
-}
-
-pub proof fn crashes_change_nothing(run: Run, code: [Statement]) {
-  require run.crashes(code)
-  claim run.state(run.visits.size - 1) == run.state(run.visits.size)
-
-  unfold run.obeys(code, run.visits.size - 1)
 }

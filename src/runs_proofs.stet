@@ -1,0 +1,104 @@
+// Facts about runs, and about growing and cutting them.
+part of runs
+
+pub proof fn crashes_change_nothing(run: Run, code: [Statement]) {
+  require run.crashes(code)
+  claim run.state(run.visits.size - 1) == run.state(run.visits.size)
+
+  unfold run.obeys(code, run.visits.size - 1)
+}
+
+pub spec fn Run.goes_on(self, code: [Statement]) -> Bool {
+  @states.size == @visits.size + 1
+    and every step, visit in @visits { @obeys(code, step) and visit.exit is not :crashed(_) }
+}
+
+pub spec fn Run.then(self, visit: Visit, state: State) -> Run {
+  Run { visits: @visits + [visit], states: @states + [state] }
+}
+
+pub spec fn Run.from(self, first: Int) -> Run {
+  if 0 <= first <= min(@visits.size, @states.size) {
+    Run { visits: @visits[first..], states: @states[first..] }
+  } else {
+    self
+  }
+}
+
+// Goes back from the step until it has passed `count` branches that were taken.
+pub spec fn Run.oldest_of(self, count: Int, step: Int) -> Int {
+  decreases step
+
+  if count <= 0 or step <= 0 { return step }
+  @oldest_of(
+    if @visits.get(step - 1)?.exit is some(:went_to(_)) { count - 1 } else { count },
+    step - 1,
+  )
+}
+
+pub spec fn branches_of(visit: Visit) -> [Branch] {
+  if visit.exit is :went_to(to) { [Branch { from: visit.position, to }] } else { [] }
+}
+
+pub proof fn runs_grow(run: Run, code: [Statement], visit: Visit, next: State) {
+  spec now = run.state(run.visits.size)
+
+  require run.goes_on(code), visit.position == now.position, now.position < code.size
+  require now.leads_to(code[now.position].instruction, code.size, visit.exit, next)
+
+  claim every step in 0..=run.visits.size { run.then(visit, next).obeys(code, step) } by {
+    unfold run.obeys(code, step)
+    unfold run.then(visit, next).obeys(code, step)
+  }
+}
+
+pub proof fn branches_grow(run: Run, visit: Visit, next: State, step: Int) {
+  require 0 <= step <= run.visits.size
+  decreases run.visits.size - step
+  claim run.then(visit, next).branches_from(step) == run.branches_from(step) + branches_of(visit)
+
+  unfold run.then(visit, next).branches_from(step) 2
+  if step < run.visits.size { branches_grow(run, visit, next, step + 1) }
+}
+
+pub proof fn later_branches_stay(run: Run, first: Int, step: Int) {
+  require 0 <= first <= step <= run.visits.size, run.visits.size < run.states.size
+  decreases run.visits.size - step
+  claim run.from(first).branches_from(step - first) == run.branches_from(step)
+
+  if step < run.visits.size { later_branches_stay(run, first, step + 1) }
+}
+
+pub proof fn branches_come_in_order(run: Run, first: Int, step: Int) {
+  require 0 <= first <= step <= run.visits.size
+  decreases step - first
+
+  spec all = run.branches_from(first)
+  spec later = run.branches_from(step)
+  claim later.size <= all.size and later == all[all.size - later.size..]
+
+  if first < step { branches_come_in_order(run, first + 1, step) }
+}
+
+pub proof fn oldest_is_a_branch(run: Run, count: Int, step: Int) {
+  spec total = run.branches_from(step).size + count
+  spec first = run.oldest_of(count, step)
+
+  require count >= 0, 0 <= step <= run.visits.size, total <= run.branches_from(0).size
+  decreases step
+
+  claim 0 <= first <= step and run.branches_from(first).size == total
+  claim if count == 0 {
+    first == step
+  } else {
+    first < step and run.visits[first].exit is :went_to(_)
+  }
+
+  if count > 0 and step > 0 {
+    oldest_is_a_branch(
+      run,
+      if run.visits[step - 1].exit is :went_to(_) { count - 1 } else { count },
+      step - 1,
+    )
+  }
+}
