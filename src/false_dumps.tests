@@ -2,7 +2,7 @@
 // what's reported.
 import random { Rng }
 import ./dump { Branch, Dump }
-import ./machine { Cause, Comparison }
+import ./machine { Cause, Comparison, Operand }
 import ./path { Contradiction }
 import ./recovery { History, recover }
 import ./samples { Crash, Kind, RealStep, random_word }
@@ -48,29 +48,42 @@ test "a false register is reported at the step that last wrote it" (seed: Int) {
 }
 
 test "a false word of memory is reported at the step that last stored it" (seed: Int) {
+  expect_false_word_report(seed, each(u32(0x14), 0xfff0), each(Kind.all))
+}
+
+test "a later store may take the blame for a false word" {
+  expect_false_word_report(65532, 0x14, :scattered)       // Its address is a pointer.
+  expect_false_word_report(31623201, 0xfff0, :scattered)  // Its index carries into bit 15.
+}
+
+fn expect_false_word_report(seed: Int, address: u32, kind: Kind) {
   var rng = random.new(seed)
-  address = each(u32(0x14), 0xfff0)
-  planted = plant("store [{address}], {random_word(edit rng)}", each(Kind.all), edit rng)
+  planted = plant("store [{address}], {random_word(edit rng)}", kind, edit rng)
   store = planted.steps.last() else return
   honest = recover(planted.crash.program, planted.crash.dump)
   var dump = copy planted.crash.dump
   dump.memory[address] ^= random_bit(edit rng)
-  var has_pointer_store = false
+  var has_suspect = false
   for step in store + 1..planted.real.size - 1 {
-    :store(base, _, word) = planted.real[step].instruction else continue
+    :store(base, offset, word) = planted.real[step].instruction else continue
     could_explain = honest.address(step)?.allows(address) == true
       and honest.operand(word, step).allows(dump.memory[address])
     if could_explain { return }
-    if base is :register(_) { has_pointer_store = true }
+    if could_reach(base, offset, address) { has_suspect = true }
   }
 
-  // A later store through a pointer may take the blame first, and then the evidence meets
-  // elsewhere.
-  if has_pointer_store {
+  // If a later store takes the blame first, the evidence meets somewhere else.
+  if has_suspect {
     expect recover(planted.crash.program, dump) fails Contradiction { .. }
   } else {
     planted.expect_report(dump, store)
   }
+}
+
+// A pointer could be anywhere. A small index leaves blank every bit that it could carry into.
+fn could_reach(base: Operand, offset: Operand, address: u32) -> Bool {
+  :constant(start) = base else return true
+  offset is :register(_) and (start ^ address).bit_width() <= (start ^ (start +% 3)).bit_width()
 }
 
 // The branch leads to the next instruction, so the lie leaves the path as it was.

@@ -59,3 +59,9 @@ test "a crash that doesn't fit the program is reported with its step" {
     dropped: 1,
   }) fails Contradiction { step: 0, position: 6, .. }
 }
+
+test "a return to the very end is a branch that the machine can take, but nothing runs after it" {
+  crash = samples.crash("ret 1\ntrap")
+  dump = Dump { ..crash.dump, branches: [Branch { from: 0, to: 2 }] }
+  expect follow(crash.program, dump) fails Contradiction { step: 1, position: 2, .. }
+}
