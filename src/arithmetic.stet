@@ -131,6 +131,7 @@ fn shift(equation: Equation, direction: Direction) -> Equation {
 
   var agreed = no_solution
   for count in (equation.right.smallest() & 31)..(equation.right.largest() & 31) + 1 {
+    // No count that was tried is forgotten.
     invariant every tried in first..count { agreed.covers(shift_by(equation, direction, tried)) }
 
     with_count = shift_by(equation, direction, count)

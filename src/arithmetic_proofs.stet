@@ -19,6 +19,7 @@ pub proof fn rules_keep_the_truth(known: Equation, left: u32, right: u32, answer
     add_keeps_the_truth(sum, answer, right, left)
   }
 
+  // One lemma covers both directions.
   shift_keeps_the_truth(known, :left, left, right, answer)
   shift_keeps_the_truth(known, :right, left, right, answer)
 }
@@ -90,15 +91,12 @@ proof fn shift_keeps_the_truth(
     moving_keeps_the_truth(known.left, direction, left, count)
     moving_back_keeps_the_truth(known.answer, direction, left, count)
     prove bits.partly(count, 31).allows(right) by bits
-    prove shift_by(known, direction, count).allows(left, right, answer)
   }
 }
 
 proof fn moving_keeps_the_truth(known: Bits, direction: Direction, word: u32, count: Count) {
   require known.allows(word)
-  claim direction.shifted(known, count).allows(direction.forth(word, count)) by {
-    cases direction, count
-  }
+  claim direction.shifted(known, count).allows(direction.forth(word, count))
 }
 
 proof fn moving_back_keeps_the_truth(known: Bits, direction: Direction, word: u32, count: Count) {
@@ -111,7 +109,7 @@ proof fn moving_back_keeps_the_truth(known: Bits, direction: Direction, word: u3
 
 proof fn masks_move_back(word: u32, mask: u32, count: Count) {
   claim if ((word <<% count) & mask) == 0 { (word & (mask >> count)) == 0 } by { cases count }
-  claim if ((word >> count) & mask) == 0 { (word & (mask <<% count)) == 0 } by { cases count }
-  claim if (~(word <<% count) & mask) == 0 { (~word & (mask >> count)) == 0 } by { cases count }
-  claim if (~(word >> count) & mask) == 0 { (~word & (mask <<% count)) == 0 } by { cases count }
+  claim if ((word >> count) & mask) == 0 { (word & (mask <<% count)) == 0 }
+  claim if (~(word <<% count) & mask) == 0 { (~word & (mask >> count)) == 0 }
+  claim if (~(word >> count) & mask) == 0 { (~word & (mask <<% count)) == 0 }
 }

@@ -61,10 +61,6 @@ pub proof fn covering_is_reflexive(a: Bits) { claim a.covers(a) }
 pub proof fn covering_is_transitive(a: Bits, b: Bits, c: Bits) {
   about a.covers(b), b.covers(c)
   claim if a.covers(b) and b.covers(c) { a.covers(c) }
-
-  unfold a.covers(b)
-  unfold b.covers(c)
-  unfold a.covers(c)
 }
 
 // What's known of a word that fits both.

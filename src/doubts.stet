@@ -121,7 +121,6 @@ pub fn Doubts.latest(self, from: Step, to: Step, matters: fn(Doubt) -> Bool) -> 
 
     if matters(@levels[height][end - 1]) {
       if height == 0 { return end - 1 }
-      proof shift_of_sum(height - 1, 1)
       height -= 1
       end *= 2
     } else {

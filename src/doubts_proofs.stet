@@ -16,17 +16,13 @@ proof fn entries_cover_their_steps(doubts: Doubts, height: Int, at: Int) {
   }
 
   if height > 0 {
-    shift_of_sum(height - 1, 1)
-    prove at << height == (2 * at) << (height - 1)
-      and (at + 1) << height == (2 * at + 2) << (height - 1)
-    prove covers_pair(doubts.levels[height][at], doubts.levels[height - 1], at)
     entries_cover_their_steps(doubts, height - 1, 2 * at)
     entries_cover_their_steps(doubts, height - 1, 2 * at + 1)
   }
 }
 
 proof fn halving(steps: Size) {
-  claim every height in 1..64 { steps >> height == (steps >> (height - 1)) / 2 } by { cases height }
+  claim every height in 1..64 { steps >> height == (steps >> (height - 1)) / 2 }
 }
 
 proof fn climbing_keeps_the_place(end: Size, height: Int) {

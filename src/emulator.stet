@@ -43,8 +43,6 @@ pub fn Emulator.run(edit self, max_steps: Size?) -> Stop? {
 
   var steps = 0
   while max_steps != steps {
-    invariant @program == old @program and if (old self).has_run(@program) { @has_run(@program) }
-
     if @step() is some(stop) { return stop }
     steps += 1
   }

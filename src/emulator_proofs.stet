@@ -42,7 +42,6 @@ proof fn steps_add_up(before: Emulator, after: Emulator, exit: Exit) {
   claim after.past.goes_on(before.program.code)
   claim after.past.branches_from(0) == before.past.branches_from(0) + runs.branches_of(visit)
 
-  runs.runs_grow(before.past, before.program.code, visit, after.state())
   runs.branches_grow(before.past, visit, after.state(), 0)
 }
 
@@ -65,15 +64,7 @@ proof fn dumps_are_honest(emulator: Emulator, cause: Cause, dump: Dump) {
   runs.branches_come_in_order(past, 0, first)
   runs.later_branches_stay(past, first, first)
   logged = past.from(first)
-  prove every step in 0..logged.visits.size { logged.obeys(code, step) } by {
-    unfold past.obeys(code, first + step)
-    unfold logged.obeys(code, step)
-  }
 
   crash = Visit { position: emulator.position, exit: :crashed(cause) }
-  runs.runs_grow(logged, code, crash, now)
   runs.branches_grow(logged, crash, now, 0)
-  unfold logged.then(crash, now).obeys(code, 0)
-  prove emulator.logged_run(cause).crashes(code)
-  prove emulator.logged_run(cause).fits_log(dump)
 }

@@ -93,23 +93,10 @@ pub fn build(program: Program, visits: [Visit], run: ProofOnly<Run> = any_run())
   for number in 0..register_count {
     invariant builder.run == run and builder.relations.size == 0 and builder.spans.size == number
     invariant builder.constants.size == 0 and builder.values.are_true()
-    invariant every earlier in 0..number { builder.knows(earlier, 0) }
 
-    spec before = builder
     value = builder.values.add(bits.unknown, proof_only(run.state(0).registers[number]))
     builder.spans.push([Span { from: 0, value }])
-    prove every earlier in 0..=number { builder.knows(earlier, 0) } by {
-      if earlier < number {
-        spans_stay_true(
-          before.spans[earlier],
-          before.values.truth,
-          builder.values.truth,
-          run,
-          earlier,
-          0,
-        )
-      }
-    }
+    prove every earlier in 0..=number { builder.knows(earlier, 0) }
   }
 
   builder.relations.reserve(visits.size)
@@ -235,9 +222,6 @@ fn Builder.relate(edit self, instruction: Instruction, visit: Visit, code_size: 
       and before.leads_to(instruction, code_size, visit.exit, after) {
     @is_true(written_by(instruction, visit.exit))
       and result.describes(@values.truth, instruction, before, after)
-  } by {
-    unfold before.leads_to(instruction, code_size, visit.exit, after)
-    unfold result.describes(@values.truth, instruction, before, after)
   }
 
   match (instruction, visit.exit) {
@@ -299,10 +283,7 @@ fn Builder.read(edit self, operand: Operand) -> Value {
   }
 
   match operand {
-    :register(number) => {
-      proof unfold spans_are_true(@spans[number], @values.truth, @run, number, @relations.size)
-      @spans[number][@spans[number].size - 1].value
-    }
+    :register(number) => @spans[number][@spans[number].size - 1].value
     :constant(word) => {
       if @constants.get(word) is some(value) { return value }
       value = @add(bits.exactly(word), proof_only(word))
@@ -322,30 +303,14 @@ fn Builder.write(edit self, number: Register) -> Value {
   }
 
   value = @add(bits.unknown, proof_only(after.registers[number]))
-  span = Span { from: u32(@relations.size + 1), value }
-  proof if @is_true(none) {
-    spans_grow(@spans[number], span, @values.truth, @run, number, @relations.size)
-  }
-
-  @spans[number].push(span)
+  @spans[number].push(Span { from: u32(@relations.size + 1), value })
   value
 }
 
 fn Builder.add(edit self, known: Bits, real: ProofOnly<u32>) -> Value {
   proved require known.is_possible()
   claim @follows(old self) and @values.truth.has(result) and @values.truth.of(result) == real
-  claim if (old self).is_true(none) and known.allows(real) { @is_true(none) } by {
-    prove every number in 0..register_count { @knows(number, @relations.size) } by {
-      spans_stay_true(
-        @spans[number],
-        old @values.truth,
-        @values.truth,
-        @run,
-        number,
-        @relations.size,
-      )
-    }
-  }
+  claim if (old self).is_true(none) and known.allows(real) { @is_true(none) }
 
   @values.add(known, real)
 }

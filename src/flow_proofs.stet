@@ -16,8 +16,6 @@ proof fn simplifying_changes_nothing(
     or (simple is not :load(_, _, _) | :store(_, _, _)
       and instruction is not :load(_, _, _) | :store(_, _, _))
 
-  unfold before.leads_to(simple, code_size, exit, after)
-  unfold before.leads_to(instruction, code_size, exit, after)
   if instruction is :compute(_, _, left, _) {
     word = before.operand(left)
     prove word +% word == word <<% 1
@@ -70,46 +68,6 @@ spec fn spans_are_true(spans: [Span], truth: Truth, run: Run, number: Register, 
   }
 }
 
-proof fn spans_stay_true(
-  spans: [Span],
-  truth: Truth,
-  more: Truth,
-  run: Run,
-  number: Register,
-  last: Int,
-) {
-  require spans_are_true(spans, truth, run, number, last), more.extends(truth)
-  claim spans_are_true(spans, more, run, number, last)
-
-  unfold spans_are_true(spans, truth, run, number, last)
-  unfold spans_are_true(spans, more, run, number, last)
-}
-
-proof fn spans_grow(
-  spans: [Span],
-  span: Span,
-  truth: Truth,
-  run: Run,
-  number: Register,
-  last: Int,
-) {
-  require spans_are_true(spans, truth, run, number, last), span.from == last + 1
-  require truth.has(span.value), truth.of(span.value) == run.state(last + 1).registers[number]
-  claim spans_are_true(spans + [span], truth, run, number, last + 1)
-
-  unfold spans_are_true(spans, truth, run, number, last)
-  unfold spans_are_true(spans + [span], truth, run, number, last + 1)
-}
-
-proof fn spans_carry_on(spans: [Span], truth: Truth, run: Run, number: Register, last: Int) {
-  require spans_are_true(spans, truth, run, number, last)
-  require run.state(last + 1).registers[number] == run.state(last).registers[number]
-  claim spans_are_true(spans, truth, run, number, last + 1)
-
-  unfold spans_are_true(spans, truth, run, number, last)
-  unfold spans_are_true(spans, truth, run, number, last + 1)
-}
-
 proof fn registers_move_on(
   builder: Builder,
   next: Builder,
@@ -125,13 +83,6 @@ proof fn registers_move_on(
     next.relations.size == step + 1
 
   claim next.is_true(none)
-
-  unfold builder.state().leads_to(instruction, code_size, exit, builder.run.state(step + 1))
-  prove every number in 0..register_count { next.knows(number, step + 1) } by {
-    if written_by(instruction, exit) != number {
-      spans_carry_on(builder.spans[number], builder.values.truth, builder.run, number, step)
-    }
-  }
 }
 
 pub proof fn register_is_true(flow: Flow, truth: Truth, run: Run, number: Register, step: Step) {
@@ -139,8 +90,6 @@ pub proof fn register_is_true(flow: Flow, truth: Truth, run: Run, number: Regist
   claim if flow.register(number, step) returns value {
     truth.of(value) == run.state(step).registers[number]
   }
-
-  unfold spans_are_true(flow.spans[number], truth, run, number, run.visits.size)
 }
 
 spec fn Place.is_within(self, truth: Truth) -> Bool {
@@ -174,32 +123,7 @@ proof fn relations_stay_true(
       run.state(step),
       run.state(step + 1),
     )
-  } by {
-    relation_stays_true(
-      relation,
-      truth,
-      more,
-      code[run.state(step).position].instruction,
-      run.state(step),
-      run.state(step + 1),
-    )
   }
-}
-
-proof fn relation_stays_true(
-  relation: Relation,
-  truth: Truth,
-  more: Truth,
-  instruction: Instruction,
-  before: State,
-  after: State,
-) {
-  require relation.describes(truth, instruction, before, after), more.extends(truth)
-  claim relation.describes(more, instruction, before, after)
-
-  unfold relation.describes(truth, instruction, before, after)
-  unfold relation.describes(more, instruction, before, after)
-  cases relation
 }
 
 proof fn relations_grow(
@@ -216,9 +140,4 @@ proof fn relations_grow(
   require relation.describes(truth, simplified(code[before.position].instruction), before, after)
 
   claim are_true(relations + [relation], truth, run, code)
-
-  instruction = code[before.position].instruction
-  unfold relation.describes(truth, simplified(instruction), before, after)
-  unfold relation.describes(truth, instruction, before, after)
-  prove relation.describes(truth, instruction, before, after)
 }

@@ -97,23 +97,15 @@ pub fn Memory.update(edit self, step: Step, relation: Relation, values: Values) 
     and values.truth == old @facts.truth
     and (old @facts.relations).get(step) == relation
   claim @facts == old @facts
-  claim if is_true { @is_sound() and @has_noted(step) } by {
-    unfold (old self).is_sound()
-    unfold @is_sound()
-    unfold @has_noted(step)
-  }
+  claim if is_true { @is_sound() and @has_noted(step) }
 
   claim if is_true {
     every other in 0..@facts.relations.size {
       if (old self).has_noted(other) { @has_noted(other) }
     }
   } by {
-    unfold (old self).is_sound()
     prove every other in 0..@facts.relations.size {
       if other != step and (old self).has_noted(other) { @has_noted(other) }
-    } by {
-      unfold (old self).has_noted(other)
-      unfold @has_noted(other)
     }
   }
 
@@ -193,8 +185,6 @@ fn Memory.seen_later(
     every doubt: Doubt {
       if vague.covers(doubt) and doubt.could_put(seen, address) { vague.could_put(seen, address) }
     }
-  } by {
-    vaguer_doubts_fit(vague, doubt, address, seen)
   }
 
   overwrite = @doubts.latest(step, read_at, doubt => doubt.could_put(seen, address))
@@ -338,7 +328,7 @@ fn Memory.unexplained(
 
 // The last placed access to the address before the step.
 fn Memory.last_access(self, address: u32, before: Step) -> Access? {
-  claim if @is_sound() { @is_last_access(result, address, before) } by { unfold @is_sound() }
+  claim if @is_sound() { @is_last_access(result, address, before) }
 
   var earlier = @placed.iter().less_than(key(address, before)).descending()
   entry = try earlier.next()
@@ -350,8 +340,6 @@ fn Memory.first_access(self, address: u32, from: Step) -> Access? {
   claim if @is_sound() {
     @has_no_place(address, from, result?.step else @steps)
       and if result is some(access) { from <= access.step and @facts.has(access, address) }
-  } by {
-    unfold @is_sound()
   }
 
   var later = @placed.iter().at_least(key(address, from))

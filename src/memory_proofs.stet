@@ -49,7 +49,6 @@ proof fn words_come_from_stores(facts: Facts, address: u32, from: Int, to: Int) 
 
   if from == to { return }
   words_come_from_stores(facts, address, from, to - 1)
-  step_is_tracked(facts, to - 1)
 }
 
 proof fn step_is_tracked(facts: Facts, step: Int) {
@@ -59,8 +58,6 @@ proof fn step_is_tracked(facts: Facts, step: Int) {
     facts.run.state(step),
     facts.run.state(step + 1),
   )
-
-  unfold facts.are_tracked()
 }
 
 spec fn Memory.fits_run(self) -> Bool {
@@ -105,13 +102,6 @@ proof fn queues_are_no_evidence(before: Memory, after: Memory, values: Values) {
   })
 
   claim after.is_ready(values)
-
-  unfold before.is_sound()
-  unfold after.is_sound()
-  prove every step in 0..after.facts.relations.size { after.has_noted(step) } by {
-    unfold before.has_noted(step)
-    unfold after.has_noted(step)
-  }
 }
 
 // A load, or a word of the dump, shows what its address really held.
@@ -123,9 +113,6 @@ proof fn reads_are_true(memory: Memory, step: Int) {
   claim if facts.relations.get(step) is some(:load(place, word)) {
     facts.truth.of(word) == facts.word(facts.truth.of(place.address), step)
   }
-
-  unfold memory.is_sound()
-  if 0 <= step < facts.relations.size { step_is_tracked(facts, step) }
 }
 
 // Between placed accesses, an address keeps its word unless a store that's in doubt changes it.
@@ -150,7 +137,6 @@ proof fn unplaced_stores_are_in_doubt(
     none => memory.facts.word(address, from) == real
   }
 
-  unfold memory.is_sound()
   words_come_from_stores(memory.facts, address, from, to)
   if memory.facts.last_store(address, from, to) is some(store) { unfold memory.has_noted(store) }
 }
@@ -222,17 +208,7 @@ proof fn vaguer_doubts_matter(
   }
 
   if not vague.covers(doubt) or not doubt.could_put(seen, address) { return }
-  vaguer_doubts_fit(vague, doubt, address, seen)
-  unfold vague.word.covers(doubt.word)
   prove if found.word.either(seen.both(vague.word)) == found.word {
     found.word.either(seen.both(doubt.word)) == found.word
   } by bits
-}
-
-proof fn vaguer_doubts_fit(vague: Doubt, doubt: Doubt, address: u32, seen: Bits) {
-  claim if vague.covers(doubt) and doubt.could_put(seen, address) { vague.could_put(seen, address) }
-
-  prove if doubt.could_put(seen, address) {
-    doubt.word.allows(doubt.word.both(seen).ones) and seen.allows(doubt.word.both(seen).ones)
-  }
 }

@@ -56,11 +56,7 @@ fn product(a: Bits, b: Bits) -> Bits {
   width = min(low_run(a.known()) + low_run(b.zeros), low_run(b.known()) + low_run(a.zeros))
   low = low_bits(a.ones *% b.ones, min(width, 32))
   largest = u32.of(u64(a.largest()) * u64(b.largest())) else return low
-  proof {
-    bits.limits_hold(a, a.ones)
-    bits.limits_hold(b, b.ones)
-    product_grows(a.smallest(), b.smallest(), a.largest(), b.largest())
-  }
+  proof product_grows(a.smallest(), b.smallest(), a.largest(), b.largest())
 
   within(low, a.smallest() * b.smallest(), largest)
 }
@@ -78,7 +74,6 @@ fn other_factor(factor: Bits, answer: Bits) -> Bits {
 fn inverse(odd: u32) -> u32 {
   claim if odd % 2 == 1 { has_twos(odd * result - 1, 32) }
 
-  proof odd_squares(odd)
   var guess = odd
   for round in 0..4 {
     invariant if odd % 2 == 1 { has_twos(odd * guess - 1, min(3 << round, 32)) }

@@ -15,7 +15,6 @@ pub proof fn learning_keeps_the_truth(
   arithmetic.rules_keep_the_truth(known, left, right, answer)
   if right != 0 { dividing_keeps_the_truth(known, left, right, answer) }
   if operation is :multiply { multiplying_keeps_the_truth(known, left, right, answer) }
-  cases operation
 }
 
 proof fn dividing_keeps_the_truth(known: Equation, left: u32, right: u32, answer: u32) {
@@ -36,7 +35,6 @@ proof fn quotient_keeps_the_truth(known: Equation, left: u32, right: u32, answer
   claim divide(known).allows(left, right, answer)
 
   if exponent(known.right) is some(count) {
-    powers_are_shifts(known.right, left, right)
     arithmetic.rules_keep_the_truth(Equation { ..known, right: count }, left, count.ones, answer)
   } else {
     bits.limits_hold(known.left, left)
@@ -44,31 +42,18 @@ proof fn quotient_keeps_the_truth(known: Equation, left: u32, right: u32, answer
     bits.limits_hold(known.answer, answer)
     least_divisor = max(known.right.smallest(), 1)
     most_divisor = known.right.largest()
-    product_grows(known.answer.smallest(), least_divisor, answer, right)
-    product_grows(answer, right, known.answer.largest(), most_divisor)
     prove answer * right <= left < answer * right + right
     least = known.answer.smallest() * least_divisor
     most = known.answer.largest().saturating_mul(most_divisor).saturating_add(most_divisor - 1)
-    prove least <= left <= most
     within_keeps_the_truth(known.left, u32(least), most, left)
     quotient_grows(known.left.smallest(), most_divisor, left, right)
     quotient_grows(left, right, known.left.largest(), least_divisor)
-    within_keeps_the_truth(
-      known.answer,
-      known.left.smallest() / most_divisor,
-      known.left.largest() / least_divisor,
-      answer,
-    )
   }
 }
 
 proof fn quotient_grows(a: Int, divisor: Int, larger: Int, smaller_divisor: Int) {
   require 0 <= a <= larger, 1 <= smaller_divisor <= divisor
   claim a / divisor <= larger / smaller_divisor
-
-  quotient_bound(a, divisor, a / divisor)
-  mul_monotonic(smaller_divisor, divisor, a / divisor)
-  quotient_bound(larger, smaller_divisor, a / divisor)
 }
 
 proof fn remainder_keeps_the_truth(known: Equation, left: u32, right: u32, answer: u32) {
@@ -87,7 +72,6 @@ proof fn remainder_keeps_the_truth(known: Equation, left: u32, right: u32, answe
     prove known.left.word() == left and known.right.word() == right
   } else {
     bits.limits_hold(known.left, left)
-    prove answer <= left and answer < right
     comparisons.limits_keep_the_truth(known.answer, answer, known.left.largest())
     bounded = Sides {
       left: comparisons.at_most(known.answer, known.left.largest()),
@@ -103,7 +87,6 @@ proof fn within_keeps_the_truth(value: Bits, low: u32, high: u32, word: u32) {
   claim within(value, low, high).allows(word)
 
   shared = bits.partly(low, ~bits.spread_down(low ^ high, all_bits))
-  prove shared.allows(word) by bits
   comparisons.limits_keep_the_truth(value.both(shared), word, high)
   comparisons.limits_keep_the_truth(comparisons.at_most(value.both(shared), high), word, low)
 }
@@ -117,11 +100,7 @@ proof fn powers_are_shifts(known: Bits, word: u32, power: u32) {
     and word *% power == word <<% (count.ones & 31)
   claim word % power == word & (power - 1)
 
-  prove power == known.ones
-
   count = power.trailing_zeros()
   prove count < 32 and power == u32(1) << count
-  prove exponent(known) == exactly(u32(count))
-  prove word / (u32(1) << count) == word >> count by { cases count }
-  prove word *% (u32(1) << count) == word <<% count by { cases count }
+  prove word / (u32(1) << count) == word >> count
 }

@@ -23,9 +23,7 @@ pub fn follow(program: Program, dump: Dump, run: ProofOnly<Run> = any_run()) -> 
   claim if is_honest { succeeds and result == run.visits }
 
   var walk = Walk { code: program.code, position: start(dump), run }
-  proof if is_honest { step_is_allowed(run, program.code, 0) }
   for index, branch in dump.branches {
-    invariant walk.code == program.code and walk.run == run
     invariant if is_honest {
       walk.is_on_track() and walk.branches_ahead() == dump.branches[index..]
     }
@@ -69,7 +67,6 @@ fn Walk.advance_to(edit self, goal: Position) -> Instruction {
   }
 
   loop {
-    invariant @code == old @code and @run == old @run
     invariant if is_honest {
       @is_on_track() and @branches_ahead() == (old self).branches_ahead()
     }

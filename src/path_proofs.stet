@@ -27,7 +27,6 @@ proof fn stops_are_ahead(run: Run, code: [Statement], step: Int) {
     visit.position == next_stop(run, step)
   }
 
-  step_is_allowed(run, code, step)
   if visit.exit is :fell_through { stops_are_ahead(run, code, step + 1) }
 }
 
@@ -48,8 +47,4 @@ proof fn step_is_allowed(run: Run, code: [Statement], step: Int) {
         == [Branch { from: visit.position, to }] + run.branches_from(step + 1)
     :crashed(cause) => can_cause(instruction, cause) and run.branches_from(step).size == 0
   }
-
-  unfold run.obeys(code, step)
-  unfold run.obeys(code, step + 1)
-  unfold run.state(step).leads_to(instruction, code.size, visit.exit, run.state(step + 1))
 }

@@ -132,7 +132,6 @@ fn History.learn_registers(edit self, dump: Dump) {
 
     proof if is_true {
       flow.register_is_true(@flow, @values.truth, @run(), number, 0)
-      flow.register_is_true(@flow, @values.truth, @run(), number, @visits.size - 1)
       runs.crashes_change_nothing(@run(), @program.code)
     }
 
@@ -162,13 +161,7 @@ fn History.settle(edit self) {
     invariant @is_about(old self) and if (old self).is_sound() { @is_on_course(pending) }
 
     while @values.next_changed() is some(value) {
-      invariant @is_about(old self) and if (old self).is_sound() { @is_on_course(pending) }
-
-      for step in users.of(value) {
-        invariant if (old self).is_sound() { @is_on_course(pending) }
-
-        pending.add(step)
-      }
+      for step in users.of(value) { pending.add(step) }
     }
 
     // Reads wait until the registers have settled, since by then most stores are out of doubt.

@@ -13,30 +13,9 @@ proof fn step_is_described(history: History, step: Step) {
     relation.holds(truth)
       and relation.tracks_address(truth, history.program.code[state.position].instruction, state)
   }
-
-  if history.is_sound() and history.flow.relations.get(step) is some(relation) {
-    unfold relation.describes(
-      truth,
-      history.program.code[state.position].instruction,
-      state,
-      history.run().state(step + 1),
-    )
-  }
 }
 
 proof fn flows_track_memory(facts: Facts, code: [Statement]) {
   require flow.are_true(facts.relations, facts.truth, facts.run, code)
   claim facts.are_tracked()
-
-  prove every step, relation in facts.relations {
-    relation.tracks_memory(facts.truth, facts.run.state(step), facts.run.state(step + 1))
-  } by {
-    state = facts.run.state(step)
-    unfold relation.describes(
-      facts.truth,
-      code[state.position].instruction,
-      state,
-      facts.run.state(step + 1),
-    )
-  }
 }

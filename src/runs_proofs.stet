@@ -4,8 +4,6 @@ part of runs
 pub proof fn crashes_change_nothing(run: Run, code: [Statement]) {
   require run.crashes(code)
   claim run.state(run.visits.size - 1) == run.state(run.visits.size)
-
-  unfold run.obeys(code, run.visits.size - 1)
 }
 
 pub spec fn Run.goes_on(self, code: [Statement]) -> Bool {
@@ -46,10 +44,7 @@ pub proof fn runs_grow(run: Run, code: [Statement], visit: Visit, next: State) {
   require run.goes_on(code), visit.position == now.position, now.position < code.size
   require now.leads_to(code[now.position].instruction, code.size, visit.exit, next)
 
-  claim every step in 0..=run.visits.size { run.then(visit, next).obeys(code, step) } by {
-    unfold run.obeys(code, step)
-    unfold run.then(visit, next).obeys(code, step)
-  }
+  claim every step in 0..=run.visits.size { run.then(visit, next).obeys(code, step) }
 }
 
 pub proof fn branches_grow(run: Run, visit: Visit, next: State, step: Int) {
@@ -57,7 +52,6 @@ pub proof fn branches_grow(run: Run, visit: Visit, next: State, step: Int) {
   decreases run.visits.size - step
   claim run.then(visit, next).branches_from(step) == run.branches_from(step) + branches_of(visit)
 
-  unfold run.then(visit, next).branches_from(step) 2
   if step < run.visits.size { branches_grow(run, visit, next, step + 1) }
 }
 

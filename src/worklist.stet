@@ -23,10 +23,6 @@ spec fn is_set(level: [u64], at: Int) -> Bool {
 pub fn Worklist.new(size: Size) -> Worklist {
   var levels = List<List<u64>>(), width = size
   loop {
-    invariant every level in levels {
-      every word in level { word == 0 }
-    }
-
     width = width / word_bits + 1
     levels.push(List.filled(width, u64(0)))
     if width == 1 { return Worklist { levels, position: size } }
@@ -41,7 +37,6 @@ pub fn Worklist.add(edit self, item: Size) {
 
   var at = item
   for height in 0..@levels.size {
-    invariant at >= 0 and @levels.size == old @levels.size and @levels[@levels.size - 1].size == 1
     invariant every h in 1..@levels.size {
       every i, word in @levels[h - 1] {
         word == 0 or is_set(@levels[h], i) or (h == height and i == at)
@@ -49,9 +44,6 @@ pub fn Worklist.add(edit self, item: Size) {
     }
 
     invariant if height == 0 { at == item } else { is_set(@levels[0], item) }
-    invariant every other: Int {
-      if is_set((old @levels)[0], other) { is_set(@levels[0], other) }
-    }
 
     before = @levels[height][at / word_bits]
     proof bits_are_apart(@levels[height], at)
@@ -89,15 +81,11 @@ fn Worklist.remove(edit self, item: Size) {
 
   var at = item
   for height in 0..@levels.size {
-    invariant at >= 0 and @levels.size == old @levels.size and @levels[@levels.size - 1].size == 1
     invariant every h in 1..@levels.size {
       every i, word in @levels[h - 1] { word == 0 or is_set(@levels[h], i) }
     }
 
     invariant if height == 0 { at == item } else { @levels[height - 1].get(at) == 0 }
-    invariant every other: Int {
-      if other != item and is_set((old @levels)[0], other) { is_set(@levels[0], other) }
-    }
 
     after = @levels[height][at / word_bits] & ~bit(at)
     proof bits_are_apart(@levels[height], at)
@@ -140,12 +128,6 @@ proof fn bits_are_apart(level: [u64], at: Size) {
   claim every other: Int {
     if other != at and is_set(level, other) { is_set(set, other) and is_set(cleared, other) }
   }
-
-  word = level[at / word_bits]
-  prove every place in 0..64 {
-    has_bit(word | bit(at), place) == (has_bit(word, place) or place == at % word_bits)
-      and has_bit(word & ~bit(at), place) == (has_bit(word, place) and place != at % word_bits)
-  }
 }
 
 proof fn items_reach_the_top(list: Worklist, height: Int, at: Int) {
@@ -153,6 +135,5 @@ proof fn items_reach_the_top(list: Worklist, height: Int, at: Int) {
   decreases list.levels.size - height
   claim if is_set(list.levels[height], at) { list.levels[list.levels.size - 1][0] != 0 }
 
-  unfold is_set(list.levels[height], at)
   if height + 1 < list.levels.size { items_reach_the_top(list, height + 1, at / word_bits) }
 }
