@@ -113,3 +113,21 @@ proof fn masks_move_back(word: u32, mask: u32, count: Count) {
   claim if (~(word <<% count) & mask) == 0 { (~word & (mask >> count)) == 0 }
   claim if (~(word >> count) & mask) == 0 { (~word & (mask <<% count)) == 0 }
 }
+
+// A rule would be sound if it learned nothing. But any two words of a sum give the third.
+pub proof fn additions_are_undone(left: u32, right: u32) {
+  spec a = bits.exactly(left)
+  spec b = bits.exactly(right)
+  spec sum = bits.exactly(left +% right)
+  claim add(Equation { left: bits.unknown, right: b, answer: sum }).left == a
+  claim add(Equation { left: a, right: bits.unknown, answer: sum }).right == b
+  claim add(Equation { left: a, right: b, answer: bits.unknown }).answer == sum
+
+  carry = bits.exactly(left ^ right ^ (left +% right))
+  prove carries(bits.unknown, b, sum.inverted()) == carry by bits
+  prove carries(a, bits.unknown, sum.inverted()) == carry by bits
+  prove carries(a, b, bits.unknown) == carry by bits
+  prove fourth_bit(b, sum.inverted(), carry) == a by bits
+  prove fourth_bit(a, sum.inverted(), carry) == b by bits
+  prove fourth_bit(a, b, carry).inverted() == sum by bits
+}

@@ -47,7 +47,12 @@ spec fn History.is_about(self, earlier: History) -> Bool {
 // Fails with a Contradiction, if it finds one.
 pub fn recover(take program: Program, dump: Dump, run: ProofOnly<Run> = any_run()) -> History {
   // An honest dump is never called a contradiction, and its history is true.
-  claim if run.left(program, dump) { succeeds and result.is_true_of(run) }
+  claim if run.left(program, dump) {
+    succeeds
+      and result.program == program
+      and result.visits == run.visits
+      and result.is_true_of(run)
+  }
 
   visits = path.follow(program, dump, run)
   (relations, known) = flow.build(program, visits, run)
@@ -117,6 +122,13 @@ pub fn History.last_write(self, number: Register, before: Step) -> Step? {
 }
 
 pub fn History.last_possible_store(self, address: u32, before: Step) -> Step? {
+  // It never passes a step that changed the word.
+  claim if @is_true() {
+    every step in (result else -1) + 1..before {
+      @run().state(step + 1).word(address) == @run().state(step).word(address)
+    }
+  }
+
   @flow.relations[..before].find_last_where(relation => {
     relation is :store(place, _) and @values.of(place.address).allows(address)
   })
