@@ -16,6 +16,12 @@ pub fn Doubt.could_put(self, word: Bits, address: u32) -> Bool {
     if @address.allows(address) and @word.allows(real) and word.allows(real) { result }
   }
 
+  // Nor is it suspected of an address or a word that its known bits rule out.
+  spec shared = @word.ones | word.ones
+  claim if result {
+    @address.allows(address) and @word.allows(shared) and word.allows(shared)
+  }
+
   @address.allows(address) and @word.can_equal(word)
 }
 
