@@ -91,26 +91,50 @@ source fits, that source learns from the read.
 
 Some values that a search could settle stay blank. Only single bits are tracked, and not ranges or
 relations such as x = y + 1, and a load learns from memory only once its whole address is known. So
-a false dump may also go unnoticed.
+a false dump may also go unnoticed, and a store casts doubt on every address that fits its known
+bits.
 
 A log of 4,096 branches typically takes 0.02 s. One of 100,000 (900,000 steps) takes about 0.6 s and
 100 MB. Many stores to unknown addresses that nearly fit many reads take quadratic time: the worst
 that was tried took 0.4 s for 4,096 branches, and over 20 s for 100,000.
 
 ## What's proved and what's tested
-**Proved,** for all words:
-- The rules for `add`, `sub`, `and`, `or`, `xor` and the six comparisons never rule out the words that
-  the machine really used.
-- Combining two facts about a word, or two possible sources of it, never rules out the real word.
-- The test of whether one store could have written a word never clears a store that did. Finding the
-  stores to test is only tested.
+The claims are about a *run* of the machine, which src/runs.stet defines, along with what makes a
+dump honest. A module's lemmas are in the `_proofs` file beside it.
 
-**Only tested:**
-- That a whole history is true. Random programs are crashed, and the path, the registers and the
-  memory that they mostly use are compared with the emulator's at every step.
-- The rules for shifts, `mul`, `div` and `rem`.
-- That the rules learn enough. Those for comparisons, sums, bit operations and shifts are compared
-  with trying every pair of words, and a plain sweep finds nothing that the worklist missed.
-- That contradictions are reported with their steps, and everything that's read or printed.
+**Proved,** for every program, input and length of log, when the dump is honest and is given with
+its own program:
+- Recovery never calls the dump a contradiction (`recovery.recover`).
+- The steps that it finds are the ones that ran, in their order, as far back as the log reaches.
+- Every bit that it knows of a register, an operand, an address or a word of memory, at any step, is
+  what the machine held (`History.register`, `operand`, `address` and `word`). That rests on proofs
+  of every operation's and comparison's rule, of the rules for mapped and bad addresses, of the
+  rewriting of instructions such as `xor r1, r1, r1`, and of the rule for memory.
+- The search for the last store to an address never passes a step that changed its word.
 
-Indexes and overflow are checked at run time, where the compiler hasn't proved them safe.
+**Also proved:**
+- The emulator keeps to that definition, and the dump that it makes at a crash is honest.
+- A read allows for every store in doubt whose known address and word fit it. If none fits, it keeps
+  all that's known of the word (`Memory.explain`, `Doubts.latest`).
+- The rule for addition gives any one of a sum's three words from the other two.
+
+**Where the proofs stop:**
+- They begin with a program and a dump that have been read, and end with the bits that are known.
+  Text isn't covered, in either direction.
+- They say nothing of a call that panics or never ends. The operations' rules are proved not to
+  panic. Elsewhere, indexes, overflow and a few `panic` lines are checked at run time.
+- The definition of a run shares `Operation.apply` and `Comparison.holds` with the code. Those say
+  what the machine computes, and are only tested.
+- They hardly say how much is recovered, and don't say that a false dump is noticed.
+
+**Only tested,** mostly on random programs, which also use both ends of memory:
+- That the rules learn enough, and that a store's doubt is as narrow as its known bits allow. The
+  rules for comparisons, sums, bit operations and shifts are compared with trying every pair of
+  words. A plain sweep finds nothing that the worklist missed, and with the whole log and no input,
+  nothing is blank.
+- That a contradiction is reported with its step. With any log and input, a false register, word,
+  branch outcome or branch target is planted where the step to report is known. With the whole log
+  and no input, every lie that's tried is caught.
+- What `history` and `step` print, from a dump that `run` printed, and exactly where `last` stops.
+  These are compared with the emulator.
+- How programs, dumps and commands are read, and how mistakes in them are refused.
