@@ -110,6 +110,11 @@ test "a store to an unknown address casts doubt on just the words that it could 
   expect "{history_of(source, [1]).register(2, 5)}" == expected
 }
 
+test "a store to a table casts no doubt on a word below the table" {
+  table_store = "and r2, r1, 0xff\nstore [0x40 + r2], r1\nmov r2, 0"
+  expect recovered_input("store [0x20], r1\n{table_store}", 0) == "00000000"
+}
+
 test "a store that could be anywhere casts doubt on both ends of memory" {
   address = each(0x10, 0xffff)
   source = "in r1\nstore [r1], 7\nin r1\nstore [r1], 7\nmov r1, 0\nstore [{address}], 0\ntrap"
