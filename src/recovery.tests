@@ -1,3 +1,4 @@
+import random
 import ./samples
 
 fn history_of(source: Str, input: [u32] = [], log_size: Size = 4096) -> History {
@@ -113,6 +114,32 @@ test "a store to an unknown address casts doubt on just the words that it could 
 test "a store to a table casts no doubt on a word below the table" {
   table_store = "and r2, r1, 0xff\nstore [0x40 + r2], r1\nmov r2, 0"
   expect recovered_input("store [0x20], r1\n{table_store}", 0) == "00000000"
+}
+
+// Leaves a register with just these bits known.
+fn read_partly(register: Str, known: Bits) -> Text {
+  "in r0\nand r0, r0, {known.largest()}\nor {register}, r0, {known.smallest()}"
+}
+
+test "a store is suspected at each sum of its base and its offset, and nowhere else" (seed: Int) {
+  var rng = random.new(seed)
+  real_offset = samples.random_word(edit rng)
+  real_base = u32(rng.between(0x10, 0xffff)) -% real_offset
+  base = samples.blur(real_base, edit rng)
+  offset = samples.blur(real_offset, edit rng)
+  store = "{read_partly("r1", base)}\n{read_partly("r2", offset)}\nstore [r1 + r2], 0"
+  source = "jump a\na: jump b\nb: {store}\nmov r0, 0\nmov r1, 0\nmov r2, 0\ntrap"
+  history = history_of(source, [real_base, real_offset], log_size: 1)
+
+  sums = Set.of(samples.words_of(base).flat_map(a => samples.words_of(offset).map(b => a +% b)))
+  for sum in sums {
+    for address in [sum, sum -% 1, sum +% 1, sum ^ (u32(1) << rng.below(16))] {
+      if not machine.is_mapped(address) { continue }
+      is_in_reach = sums.has(address)
+      expect history.word(address, 0) == if is_in_reach { bits.unknown } else { bits.exactly(0) }
+      expect (history.last_possible_store(address, history.crash_step()) is not none) == is_in_reach
+    }
+  }
 }
 
 test "a store that could be anywhere casts doubt on both ends of memory" {
