@@ -7,10 +7,10 @@
   nothing says which piece of evidence is the false one, and so no bit could be trusted.
 - A dump doesn't name its program. Given the wrong one, recovery will often find a contradiction,
   but it may not, and rule 1 then doesn't hold. Should dumps carry a fingerprint of the program?
-- Is "could have touched", in rule 3, to be judged by the known bits of the address? It is today, so
-  a carry widens the doubt. A store to 0x7ffe plus an index of 0 to 3 has all sixteen low bits
-  blank, and casts doubt on all of memory, though it can reach only four words. No false bit comes
-  of that, but more may be left blank. Narrowing it would take ranges as well as masks.
+- Is "could have touched", in rule 3, to be judged by the known bits of a store's base, offset and
+  address? It is today. So an index that's only known to be below 10 casts doubt on sixteen words.
+  No false bit comes of that, but more may be left blank. Narrowing it would take ranges as well as
+  masks.
 
 ## Rules that must always hold
 1. Every bit that I'm shown as known is what the machine really held.
@@ -31,5 +31,5 @@
   or else at the crash.
 - `step` refuses a move past either end. After a mistaken command it carries on at a terminal, but
   exits with 2 if its commands come from a file or a pipe.
-- `last ADDRESS` stops at every store whose known address bits fit, even if it wrote somewhere else.
+- `last ADDRESS` stops at every store that could have touched it, even if it wrote somewhere else.
 - A dump that's cut short, repeats a line that comes once, or gives a word twice is refused.

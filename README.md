@@ -91,8 +91,8 @@ source fits, that source learns from the read.
 
 Some values that a search could settle stay blank. Only single bits are tracked, and not ranges or
 relations such as x = y + 1, and a load learns from memory only once its whole address is known. So
-a false dump may also go unnoticed, and a store casts doubt on every address that fits its known
-bits.
+a false dump may also go unnoticed, and a store casts doubt on every address that the known bits of
+its base and its offset could add up to.
 
 A log of 4,096 branches typically takes 0.02 s. One of 100,000 (900,000 steps) takes about 0.6 s and
 100 MB. Many stores to unknown addresses that nearly fit many reads take quadratic time: the worst

@@ -44,6 +44,19 @@ pub fn add(equation: Equation) -> Equation {
   }
 }
 
+// This says more than the known bits of the sum do. 0x7ffe plus 0 to 3 has sixteen blank bits, but
+// is one of only four words.
+pub fn can_add_up(left: Bits, right: Bits, sum: u32) -> Bool {
+  claim result == any word: u32 { left.allows(word) and right.allows(sum -% word) } by {
+    sums_are_found(left, right, sum)
+  }
+
+  flipped = bits.exactly(~sum)
+  left.is_possible()
+    and right.is_possible()
+    and carry_up(left, right, flipped).can_equal(odd_parity(left, right, flipped))
+}
+
 // What's known of the carry into each column, given the column's other three bits.
 fn carries(a: Bits, b: Bits, c: Bits) -> Bits {
   carry_down(carry_up(a, b, c).both(odd_parity(a, b, c)), a, b, c)

@@ -73,6 +73,53 @@ proof fn fourth_bit_keeps_the_truth(
   claim fourth_bit(a, b, found).allows(z) by bits
 }
 
+proof fn sums_are_found(left: Bits, right: Bits, sum: u32) {
+  spec flipped = bits.exactly(~sum)
+  spec rippled = carry_up(left, right, flipped)
+  spec needed = odd_parity(left, right, flipped)
+  spec fits = left.is_possible() and right.is_possible() and rippled.can_equal(needed)
+  claim fits == any word: u32 { left.allows(word) and right.allows(sum -% word) }
+
+  if fits {
+    // One solution carries only where it has to.
+    seeds = rippled.ones | needed.ones
+    through = left.zeros | right.zeros | sum
+    spreading_goes_bit_by_bit(seeds, through)
+    carries_give_a_sum(left, right, sum, bits.spread_down(seeds, through))
+  } else {
+    prove every word: u32 { not (left.allows(word) and right.allows(sum -% word)) } by {
+      prove not (left.allows(word) and right.allows(sum -% word)) by bits
+    }
+  }
+}
+
+proof fn spreading_goes_bit_by_bit(seeds: u32, through: u32) {
+  spec reached = bits.spread_down(seeds, through)
+  claim reached == (seeds | ((reached >> 1) & through)) by bits
+}
+
+proof fn carries_give_a_sum(left: Bits, right: Bits, sum: u32, carry: u32) {
+  spec flipped = bits.exactly(~sum)
+  spec seeds = carry_up(left, right, flipped).both(odd_parity(left, right, flipped))
+
+  require left.is_possible(), right.is_possible(), seeds.is_possible()
+  require carry == (seeds.ones | ((carry >> 1) & (left.zeros | right.zeros | sum)))
+
+  spec differ = sum ^ carry
+  spec word = left.ones | (differ & right.zeros) | (~differ & ((carry >> 1) | right.ones))
+  claim left.allows(word) and right.allows(sum -% word)
+
+  prove left.allows(word) by bits
+  prove right.allows(word ^ differ) by bits
+  prove are_columns(word, word ^ differ, ~sum, carry) by bits
+  columns_add_up(word, word ^ differ, sum, carry)
+}
+
+proof fn columns_add_up(left: u32, right: u32, sum: u32, carry: u32) {
+  require are_columns(left, right, ~sum, carry)
+  claim right == sum -% left by bits
+}
+
 proof fn shift_keeps_the_truth(
   known: Equation,
   direction: Direction,

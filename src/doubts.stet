@@ -2,32 +2,73 @@
 // the path where none could matter.
 part doubts_proofs
 
+import ./arithmetic
 import ./bits { Bits, impossible }
+import ./flow { Place }
 import ./path { Step }
+import ./values { Values }
 
-// What's known of one such store, or what several have in common.
-pub data Doubt { address: Bits, word: Bits }
+// Where a store could have gone.
+pub data Reach { base: Bits, offset: Bits, address: Bits }
 
-const no_doubt = Doubt { address: impossible, word: impossible }
+const nowhere = Reach { base: impossible, offset: impossible, address: impossible }
+
+pub fn Reach.new(place: Place, values: Values) -> Reach {
+  claim if values.are_true() and place.adds_up(values.truth) {
+    result.has(values.truth.of(place.address))
+  }
+
+  Reach {
+    base: values.of(place.base),
+    offset: values.of(place.offset),
+    address: values.of(place.address),
+  }
+}
+
+pub fn Reach.has(self, address: u32) -> Bool {
+  @address.allows(address) and arithmetic.can_add_up(@base, @offset, address)
+}
+
+fn Reach.either(self, other: Reach) -> Reach {
+  claim result.covers(self) and result.covers(other)
+
+  Reach {
+    base: @base.either(other.base),
+    offset: @offset.either(other.offset),
+    address: @address.either(other.address),
+  }
+}
+
+pub spec fn Reach.covers(self, other: Reach) -> Bool {
+  opaque
+  every address: u32 {
+    if other.has(address) { @has(address) }
+  }
+}
+
+// What's known of one store in doubt, or what several have in common.
+pub data Doubt { reach: Reach, word: Bits }
+
+const no_doubt = Doubt { reach: nowhere, word: impossible }
 
 pub fn Doubt.could_put(self, word: Bits, address: u32) -> Bool {
   // A store is never cleared of what it really did.
   claim every real: u32 {
-    if @address.allows(address) and @word.allows(real) and word.allows(real) { result }
+    if @reach.has(address) and @word.allows(real) and word.allows(real) { result }
   }
 
   // Nor is it suspected of an address or a word that its known bits rule out.
   spec shared = @word.ones | word.ones
   claim if result {
-    @address.allows(address) and @word.allows(shared) and word.allows(shared)
+    @reach.has(address) and @word.allows(shared) and word.allows(shared)
   }
 
-  @address.allows(address) and @word.can_equal(word)
+  @word.can_equal(word) and @reach.has(address)
 }
 
 // Whether this is at least as vague as the other.
 pub spec fn Doubt.covers(self, other: Doubt) -> Bool {
-  @address.covers(other.address) and @word.covers(other.word)
+  @reach.covers(other.reach) and @word.covers(other.word)
 }
 
 // Level 0 has an entry for each step, and each level above it has one for each pair below.
@@ -86,7 +127,7 @@ pub fn Doubts.set(edit self, step: Step, doubt: Doubt?) -> Bool {
     prove at ^ 1 == if at % 2 == 0 { at + 1 } else { at - 1 }
     sibling = level.get(at ^ 1) else break
     entry = Doubt {
-      address: entry.address.either(sibling.address),
+      reach: entry.reach.either(sibling.reach),
       word: entry.word.either(sibling.word),
     }
 

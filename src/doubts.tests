@@ -10,7 +10,9 @@ test "a search finds what a scan of every step does" (seed: Int) {
     step = rng.below(steps)
     var doubt: Doubt? = none
     if rng.chance(0.6) {
-      doubt = Doubt { address: vague_digit(edit rng), word: vague_digit(edit rng) }
+      (base, offset) = (vague_digit(edit rng), vague_digit(edit rng))
+      reach = Reach { base, offset, address: vague_digit(edit rng) }
+      doubt = Doubt { reach, word: vague_digit(edit rng) }
     }
 
     expect doubts.set(step, doubt) == (plain[step] != doubt)

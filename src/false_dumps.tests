@@ -2,7 +2,7 @@
 // what's reported.
 import random { Rng }
 import ./dump { Branch, Dump }
-import ./machine { Cause, Comparison, Operand }
+import ./machine { Cause, Comparison }
 import ./path { Contradiction }
 import ./recovery { History, recover }
 import ./samples { Crash, Kind, RealStep, random_word }
@@ -52,8 +52,11 @@ test "a false word of memory is reported at the step that last stored it" (seed:
 }
 
 test "a later store may take the blame for a false word" {
-  expect_false_word_report(65532, 0x14, :scattered)       // Its address is a pointer.
-  expect_false_word_report(31623201, 0xfff0, :scattered)  // Its index carries into bit 15.
+  expect_false_word_report(65532, 0x14, :scattered)  // Its address is a pointer.
+}
+
+test "a store isn't blamed for a false word just because its index carries into bit 15" {
+  expect_false_word_report(31623201, 0xfff0, :scattered)
 }
 
 fn expect_false_word_report(seed: Int, address: u32, kind: Kind) {
@@ -65,11 +68,13 @@ fn expect_false_word_report(seed: Int, address: u32, kind: Kind) {
   dump.memory[address] ^= random_bit(edit rng)
   var has_suspect = false
   for step in store + 1..planted.real.size - 1 {
-    :store(base, offset, word) = planted.real[step].instruction else continue
-    could_explain = honest.address(step)?.allows(address) == true
+    :store(base, _, word) = planted.real[step].instruction else continue
+    could_explain = samples.could_store(honest, step, address)
       and honest.operand(word, step).allows(dump.memory[address])
     if could_explain { return }
-    if could_reach(base, offset, address) { has_suspect = true }
+
+    // A pointer could be anywhere, but none of the samples' tables has the false word.
+    if base is :register(_) { has_suspect = true }
   }
 
   // If a later store takes the blame first, the evidence meets somewhere else.
@@ -78,12 +83,6 @@ fn expect_false_word_report(seed: Int, address: u32, kind: Kind) {
   } else {
     planted.expect_report(dump, store)
   }
-}
-
-// A pointer could be anywhere. A small index leaves blank every bit that it could carry into.
-fn could_reach(base: Operand, offset: Operand, address: u32) -> Bool {
-  :constant(start) = base else return true
-  offset is :register(_) and (start ^ address).bit_width() <= (start ^ (start +% 3)).bit_width()
 }
 
 // The branch leads to the next instruction, so the lie leaves the path as it was.
@@ -212,7 +211,7 @@ fn expect_possible_step(history: History, step: Int, watched: [u32]) {
   }
 
   for other in watched {
-    if instruction is :store(_, _, _) and address?.allows(other) == true { continue }
+    if samples.could_store(history, step, other) { continue }
     expect history.word(other, step).can_equal(history.word(other, step + 1))
   }
 }

@@ -8,7 +8,7 @@ part memory_proofs
 import bitset { BitSet }
 import sorted { SortedMap }
 import ./bits { Bits, exactly }
-import ./doubts { Doubt, Doubts }
+import ./doubts { Doubt, Doubts, Reach }
 import ./flow { Relation }
 import ./machine { memory_size }
 import ./path { Step }
@@ -50,7 +50,7 @@ pub spec fn Memory.has_noted(self, step: Int) -> Bool {
   address = @facts.truth.of(place.address)
   @is_placed(address, step)
     or (@doubts.entries().get(step) is some(doubt)
-      and doubt.address.allows(address)
+      and doubt.reach.has(address)
       and doubt.word.allows(@facts.truth.of(word)))
 }
 
@@ -96,6 +96,7 @@ pub fn Memory.update(edit self, step: Step, relation: Relation, values: Values) 
     and values.are_true()
     and values.truth == old @facts.truth
     and (old @facts.relations).get(step) == relation
+    and relation.holds(values.truth)
   claim @facts == old @facts
   claim if is_true { @is_sound() and @has_noted(step) }
 
@@ -112,7 +113,12 @@ pub fn Memory.update(edit self, step: Step, relation: Relation, values: Values) 
   (:load(place, word) | :store(place, word)) = relation else return
   address = values.of(place.address)
   if relation is :store(_, _) {
-    doubt: Doubt? = if address.is_exact() { none } else { Doubt { address, word: values.of(word) } }
+    doubt: Doubt? = if address.is_exact() {
+      none
+    } else {
+      Doubt { reach: Reach(place, values), word: values.of(word) }
+    }
+
     if @doubts.set(step, doubt) and @watchers.swap_remove(step) is some(reads) {
       for read in reads { @pending_reads.add(read) }
     }

@@ -2,6 +2,7 @@
 part recovery_proofs
 
 import ./bits { Bits }
+import ./doubts { Reach }
 import ./dump { Dump }
 import ./flow { Flow, Relation }
 import ./inference
@@ -127,10 +128,16 @@ pub fn History.last_possible_store(self, address: u32, before: Step) -> Step? {
     every step in (result else -1) + 1..before {
       @run().state(step + 1).word(address) == @run().state(step).word(address)
     }
+  } by {
+    prove every step in (result else -1) + 1..before {
+      @run().state(step + 1).word(address) == @run().state(step).word(address)
+    } by {
+      step_is_described(self, step)
+    }
   }
 
   @flow.relations[..before].find_last_where(relation => {
-    relation is :store(place, _) and @values.of(place.address).allows(address)
+    relation is :store(place, _) and Reach(place, @values).has(address)
   })
 }
 

@@ -229,10 +229,10 @@ fn plain_sources(
 ) -> List<(Bits, Bits)> {
   here = bits.exactly(address)
   var sources = List<(Bits, Bits)>()
-  for relation in reverse history.flow.relations[..step] {
+  for earlier, relation in reverse history.flow.relations[..step] {
     (:load(place, word) | :store(place, word)) = relation else continue
     used = history.values.of(place.address)
-    could_be_source = used == here or (relation is :store(_, _) and used.allows(address))
+    could_be_source = used == here or samples.could_store(history, earlier, address)
     if could_be_source and history.values.of(word).can_equal(seen) {
       sources.push((used, history.values.of(word)))
     }

@@ -11,6 +11,7 @@ proof fn step_is_described(history: History, step: Step) {
   spec state = history.run().state(step)
   claim if history.is_sound() and history.flow.relations.get(step) is some(relation) {
     relation.holds(truth)
+      and relation.tracks_memory(truth, state, history.run().state(step + 1))
       and relation.tracks_address(truth, history.program.code[state.position].instruction, state)
   }
 }

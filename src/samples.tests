@@ -1,10 +1,12 @@
 // Real crashes for the tests to work back from, of written programs and of random ones.
 import random { Rng }
+import ./arithmetic { Equation }
 import ./assembly
 import ./bits { Bits }
 import ./dump { Dump }
 import ./emulator { Emulator }
 import ./machine { Comparison, Instruction, Operand, Operation, Program, register_count }
+import ./recovery { History }
 
 // `length` counts the instructions that ran, including the one that crashed.
 pub data Crash {
@@ -103,6 +105,19 @@ pub fn Crash.watched_addresses(self) -> List<u32> {
   }
 
   watched.keys().filter(address => machine.is_mapped(address))
+}
+
+// Whether the step is a store that could have used the address, going by what the history shows.
+pub fn could_store(history: History, step: Size, address: u32) -> Bool {
+  instruction = history.program.code[history.visits[step].position].instruction
+  :store(base, offset, _) = instruction else return false
+  sum = Equation {
+    left: history.operand(base, step),
+    right: history.operand(offset, step),
+    answer: bits.exactly(address),
+  }
+
+  history.address(step)?.allows(address) == true and arithmetic.add(sum).is_possible()
 }
 
 pub type Kind = mixed | crowded | scattered

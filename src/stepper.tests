@@ -75,7 +75,7 @@ test "last stops at each store that may have written an address, and never passe
     for step, ran in reverse real[..real.size - 1] {
       is_store = ran.instruction is :store(_, _, _)
       if is_store and ran.address() == address { expect stop == step }
-      expect (stop == step) == (is_store and stepper.history.address(step)?.allows(address) == true)
+      expect (stop == step) == samples.could_store(stepper.history, step, address)
       if stop == step { stop = stepper.last_from(step, "{address}") }
     }
 
