@@ -17,6 +17,10 @@ test "additions are undone and copies are followed" {
   expect recovered_input("add r1, r1, 9\nmov r2, r1\nsub r3, 100, r2\nmov r2, 0", 7) == "00000007"
 }
 
+test "an address that adds a register to itself is undone" {
+  expect recovered_input("store [r1 + r1], 7", 0x20) == "[_000]0000020"
+}
+
 test "comparisons teach, whether or not they branch" {
   expect recovered_input("beq r1, 7, end", 7) == "00000007"
   expect recovered_input("bgeu r1, 256, end", 7) == "000000__"
