@@ -146,6 +146,25 @@ test "a store is suspected at each sum of its base and its offset, and nowhere e
   }
 }
 
+test "a sum teaches as much in an address as it does in an add" (seed: Int) {
+  var rng = random.new(seed)
+  (base, offset) = (each("r1", "3"), each("r1", "r2", "3"))
+  access = each("load r4, [PLACE]", "store [PLACE], 0", "store [PLACE], 7")
+  input = List.filled_by(2, _ => u32(rng.below(1 << rng.below(18))))  // Some of the sums crash.
+  first = read_partly("r1", samples.blur(input[0], edit rng))
+  second = read_partly("r2", samples.blur(input[1], edit rng))
+  wipe = "mov r1, 0\nmov r2, 0\nmov r3, 0"
+  source = "{first}\n{second}\nmov r0, 0\nadd r3, {base}, {offset}\n{access}\n{wipe}\ntrap"
+  direct = history_of(source.replace("PLACE", "{base} + {offset}"), input)
+  by_add = history_of(source.replace("PLACE", "r3"), input)
+
+  access_step = 8
+  expect direct.address(access_step) is some(address) and by_add.address(access_step) == address
+  for number in [1, 2] {
+    expect direct.register(number, access_step) == by_add.register(number, access_step)
+  }
+}
+
 test "a store that could be anywhere casts doubt on both ends of memory" {
   address = each(0x10, 0xffff)
   source = "in r1\nstore [r1], 7\nin r1\nstore [r1], 7\nmov r1, 0\nstore [{address}], 0\ntrap"
