@@ -96,6 +96,12 @@ fn ripple_up(generate: u32, propagate: u32, first: u32) -> u32 {
   (generate +% propagate +% first) ^ generate ^ propagate
 }
 
+// The rule for x + x. `add` takes its operands to be independent, and so would learn less.
+pub fn double(equation: Equation) -> Equation {
+  shifted = shift_by(equation, :left, 1)
+  Equation { ..shifted, right: shifted.left }
+}
+
 pub fn subtract(equation: Equation) -> Equation {
   sum = add(Equation { left: equation.answer, right: equation.right, answer: equation.left })
   Equation { left: sum.answer, right: sum.right, answer: sum.left }

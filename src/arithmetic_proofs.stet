@@ -37,6 +37,11 @@ proof fn add_keeps_the_truth(known: Equation, left: u32, right: u32, answer: u32
   fourth_bit_keeps_the_truth(known.left, known.right, found, left, right, ~answer, carry)
 }
 
+pub proof fn doubling_keeps_the_truth(known: Equation, word: u32) {
+  require known.allows(word, word, word +% word)
+  claim double(known).allows(word, word, word +% word) by bits
+}
+
 // Each bit of these four words belongs to one column of a sum, as `add` describes.
 spec fn are_columns(x: u32, y: u32, z: u32, carry: u32) -> Bool {
   (x ^ y ^ z ^ carry) == all_bits and carry == majority(x, y, z) <<% 1

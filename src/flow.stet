@@ -203,7 +203,6 @@ fn simplified(instruction: Instruction) -> Instruction {
     :compute(operation, to, left, right) if left == right => match operation {
       :subtract | :bit_xor => :move(to, :constant(0))
       :bit_and | :bit_or => :move(to, left)
-      :add => :compute(:shift_left, to, left, :constant(1))
       else => instruction
     }
     :branch(comparison, left, right, target) if left == right =>

@@ -18,10 +18,7 @@ proof fn simplifying_changes_nothing(
 
   if instruction is :compute(_, _, left, _) {
     word = before.operand(left)
-    prove word +% word == word <<% 1
-      and (word ^ word) == 0
-      and (word & word) == word
-      and (word | word) == word by bits
+    prove (word ^ word) == 0 and (word & word) == word and (word | word) == word by bits
   }
 }
 

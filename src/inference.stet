@@ -71,7 +71,9 @@ fn solve(operation: Operation, left: Value, right: Value, answer: Value, edit va
   claim if is_true { succeeds and values.are_true() }
 
   known = Equation { left: values.of(left), right: values.of(right), answer: values.of(answer) }
-  learned = operations.learn(operation, known)
+  is_doubling = operation is :add and left == right
+  learned = if is_doubling { arithmetic.double(known) } else { operations.learn(operation, known) }
+  proof if is_true and is_doubling { arithmetic.doubling_keeps_the_truth(known, truth.of(left)) }
   proof if is_true {
     operations.learning_keeps_the_truth(
       operation,

@@ -17,7 +17,8 @@ test "additions are undone and copies are followed" {
   expect recovered_input("add r1, r1, 9\nmov r2, r1\nsub r3, 100, r2\nmov r2, 0", 7) == "00000007"
 }
 
-test "an address that adds a register to itself is undone" {
+test "adding a register to itself is undone, in an address too" {
+  expect recovered_input("add r2, r1, r1", 0x20) == "[_000]0000020"
   expect recovered_input("store [r1 + r1], 7", 0x20) == "[_000]0000020"
 }
 
@@ -80,6 +81,8 @@ test "a register that contradicts the path is reported with its step" {
     == "1: this wrote 00000005, but the other evidence needs 00000006"
   expect with_false_register("in r1\nshl r1, r1, 4\ntrap", 0, 1)
     == "1: shl of ________ and 00000004 can't give 00000001"
+  expect with_false_register("in r1\nadd r1, r1, r1\ntrap", 0, 1)
+    == "1: add of ________ and ________ can't give 00000001"
   expect with_false_register("in r1\nbeq r1, 3, end\nend: trap", 3, 4)
     == "1: the path needs 00000004 to be equal to 00000003"
   expect with_false_register("in r1\nbeq r1, 3, end\nend: trap", 4, 3)
