@@ -44,3 +44,24 @@ seq 4096 > input
 "$PROGRAM" history scatter.asm dump > history
 sed -n 's/.*store.*@\(.*\) = .*/\1/p' history > addresses
 awk '{ printf "%08x\n", 4096 + $1 % 4096 }' input | diff - addresses
+
+# Stores go to two tables by turns, while a loop adds up an array that neither can reach. This takes
+# about a second, unless each word outside the tables is compared with every store.
+cat > tables.asm <<'END'
+        jump lost
+lost:   jump again
+again:  and r8, r9, 0x3fff
+        load r3, [0xc000 + r8]
+        add r4, r4, r3
+        in r1
+        and r2, r1, 0x3fff
+        store [0x4000 + r2], r1
+        store [0x8000 + r2], r1
+        add r9, r9, 1
+        bltu r9, 100000, again
+        trap
+END
+seq 100000 > input
+"$PROGRAM" run tables.asm --input input --branches 100000 > dump
+printf 'goto 0\nmem 0x10 65520\n' | timeout 20 "$PROGRAM" step tables.asm dump > words
+[ "$(grep -c '@0000[0-3c-f]... = 00000000' words)" -eq 32752 ]
