@@ -1,4 +1,5 @@
 import random { Rng }
+import ./arithmetic { Equation }
 
 fn vague_digit(edit rng: Rng) -> Bits { bits.partly(u32(rng.below(8)), ~u32(rng.below(8))) }
 
@@ -25,4 +26,34 @@ test "a search finds what a scan of every step does" (seed: Int) {
     expect doubts.latest(from, to, entry => entry.could_put(word, address))
       == found.map(index => from + index)
   }
+}
+
+fn store_to_table(start: u32, size: u32) -> Doubt {
+  index = bits.partly(0, ~(size - 1))
+  sum = arithmetic.add(Equation { left: bits.exactly(start), right: index, answer: bits.unknown })
+  Doubt {
+    reach: Reach { base: sum.left, offset: sum.right, address: sum.answer },
+    word: bits.unknown,
+  }
+}
+
+test "a search skips the stores to distant tables, however they're mixed" (seed: Int) {
+  var rng = random.new(seed), stores = List<Doubt>()
+  address = u32(rng.below(0x1_0000))
+  for _ in 0..8 {
+    (start, size) = (u32(rng.below(0xe000)), u32(2) << rng.below(13))
+    if address + 1024 < start or start + size + 1024 < address {
+      stores.push(store_to_table(start, size))
+    }
+  }
+
+  steps = rng.between(1, 500)
+  var doubts = Doubts(steps), looks = 0
+  for step in 0..steps { _ = doubts.set(step, rng.choice(stores)) }
+  found = doubts.latest(0, steps, doubt => {
+    looks += 1
+    doubt.could_put(bits.unknown, address)
+  })
+
+  expect found is none and looks <= steps.bit_width()
 }
