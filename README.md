@@ -94,9 +94,10 @@ relations such as x = y + 1, and a load learns from memory only once its whole a
 a false dump may also go unnoticed, and a store casts doubt on every address that the known bits of
 its base and its offset could add up to.
 
-A log of 4,096 branches typically takes 0.02 s. One of 100,000 (900,000 steps) takes about 0.6 s and
-100 MB. Many stores to unknown addresses that nearly fit many reads take quadratic time: the worst
-that was tried took 0.4 s for 4,096 branches, and over 20 s for 100,000.
+Time goes by steps, so a long loop costs more for each branch. A log of 4,096 branches (40,000 steps)
+typically takes 0.03 s, and one of 900,000 steps about 0.6 s and 135 MB. A read skips the stores to
+distant tables. But many stores in doubt that nearly fit many reads, by address or by word, take
+quadratic time: the worst that was tried took 0.5 s for 50,000 steps, and 15 s for 700,000.
 
 ## What's proved and what's tested
 The claims are about a *run* of the machine, which src/runs.stet defines, along with what makes a

@@ -2,31 +2,74 @@
 // the path where none could matter.
 part doubts_proofs
 
-import ./arithmetic
+import ./arithmetic { Equation }
 import ./bits { Bits, impossible }
 import ./flow { Place }
 import ./path { Step }
 import ./values { Values }
 
-// Where a store could have gone.
-pub data Reach { base: Bits, offset: Bits, address: Bits }
+// Memory is divided into 64 pages, so that a set of them fits in a u64.
+const page_shift = 10
+const page_mask: u32 = 63 << page_shift
 
-const nowhere = Reach { base: impossible, offset: impossible, address: impossible }
+fn page_of(address: u32) -> Int { (address & page_mask) >> page_shift }
 
-pub fn Reach.new(place: Place, values: Values) -> Reach {
+// Where a store could have gone, or any of several. Stores to different tables have few known bits
+// in common, so it's `pages` that lets a search skip them.
+pub type Reach { base: Bits, offset: Bits, address: Bits, pages: u64 }
+
+const nowhere = Reach { base: impossible, offset: impossible, address: impossible, pages: 0 }
+
+pub fn Reach.new(base: Bits, offset: Bits, address: Bits) -> Reach {
+  // It has each address that the known bits could add up to, and no other.
+  claim every sum: u32 {
+    result.has(sum) == (address.allows(sum) and arithmetic.can_add_up(base, offset, sum))
+  }
+
+  var pages: u64 = 0
+  for page in 0..64 {
+    invariant every sum: u32 {
+      if page_of(sum) < page and address.allows(sum) and arithmetic.can_add_up(base, offset, sum) {
+        has_bit(pages, page_of(sum))
+      }
+    }
+
+    if reaches_page(base, offset, address, page) { pages |= u64(1) << page }
+  }
+
+  Reach { base, offset, address, pages }
+}
+
+fn reaches_page(base: Bits, offset: Bits, address: Bits, page: Int) -> Bool {
+  require 0 <= page < 64
+  claim every sum: u32 {
+    if page_of(sum) == page and address.allows(sum) and arithmetic.can_add_up(base, offset, sum) {
+      result
+    }
+  }
+
+  answer = address.both(bits.partly(u32(page) << page_shift, page_mask))
+  known = Equation { left: base, right: offset, answer }
+  prove every sum: u32 {
+    if page_of(sum) == page and address.allows(sum) { answer.allows(sum) }
+  }
+
+  proof sums_have_solutions(known)
+  answer.is_possible() and arithmetic.add(known).is_possible()
+}
+
+pub fn Reach.of(place: Place, values: Values) -> Reach {
   claim if values.are_true() and place.adds_up(values.truth) {
     result.has(values.truth.of(place.address))
   }
 
-  Reach {
-    base: values.of(place.base),
-    offset: values.of(place.offset),
-    address: values.of(place.address),
-  }
+  Reach(values.of(place.base), values.of(place.offset), values.of(place.address))
 }
 
 pub fn Reach.has(self, address: u32) -> Bool {
-  @address.allows(address) and arithmetic.can_add_up(@base, @offset, address)
+  ((@pages >> page_of(address)) & 1) == 1
+    and @address.allows(address)
+    and arithmetic.can_add_up(@base, @offset, address)
 }
 
 fn Reach.either(self, other: Reach) -> Reach {
@@ -36,6 +79,7 @@ fn Reach.either(self, other: Reach) -> Reach {
     base: @base.either(other.base),
     offset: @offset.either(other.offset),
     address: @address.either(other.address),
+    pages: @pages | other.pages,
   }
 }
 

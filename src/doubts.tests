@@ -12,7 +12,7 @@ test "a search finds what a scan of every step does" (seed: Int) {
     var doubt: Doubt? = none
     if rng.chance(0.6) {
       (base, offset) = (vague_digit(edit rng), vague_digit(edit rng))
-      reach = Reach { base, offset, address: vague_digit(edit rng) }
+      reach = Reach(base, offset, vague_digit(edit rng))
       doubt = Doubt { reach, word: vague_digit(edit rng) }
     }
 
@@ -31,10 +31,7 @@ test "a search finds what a scan of every step does" (seed: Int) {
 fn store_to_table(start: u32, size: u32) -> Doubt {
   index = bits.partly(0, ~(size - 1))
   sum = arithmetic.add(Equation { left: bits.exactly(start), right: index, answer: bits.unknown })
-  Doubt {
-    reach: Reach { base: sum.left, offset: sum.right, address: sum.answer },
-    word: bits.unknown,
-  }
+  Doubt { reach: Reach(sum.left, sum.right, sum.answer), word: bits.unknown }
 }
 
 test "a search skips the stores to distant tables, however they're mixed" (seed: Int) {

@@ -21,6 +21,22 @@ proof fn entries_cover_their_steps(doubts: Doubts, height: Int, at: Int) {
   }
 }
 
+proof fn sums_have_solutions(known: Equation) {
+  claim every sum: u32 {
+    if known.answer.allows(sum) and arithmetic.can_add_up(known.left, known.right, sum) {
+      arithmetic.add(known).is_possible()
+    }
+  } by {
+    prove every word: u32 {
+      if known.left.allows(word) and known.right.allows(sum -% word) {
+        arithmetic.add(known).is_possible()
+      }
+    } by {
+      arithmetic.rules_keep_the_truth(known, word, sum -% word, sum)
+    }
+  }
+}
+
 proof fn halving(steps: Size) {
   claim every height in 1..64 { steps >> height == (steps >> (height - 1)) / 2 }
 }

@@ -116,7 +116,7 @@ pub fn Memory.update(edit self, step: Step, relation: Relation, values: Values) 
     doubt: Doubt? = if address.is_exact() {
       none
     } else {
-      Doubt { reach: Reach(place, values), word: values.of(word) }
+      Doubt { reach: Reach.of(place, values), word: values.of(word) }
     }
 
     if @doubts.set(step, doubt) and @watchers.swap_remove(step) is some(reads) {

@@ -137,7 +137,7 @@ pub fn History.last_possible_store(self, address: u32, before: Step) -> Step? {
   }
 
   @flow.relations[..before].find_last_where(relation => {
-    relation is :store(place, _) and Reach(place, @values).has(address)
+    relation is :store(place, _) and Reach.of(place, @values).has(address)
   })
 }
 
