@@ -203,6 +203,18 @@ test "history prints what really happened" (seed: Int, kind: Kind?, last: u8) wi
   })
 }
 
+test "every line of a long history is printed as it happened" with scenarios {
+  round = "load r1, [0x20]\nadd r1, r1, r9\nstore [0x20], r1\nadd r9, r9, 1"
+  crash = samples.crash("again: {round}\nbltu r9, 4096, again\ntrap")
+  real = crash.logged_steps()
+  with_dump_of(crash, () => {
+    shown = run_command("history a.asm a.dump")
+    lines = shown.stdout.lines()
+    expect lines.size == 1 + real.size
+    for step, line in lines[1..] { expect "{line}\n" == real_line(crash, real, step) }
+  })
+}
+
 test "step prints what the machine really held" (seed: Int, kind: Kind?) with scenarios {
   var rng = random.new(seed)
   crash = sample(seed, kind)
