@@ -89,18 +89,12 @@ proof fn sums_are_found(left: Bits, right: Bits, sum: u32) {
     // One solution carries only where it has to.
     seeds = rippled.ones | needed.ones
     through = left.zeros | right.zeros | sum
-    spreading_goes_bit_by_bit(seeds, through)
     carries_give_a_sum(left, right, sum, bits.spread_down(seeds, through))
   } else {
     prove every word: u32 { not (left.allows(word) and right.allows(sum -% word)) } by {
       prove not (left.allows(word) and right.allows(sum -% word)) by bits
     }
   }
-}
-
-proof fn spreading_goes_bit_by_bit(seeds: u32, through: u32) {
-  spec reached = bits.spread_down(seeds, through)
-  claim reached == (seeds | ((reached >> 1) & through)) by bits
 }
 
 proof fn carries_give_a_sum(left: Bits, right: Bits, sum: u32, carry: u32) {
@@ -117,12 +111,6 @@ proof fn carries_give_a_sum(left: Bits, right: Bits, sum: u32, carry: u32) {
   prove left.allows(word) by bits
   prove right.allows(word ^ differ) by bits
   prove are_columns(word, word ^ differ, ~sum, carry) by bits
-  columns_add_up(word, word ^ differ, sum, carry)
-}
-
-proof fn columns_add_up(left: u32, right: u32, sum: u32, carry: u32) {
-  require are_columns(left, right, ~sum, carry)
-  claim right == sum -% left by bits
 }
 
 proof fn shift_keeps_the_truth(
