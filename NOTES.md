@@ -11,6 +11,13 @@
   address? It is today. So an index that's only known to be below 10 casts doubt on sixteen words.
   No false bit comes of that, but more may be left blank. Narrowing it would take ranges as well as
   masks.
+- How far must rule 4 go? Some false dumps pass unnoticed, and get a history. A store of 7 to one of
+  four words is accepted even if the dump has 0 in all four, since a word needs a store to explain
+  it, but a store needs no word to show for it.
+- Should rule 5 go further? A load from a table by an unknown index learns nothing from the table,
+  and `mov r2, r1` followed by `add r3, r1, r2` isn't undone, since the operands aren't seen as one.
+- Should a label alone on the line above `data` be that row's address? Today it's the position of the
+  next instruction, with no warning.
 
 ## Rules that must always hold
 1. Every bit that I'm shown as known is what the machine really held.

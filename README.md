@@ -115,8 +115,10 @@ its own program:
 
 **Also proved:**
 - The emulator keeps to that definition, and the dump that it makes at a crash is honest.
-- A read allows for every store in doubt whose known address and word fit it. If none fits, it keeps
-  all that's known of the word (`Memory.explain`, `Doubts.latest`).
+- A store's *reach* has just the addresses that fit the known bits of its base, its offset and their
+  sum (`Reach.new`, `arithmetic.can_add_up`).
+- A read allows for every store in doubt whose reach and word fit it. If none fits, it keeps all
+  that's known of the word (`Memory.explain`, `Doubts.latest`).
 - The rule for addition gives any one of a sum's three words from the other two.
 
 **Where the proofs stop:**
@@ -126,6 +128,8 @@ its own program:
   panic. Elsewhere, indexes, overflow and a few `panic` lines are checked at run time.
 - The definition of a run shares `Operation.apply` and `Comparison.holds` with the code. Those say
   what the machine computes, and are only tested.
+- That the emulator reads its input in order, halts only when it should, and keeps as many branches
+  as it's asked to is only tested.
 - They hardly say how much is recovered, and don't say that a false dump is noticed.
 
 **Only tested,** mostly on random programs, which also use both ends of memory:
