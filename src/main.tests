@@ -94,6 +94,17 @@ test "a contradiction is reported with its step, and no history is shown" with s
   })
 }
 
+test "a dump isn't studied with a program that has been edited since" with scenarios {
+  with_tool(() => {
+    write_file("p.asm", "start:\nin r1\nadd r1, r1, 5\ntrap\n")
+    write_file("p.in", "1\n")
+    write_file("p.dump", run_command("run p.asm --input p.in").stdout)
+    write_file("p.asm", "start:\nin r1\nadd r1, r1, 4\ntrap\n")
+    expect run_command("history p.asm p.dump")
+      == failure(2, "p.dump came from a different program than p.asm")
+  })
+}
+
 test "step starts at the crash, and obeys commands until it's told to quit" with scenarios {
   expected = """
        step  line  instruction               effect
