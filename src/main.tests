@@ -1,5 +1,5 @@
 // These tests run the real main on a simulated machine.
-import random
+import random { Rng }
 import server/scenarios { CommandResult, run_command, start_command, write_file }
 import ./samples { Crash, Kind, RealStep }
 
@@ -266,5 +266,53 @@ test "step prints what the machine really held" (seed: Int, kind: Kind?) with sc
     shown = run_command("step a.asm a.dump", input: commands)
     expect shown.exit_code == 0 and agrees(shown.stdout, expected)
     if kind is none { expect shown.stdout == expected }
+  })
+}
+
+type Edit = add_instruction | add_row | add_label | change_number
+
+// The result is always a valid program, though it often runs just as the original does.
+fn Edit.apply(self, source: Str, edit rng: Rng) -> Text {
+  var lines = source.lines().map(line => "{line}")
+  at = rng.below(lines.size + 1)
+  match self {
+    :add_instruction => lines.insert(at, "mov r9, {rng.below(9)}")
+    :add_row => lines.push("halt\ndata 0x5000 {rng.below(9)}")
+    :add_label => lines.push("unused:")
+    :change_number => {
+      last = lines.find_last_where(line => line.contains(", ")) else return "{source}\nhalt"
+      number = lines[last].cut_last(' ').1?.to_int() else return "{source}\nhalt"
+      lines[last] = "{lines[last].cut_last(' ').0} {number ^ 1}"
+    }
+  }
+
+  lines.join("\n")
+}
+
+test "any edit to the program is refused" (seed: Int, kind: Kind, change: Edit) with scenarios {
+  var rng = random.new(seed)
+  crash = kind.crash(seed)
+  with_dump_of(crash, () => {
+    write_file("b.asm", change.apply(crash.source, edit rng))
+    for command in ["history", "step"] {
+      expect run_command("{command} b.asm a.dump")
+        == failure(2, "a.dump came from a different program than b.asm")
+    }
+  })
+}
+
+test "comments and spacing don't make a program different" (seed: Int, kind: Kind) with scenarios {
+  var rng = random.new(seed), restyled = ""
+  crash = kind.crash(seed)
+  gaps = [" ", "\t", "  \t "]
+  endings = ["\n", "\r\n", ";why\n", "\n\n", "\n  ; a: b\n"]
+  for line in crash.source.lines() {
+    for word in line.words() { restyled.add("{gaps[rng.below(gaps.size)]}{word}") }
+    restyled.add(endings[rng.below(endings.size)])
+  }
+
+  with_dump_of(crash, () => {
+    write_file("b.asm", restyled)
+    expect run_command("history b.asm a.dump").exit_code == 0
   })
 }
