@@ -5,8 +5,6 @@
   memory, and its log keeps only the branches that were taken, as a processor's does.
 - The spec doesn't say whether a history is still shown after a contradiction. It isn't, since
   nothing says which piece of evidence is the false one, and so no bit could be trusted.
-- A dump doesn't name its program. Given the wrong one, recovery will often find a contradiction,
-  but it may not, and rule 1 then doesn't hold. Should dumps carry a fingerprint of the program?
 - Is "could have touched", in rule 3, to be judged by the known bits of a store's base, offset and
   address? It is today. So an index that's only known to be below 10 casts doubt on sixteen words.
   No false bit comes of that, but more may be left blank. Narrowing it would take ranges as well as
@@ -28,6 +26,7 @@
    called a contradiction.
 5. A value isn't left blank when undoing an addition, following a copy or learning from a
    comparison would give it. A copy through memory counts once its address is known.
+6. I'm never shown a history when the dump's fingerprint isn't that of the program I gave.
 
 ## Other rules
 - Step 0 is the oldest branch in the log, or the run's first instruction if none was dropped. The
@@ -40,3 +39,5 @@
   exits with 2 if its commands come from a file or a pipe.
 - `last ADDRESS` stops at every store that could have touched it, even if it wrote somewhere else.
 - A dump that's cut short, repeats a line that comes once, or gives a word twice is refused.
+- A dump's `program` line may come anywhere before `end`, and is read like its other words, so
+  decimal or upper-case digits will do.

@@ -70,16 +70,23 @@ A line may begin with `label:`, and `;` begins a comment. A and B are registers,
 | `trap` and `halt` | crash with `trap`, or stop |
 | `data ADDRESS NUMBER...` | what memory starts with. A label on this line is the address |
 
-A dump is text, with these lines. It has to come from the program that it's given with.
+A dump is text, with these lines.
 
 | Line | Meaning |
 |-|-|
+| `program FINGERPRINT` | the program that crashed, as in `program 0x285a4ddc` |
 | `crash CAUSE at POSITION` | that instruction changed nothing |
 | `registers WORD...` | all sixteen |
 | `memory ADDRESS WORD...` | any number of rows. Other words are 0 |
 | `dropped N` | how many older branches were lost. If none were, the history reaches the run's start |
 | `branch FROM TO` | each branch, jump, call or return that was taken, oldest first |
 | `end` | shows that the dump wasn't cut short |
+
+The fingerprint is the CRC-32, as in gzip, of the program's text once comments and blank lines are
+dropped, each line's words are joined by single spaces, and each line ends in a newline. If it isn't
+that of the program that they're given, `history` and `step` say that the dump came from a different
+program, and exit with 2. **A dump with no `program` line opens unchecked,** and with the wrong
+program it may show false values.
 
 ## How it works
 `path` rebuilds the steps from the log, and `flow` turns them into relations between values. A value
@@ -114,7 +121,9 @@ its own program:
 - The search for the last store to an address never passes a step that changed its word.
 
 **Also proved:**
-- The emulator keeps to that definition, and the dump that it makes at a crash is honest.
+- The emulator keeps to that definition, and the dump that it makes at a crash is honest and has
+  its program's fingerprint.
+- Recovery never starts on a dump whose fingerprint isn't the program's (src/main.stet).
 - A store's *reach* has just the addresses that fit the known bits of its base, its offset and their
   sum (`Reach.new`, `arithmetic.can_add_up`).
 - A read allows for every store in doubt whose reach and word fit it. If none fits, it keeps all
@@ -143,3 +152,4 @@ its own program:
 - What `history` and `step` print, from a dump that `run` printed, and exactly where `last` stops.
   These are compared with the emulator.
 - How programs, dumps and commands are read, and how mistakes in them are refused.
+- How the fingerprint is worked out, so that an edit changes it and a comment doesn't.

@@ -1,4 +1,5 @@
 // Reads a program from its source text.
+import crc
 import ./machine { Comparison, Instruction, Operand, Operation, Position, Program, Statement }
 import ./syntax { MemoryRows, Mistake, expected, register }
 
@@ -16,7 +17,7 @@ pub fn parse(source: Str) -> Program {
   syntax.each_line(source, (line_number, line) => {
     match split_line(line).body {
       :instruction(written) => {
-        text = written.words().list().join(" ")
+        text = single_spaced(written)
         code.push(Statement { instruction: labels.instruction(text), line_number, text })
       }
       :row(row) => rows.add(row)
@@ -24,8 +25,17 @@ pub fn parse(source: Str) -> Program {
     }
   })
 
-  Program { code, memory: rows.memory() }
+  Program { code, memory: rows.memory(), fingerprint: fingerprint(source) }
 }
+
+// Comments, blank lines and the spacing of words don't count.
+fn fingerprint(source: Str) -> u32 {
+  var sum: u32 = 0
+  syntax.each_line(source, (_, line) => sum = crc.crc32(sum, "{single_spaced(line)}\n"))
+  sum
+}
+
+fn single_spaced(text: Str) -> Text { text.words().list().join(" ") }
 
 fn split_line(line: Str) -> Line {
   (before, after) = line.cut(':')

@@ -9,6 +9,7 @@ pub data Branch { from: Position, to: Position }
 
 // The instruction at `position` crashed, and changed nothing.
 pub data Dump {
+  fingerprint: u32?,  // The program's, if the dump gives it.
   cause: Cause,
   position: Position,
   registers: [u32; register_count],
@@ -20,7 +21,9 @@ pub data Dump {
 pub fn Dump.covers_whole_run(self) -> Bool { @dropped == 0 }
 
 pub fn Dump.encode(self) -> Text {
-  var text = "crash {@cause.name} at {@position}\nregisters {hex_words(@registers)}\n"
+  var text = ""
+  if @fingerprint is some(fingerprint) { text.add("program 0x{fingerprint.hex(8)}\n") }
+  text.add("crash {@cause.name} at {@position}\nregisters {hex_words(@registers)}\n")
   for start in 0..@memory.size by words_per_row {
     row = @memory[start..start + words_per_row]
     if row.any(word => word != 0) { text.add("memory 0x{start.hex(4)} {hex_words(row)}\n") }
@@ -35,6 +38,7 @@ fn hex_words(words: [u32]) -> Text { words.map(word => "0x{word.hex(1)}").join("
 
 // The parts of a dump that have been read so far.
 type Parts {
+  fingerprint: u32? = none,
   crash: (Cause, Position)? = none,
   registers: [u32; register_count]? = none,
   rows: MemoryRows = MemoryRows(),
@@ -50,6 +54,7 @@ fn Parts.add(edit self, line: Str) {
     ["branch", from, to] =>
       @branches.push(Branch { from: syntax.count(from), to: syntax.count(to) })
     ["memory", ..] => @rows.add(line.trim_prefix("memory"))
+    ["program", fingerprint] => set_once(edit @fingerprint, syntax.word(fingerprint))
     ["crash", name, "at", position] => {
       cause = Cause.from_name(name) else fail expected("the cause of a crash", name)
       set_once(edit @crash, (cause, syntax.count(position)))
@@ -89,6 +94,7 @@ pub fn parse(text: Str) -> Dump {
   registers = parts.registers else fail missing("registers", last_line)
   dropped = parts.dropped else fail missing("dropped", last_line)
   Dump {
+    fingerprint: parts.fingerprint,
     cause,
     position,
     registers,

@@ -32,3 +32,18 @@ test "a mistake is reported with its line" {
   line = each("registers 1 2", "crash boredom at 1", "branch 1", "branch -1 2", "memory 0 1")
   expect parse("; from the field\n{line}\n{sample}") fails InvalidLine { line_number: 2, .. }
 }
+
+test "a program line has eight digits, and comes at most once" {
+  named = "program 0x00c0ffee\n{sample}"
+  expect parse(named).fingerprint == 0xc0ffee and parse(sample).fingerprint is none
+  expect parse(named).encode() == named
+  expect parse("program {each("0x00c0ffee", "0x1")}\n{named}") fails InvalidLine {
+    line_number: 2,
+    ..,
+  }
+}
+
+test "a malformed program line is refused" {
+  line = each("program", "program 0x", "program meter", "program 0x1 0x2", "program 0x100000000")
+  expect parse("{line}\n{sample}") fails InvalidLine { line_number: 1, .. }
+}

@@ -13,6 +13,7 @@ pub type Emulator {
   pub readonly registers: [u32; register_count] = [0; register_count],
   pub readonly memory: List<u32>,
   code: List<Instruction>,
+  fingerprint: u32,
   input: Deque<u32>,
   log: Deque<Branch> = Deque(),
   log_size: Size,
@@ -29,6 +30,7 @@ pub fn Emulator.new(program: Program, input: [u32], log_size: Size) -> Emulator 
   Emulator {
     memory: program.memory,
     code,
+    fingerprint: program.fingerprint,
     input: Deque.of(copy input),
     log_size,
     program: proof_only(program),
@@ -106,7 +108,10 @@ pub fn Emulator.dump(self, cause: Cause) -> Dump {
     dumps_are_honest(self, cause, result)
   }
 
+  claim if @has_run(@program) { result.fingerprint == @program.fingerprint }
+
   Dump {
+    fingerprint: @fingerprint,
     cause,
     position: @position,
     registers: @registers,

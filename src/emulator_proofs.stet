@@ -11,6 +11,7 @@ pub spec fn Emulator.has_run(self, program: Program) -> Bool {
   branches = @past.branches_from(0)
   @program == program
     and @code == program.code.map(statement => statement.instruction)
+    and @fingerprint == program.fingerprint
     and @past.goes_on(program.code)
     and @past.state(0) == start
     and @past.state(@past.visits.size) == @state()

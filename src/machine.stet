@@ -50,8 +50,9 @@ pub type Instruction =
 // An instruction, with its line in the source.
 pub data Statement { instruction: Instruction, line_number: Int, text: Text }
 
-// `memory` is all of memory, as a run finds it. The registers start at 0.
-pub data Program { code: List<Statement>, memory: List<u32> }
+// `memory` is all of memory, as a run finds it. The registers start at 0. `fingerprint` tells this
+// program's source from another's.
+pub data Program { code: List<Statement>, memory: List<u32>, fingerprint: u32 }
 
 pub type Cause = bad_address | bad_jump | divide_by_zero | trap
 

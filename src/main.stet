@@ -10,6 +10,11 @@ import ./recovery { History }
 import ./stepper { Stepper }
 import ./syntax { InvalidLine }
 
+// No history is made, and no contradiction is looked for, if the dump names another program.
+claim before recovery.recover(program, evidence, _) {
+  evidence.fingerprint is none or evidence.fingerprint == program.fingerprint
+}
+
 // Recovers earlier register and memory values from a crash dump.
 type Command =
   | run(program: cli.File, Run)  // run a program until it crashes, and print the dump
@@ -77,6 +82,11 @@ fn run(source: cli.File, options: Run) {
 fn recover(source: cli.File, dump_file: cli.File) -> History {
   program = read_file(source, assembly.parse)
   evidence = read_file(dump_file, dump.parse)
+  if evidence.fingerprint is some(fingerprint) and fingerprint != program.fingerprint {
+    message = "{dump_file.path()} came from a different program than {source.path()}"
+    fail Failure { trouble: :bad_input, message }
+  }
+
   recovery.recover(program, evidence) catch e {
     fail Failure { trouble: :contradiction, message: listing.contradiction(program, e) }
   }

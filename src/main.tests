@@ -7,6 +7,7 @@ const meter: Str = embed "../examples/meter.asm"
 const meter_input: Str = embed "../examples/meter.in"
 
 const meter_dump = """
+  program 0xa53739a0
   crash bad_address at 8
   registers 0x0 0x11370 0x11170 0x11370 0x4 0x0 0x0 0x0 0x0 0x0 0x0 0x0 0x0 0x0 0x0 0x0
   memory 0x0100 0x0 0x0 0x0 0x18 0x0 0x7 0x0 0x0
@@ -91,6 +92,49 @@ test "a contradiction is reported with its step, and no history is shown" with s
     write_file("path.dump", meter_dump.replace("branch 2 0", "branch 99 0"))
     expect run_command("history meter.asm path.dump")
       == failure(1, "contradiction at step 0 (position 99): the path leaves the program")
+  })
+}
+
+const adds_five_dump = """
+  program 0x285a4ddc
+  crash trap at 2
+  registers 0x0 0x6 0x0 0x0 0x0 0x0 0x0 0x0 0x0 0x0 0x0 0x0 0x0 0x0 0x0 0x0
+  dropped 0
+  end
+
+  """
+
+test "a dump names its program, but one that doesn't still opens" with scenarios {
+  expected = """
+       step  line  instruction               effect
+          0     2  in r1                     r1 = 00000001
+          1     3  add r1, r1, 5             r1 = 00000006
+          2     4  trap                      crash: trap
+
+    """
+  with_tool(() => {
+    write_file("p.asm", "; adds five\nstart:\n  in r1\n  add  r1, r1, 5   ; the sum\n\n  trap\n")
+    write_file("p.in", "1\n")
+    expect run_command("run p.asm --input p.in") == CommandResult { stdout: adds_five_dump }
+
+    write_file("p.asm", "start:\nin r1\nadd r1, r1, 5\ntrap\n")
+    for text in [adds_five_dump, adds_five_dump.trim_prefix("program 0x285a4ddc\n")] {
+      write_file("p.dump", text)
+      expect run_command("history p.asm p.dump") == CommandResult { stdout: expected }
+    }
+  })
+}
+
+test "a program's data is part of its fingerprint" with scenarios {
+  source = "limit: data 0x100 5\nload r1, [limit]\nstore [limit], 0\nmov r1, 0\ntrap\n"
+  with_tool(() => {
+    write_file("p.asm", source)
+    text = run_command("run p.asm").stdout
+    expect text.starts_with("program 0x5382aef8\n")
+    write_file("p.dump", text)
+    write_file("p.asm", source.replace("0x100 5", "0x100 6"))
+    expect run_command("step p.asm p.dump", input: "goto 0\n")
+      == failure(2, "p.dump came from a different program than p.asm")
   })
 }
 
