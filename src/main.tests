@@ -95,6 +95,28 @@ test "a contradiction is reported with its step, and no history is shown" with s
   })
 }
 
+// The dump of a trap that left every register and word at 0.
+fn empty_dump(fingerprint: Str, position: Int) -> Text {
+  "program {fingerprint}\ncrash trap at {position}\nregisters{" 0x0".repeat(16)}\ndropped 0\nend\n"
+}
+
+test "a store that left no trace is reported, unless a later one may have hidden it"
+    with scenarios {
+  stray_store = "in r1\nand r1, r1, 3\nstore [0x100 + r1], 7\n"
+  report = "contradiction at step 2 (line 3: store [0x100 + r1], 7): this stored 00000007 at "
+    + "0000010[00__], but no word of the dump there fits, and no later store could have changed one"
+  with_tool(() => {
+    write_file("p.asm", "{stray_store}mov r1, 0\ntrap\n")
+    write_file("p.dump", empty_dump("0xfd72e832", 4))
+    expect run_command("history p.asm p.dump") == failure(1, report)
+
+    write_file("p.asm", "{stray_store}store [0x102], 0\nmov r1, 0\ntrap\n")
+    write_file("p.dump", empty_dump("0x1d9d153c", 5))
+    expect run_command("history p.asm p.dump --last 1")
+      == CommandResult { stdout: "{heading}      5     6  trap                      crash: trap\n" }
+  })
+}
+
 const adds_five_dump = """
   program 0x285a4ddc
   crash trap at 2
