@@ -1,11 +1,12 @@
 // Tells one lie in the dump of a random crash, with any input and any length of log, and checks
 // what's reported.
 import random { Rng }
+import ./bits { Bits }
 import ./dump { Branch, Dump }
 import ./machine { Cause, Comparison }
 import ./path { Contradiction }
 import ./recovery { History, recover }
-import ./samples { Crash, Kind, RealStep, random_word }
+import ./samples { Crash, Kind, RealStep, random_word, read_partly }
 
 // A crash with one more instruction, at a random place. `steps` are the logged steps that ran it.
 data Planted { crash: Crash, real: List<RealStep>, steps: List<Int> }
@@ -118,6 +119,80 @@ test "a branch with a false target is reported at its step" (seed: Int) {
     planted.expect_report(dump, step)
     index += 1
   }
+}
+
+// A store, with every address that it could have touched.
+data Stray { step: Int, addresses: List<u32>, word: Bits }
+
+// Several stores near one address, of which only some bits are known. The log doesn't reach the
+// start and nothing is loaded, so no other evidence bears on them.
+fn stray_stores(near: u32, edit rng: Rng) -> (Crash, List<Stray>) {
+  var lines = "", input = List<u32>(), strays = List<Stray>()
+  for _ in 0..rng.between(1, 5) {
+    real_offset = if rng.chance(0.7) { u32(rng.below(8)) } else { random_word(edit rng) }
+    real = [near + u32(rng.below(16)) -% real_offset, real_offset, u32(rng.below(4))]
+    known = real.map(word => samples.blur(word, edit rng))
+    for index, each in known { lines.add("{read_partly("r{index + 1}", each)}\n") }
+    input.extend(real)
+    sums = samples.words_of(known[0]).flat_map(a => samples.words_of(known[1]).map(b => a +% b))
+    addresses = Set.of(sums.filter(sum => 0x10 <= sum <= 0xffff)).keys()
+    strays.push(Stray { step: 1 + lines.count("\n"), addresses, word: known[2] })
+    lines.add("store [r1 + r2], r3\n")
+  }
+
+  wipe = "mov r0, 0\nmov r1, 0\nmov r2, 0\nmov r3, 0"
+  (samples.crash("jump a\na: jump b\nb: {lines}{wipe}\ntrap", input, log_size: 1), strays)
+}
+
+test "a store is reported just when it can't have gone anywhere" (seed: Int) {
+  var rng = random.new(seed)
+  (crash, strays) = stray_stores(each(u32(0x10), 0x3f8, 0x7ff8, 0xfff0), edit rng)
+  var dump = copy crash.dump
+  for stray in strays {
+    for address in stray.addresses {
+      dump.memory[address] = if rng.chance(0.1) { u32(rng.below(4)) } else { 0x1000 }
+    }
+  }
+
+  // A false word at a known address would be a contradiction of another kind.
+  for stray in strays {
+    if stray.addresses is [only] { dump.memory[only] = stray.word.smallest() }
+  }
+
+  lost = strays.last_where(stray => {
+    stray.addresses.all(address => {
+      not stray.word.allows(dump.memory[address])
+        and not strays.any(later => later.step > stray.step and later.addresses.has(address))
+    })
+  })
+
+  Planted { crash, real: crash.logged_steps(), steps: [] }.expect_report(dump, lost?.step)
+}
+
+test "a history never has a store that can't have gone anywhere" (seed: Int) {
+  crash = each(Kind.all).crash(seed)
+  real = crash.logged_steps()
+  erased = real[..real.size - 1].last_where(ran => ran.instruction is :store(_, _, _))?.address()
+  var dump = copy crash.dump
+  dump.memory[erased else return] = 0
+  history = recover(crash.program, dump) catch _ { return }
+  for step, ran in real[..real.size - 1] {
+    :store(_, _, word) = ran.instruction else continue
+    expect has_trace(history, dump, step, history.operand(word, step))
+  }
+}
+
+fn has_trace(history: History, dump: Dump, store: Int, word: Bits) -> Bool {
+  known = history.address(store) else panic("a store has an address")
+  for address in max(known.smallest(), 0x10)..=min(known.largest(), 0xffff) {
+    if not known.allows(address) or not samples.could_store(history, store, address) { continue }
+    if word.allows(dump.memory[address]) { return true }
+    for later in store + 1..history.crash_step() {
+      if samples.could_store(history, later, address) { return true }
+    }
+  }
+
+  false
 }
 
 type Lie = register | word | lost_branch | extra_branch | swapped_branches | target | cause | place

@@ -1,5 +1,5 @@
 import random
-import ./samples
+import ./samples { read_partly }
 
 fn history_of(source: Str, input: [u32] = [], log_size: Size = 4096) -> History {
   crash = samples.crash(source, input, log_size)
@@ -121,11 +121,6 @@ test "a store to an unknown address casts doubt on just the words that it could 
 test "a store to a table casts no doubt on a word below the table" {
   table_store = "and r2, r1, 0xff\nstore [0x40 + r2], r1\nmov r2, 0"
   expect recovered_input("store [0x20], r1\n{table_store}", 0) == "00000000"
-}
-
-// Leaves a register with just these bits known.
-fn read_partly(register: Str, known: Bits) -> Text {
-  "in r0\nand r0, r0, {known.largest()}\nor {register}, r0, {known.smallest()}"
 }
 
 test "a store is suspected at each sum of its base and its offset, and nowhere else" (seed: Int) {

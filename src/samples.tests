@@ -281,6 +281,11 @@ pub fn blur(word: u32, edit rng: Rng) -> Bits {
   bits.partly(word, ~forgotten)
 }
 
+// Lines that leave a register with just these bits of the next input known. They also use r0.
+pub fn read_partly(register: Str, known: Bits) -> Text {
+  "in r0\nand r0, r0, {known.largest()}\nor {register}, r0, {known.smallest()}"
+}
+
 // Lists every word that fits.
 pub fn words_of(value: Bits) -> List<u32> {
   var words: List<u32> = [value.ones]
