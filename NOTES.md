@@ -9,9 +9,6 @@
   address? It is today. So an index that's only known to be below 10 casts doubt on sixteen words.
   No false bit comes of that, but more may be left blank. Narrowing it would take ranges as well as
   masks.
-- How far must rule 4 go? Some false dumps pass unnoticed, and get a history. A store of 7 to one of
-  four words is accepted even if the dump has 0 in all four, since a word needs a store to explain
-  it, but a store needs no word to show for it.
 - Should rule 5 go further? A load from a table by an unknown index learns nothing from the table,
   and `mov r2, r1` followed by `add r3, r1, r2` isn't undone, since the operands aren't seen as one.
 - Should a label alone on the line above `data` be that row's address? Today it's the position of the
@@ -27,12 +24,18 @@
 5. A value isn't left blank when undoing an addition, following a copy or learning from a
    comparison would give it. A copy through memory counts once its address is known.
 6. I'm never shown a history when the dump's fingerprint isn't that of the program I gave.
+7. A store to an unknown address that can't have gone anywhere is always reported, at its own step.
+   That's when, at every address that it could have touched, the dump's word conflicts with the
+   known bits of what was stored, and no later store could have touched that address.
 
 ## Other rules
 - Step 0 is the oldest branch in the log, or the run's first instruction if none was dropped. The
   last step is the crash.
 - Only the first contradiction is reported. Its step is where the evidence met, which needn't be
   where it went wrong.
+- Rule 7 is checked once all else has been learned, so any other contradiction comes first. Of
+  several such stores, the one nearest the crash is reported.
+- A store that didn't crash can't have touched an address below 0x10, whatever its known bits allow.
 - A word of the dump that nothing explains is reported at the last step known to use its address,
   or else at the crash.
 - `step` refuses a move past either end. After a mistaken command it carries on at a terminal, but

@@ -94,11 +94,13 @@ is two masks, of its known zeros and known ones (`bits`). `inference` applies a 
 direction, and `recovery` queues just the steps that mention a value that changed (`worklist`).
 `memory` has one rule: a read saw what its address last held, or what a store to an unknown address
 put there since (`doubts`). The read keeps the bits that all its sources agree on, and if only one
-source fits, that source learns from the read.
+source fits, that source learns from the read. Last, a store to an unknown address is a contradiction
+if, at every address that it could have touched, the dump's word conflicts with what was stored and no
+later store could have touched that address.
 
 Some values that a search could settle stay blank. Only single bits are tracked, and not ranges or
 relations such as x = y + 1, and a load learns from memory only once its whole address is known. So
-a false dump may also go unnoticed, and a store casts doubt on every address that the known bits of
+a subtler false dump may pass, and a store casts doubt on every address that the known bits of
 its base and its offset could add up to.
 
 Time goes by steps, so a long loop costs more for each branch. A log of 4,096 branches (40,000 steps)
@@ -128,6 +130,9 @@ its own program:
   sum (`Reach.new`, `arithmetic.can_add_up`).
 - A read allows for every store in doubt whose reach and word fit it. If none fits, it keeps all
   that's known of the word (`Memory.explain`, `Doubts.latest`).
+- The search for a store that can't have gone anywhere finds the last one, if there's any
+  (`Memory.lost_store`). It goes by what was noted of each store. That those notes have all the bits
+  that are known, and that the store is then reported, is only tested.
 - The rule for addition gives any one of a sum's three words from the other two.
 
 **Where the proofs stop:**
@@ -139,7 +144,7 @@ its own program:
   what the machine computes, and are only tested.
 - That the emulator reads its input in order, halts only when it should, and keeps as many branches
   as it's asked to is only tested.
-- They hardly say how much is recovered, and don't say that a false dump is noticed.
+- They hardly say how much is recovered, or which false dumps are noticed.
 
 **Only tested,** mostly on random programs, which also use both ends of memory:
 - That the rules learn enough, and that a store's doubt is as narrow as its known bits allow. The
@@ -148,7 +153,8 @@ its own program:
   nothing is blank.
 - That a contradiction is reported with its step. With any log and input, a false register, word,
   branch outcome or branch target is planted where the step to report is known. With the whole log
-  and no input, every lie that's tried is caught.
+  and no input, every lie that's tried is caught. A store that can't have gone anywhere is compared
+  with trying every sum of its base and its offset.
 - What `history` and `step` print, from a dump that `run` printed, and exactly where `last` stops.
   These are compared with the emulator.
 - How programs, dumps and commands are read, and how mistakes in them are refused.

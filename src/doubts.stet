@@ -5,6 +5,7 @@ part doubts_proofs
 import ./arithmetic { Equation }
 import ./bits { Bits, impossible }
 import ./flow { Place }
+import ./machine { memory_size }
 import ./path { Step }
 import ./values { Values }
 
@@ -49,11 +50,19 @@ fn reaches_page(base: Bits, offset: Bits, address: Bits, page: Int) -> Bool {
   }
 
   answer = address.both(bits.partly(u32(page) << page_shift, page_mask))
-  known = Equation { left: base, right: offset, answer }
   prove every sum: u32 {
     if page_of(sum) == page and address.allows(sum) { answer.allows(sum) }
   }
 
+  has_sum_in(base, offset, answer)
+}
+
+fn has_sum_in(base: Bits, offset: Bits, answer: Bits) -> Bool {
+  claim every sum: u32 {
+    if answer.allows(sum) and arithmetic.can_add_up(base, offset, sum) { result }
+  }
+
+  known = Equation { left: base, right: offset, answer }
   proof sums_have_solutions(known)
   answer.is_possible() and arithmetic.add(known).is_possible()
 }
@@ -70,6 +79,48 @@ pub fn Reach.has(self, address: u32) -> Bool {
   ((@pages >> page_of(address)) & 1) == 1
     and @address.allows(address)
     and arithmetic.can_add_up(@base, @offset, address)
+}
+
+// The lowest address in reach, from `start` to the end of memory.
+pub fn Reach.first_from(self, start: u32) -> u32? {
+  claim if result is some(found) { start <= found < memory_size and @has(found) }
+  claim every address: u32 {
+    if start <= address < (result else memory_size) { not @has(address) }
+  }
+
+  prove every address: u32 {
+    if @address.allows(address) { @address.smallest() <= address }
+  } by {
+    bits.limits_hold(@address, address)
+  }
+
+  var at = max(start, @address.smallest())
+  while at < memory_size {
+    invariant start <= at and every address: u32 {
+      if start <= address < at { not @has(address) }
+    }
+
+    if @has(at) { return at }
+    at = @end_of_gap(at) + 1
+  }
+
+  none
+}
+
+// The last address of the largest aligned block that starts at `start` and is out of reach.
+fn Reach.end_of_gap(self, start: u32) -> u32 {
+  claim result >= start and every address: u32 {
+    if start < address <= result { not @has(address) }
+  }
+
+  var free = (start -% 1) & ~start  // The bits that vary within the block.
+  while free > 0 and has_sum_in(@base, @offset, @address.both(bits.partly(start, ~free))) {
+    invariant (free & (free +% 1)) == 0 and (free & start) == 0
+
+    free >>= 1
+  }
+
+  start | free
 }
 
 fn Reach.either(self, other: Reach) -> Reach {

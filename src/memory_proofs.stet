@@ -67,6 +67,7 @@ spec fn Memory.fits_run(self) -> Bool {
 spec fn Memory.has_true_places(self) -> Bool {
   (every entry in @placed.entries() {
     @facts.has(Access { step: entry.key % (1 << 32), word: entry.value }, entry.key / (1 << 32))
+      and @placed_steps.has(entry.key % (1 << 32))
   })
     and every step, relation in @facts.relations {
       if @placed_steps.has(step) and relation is :load(place, _) | :store(place, _) {
@@ -211,4 +212,63 @@ proof fn vaguer_doubts_matter(
   prove if found.word.either(seen.both(vague.word)) == found.word {
     found.word.either(seen.both(doubt.word)) == found.word
   } by bits
+}
+
+spec fn Memory.is_lost(self, step: Int) -> Bool {
+  @facts.relations.get(step) is some(:store(_, _))
+    and not @placed_steps.has(step)
+    and @leaves_no_trace(step)
+}
+
+// Whether at every address that the store could have touched, the dump's word conflicts with what
+// was stored, and no later store could have touched that address.
+spec fn Memory.leaves_no_trace(self, store: Int) -> Bool {
+  @doubts.entries().get(store) is some(doubt) and every address: u32 {
+    if 0x10 <= address <= 0xffff and doubt.reach.has(address) { @rules_out(doubt, store, address) }
+  }
+}
+
+spec fn Memory.rules_out(self, doubt: Doubt, store: Int, address: u32) -> Bool {
+  not doubt.word.allows(@final.get(address) else 0)
+    and every later in store + 1..@steps { not @could_touch(later, address) }
+}
+
+spec fn Memory.could_touch(self, step: Int, address: u32) -> Bool {
+  @is_placed_store(step, address)
+    or (@doubts.entries().get(step) is some(doubt) and doubt.reach.has(address))
+}
+
+spec fn Memory.is_placed_store(self, step: Int, address: u32) -> Bool {
+  @placed_steps.has(step) and @facts.stored(address, step) is not none
+}
+
+// Whether the set has the address of each placed store from this step on, and only addresses that a
+// store from this step on could have touched.
+spec fn Memory.tracks_stores(self, touched: BitSet, from: Int) -> Bool {
+  every address: u32 {
+    if touched.has(address) {
+      any step in from..@steps { @could_touch(step, address) }
+    } else {
+      every step in from..@steps { not @is_placed_store(step, address) }
+    }
+  }
+}
+
+// A real store's word is still in the dump, unless a later store went to the same address.
+proof fn real_stores_leave_a_trace(memory: Memory, store: Int, values: Values) {
+  require memory.is_ready(values)
+  require every relation in memory.facts.relations { relation.holds(values.truth) }
+  claim not memory.is_lost(store)
+
+  facts = memory.facts
+  some(:store(place, _)) = facts.relations.get(store) else return
+  address = facts.truth.of(place.address)
+  reads_are_true(memory, store)
+  step_is_tracked(facts, store)
+  unfold memory.has_noted(store)
+  words_come_from_stores(facts, address, store + 1, memory.steps)
+  if facts.last_store(address, store + 1, memory.steps) is some(later) {
+    unfold memory.has_noted(later)
+    prove memory.could_touch(later, address)
+  }
 }

@@ -65,6 +65,7 @@ pub fn recover(take program: Program, dump: Dump, run: ProofOnly<Run> = any_run(
   var history = History { program, visits, flow: relations, values: known, memory }
   history.learn_registers(dump)
   history.settle()
+  history.account_for_stores()
   history
 }
 
@@ -212,6 +213,24 @@ fn History.settle_next_read(edit self) -> Bool {
   @memory.settle_next(@flow.relations, edit @values) catch e {
     fail @contradiction(e.step, e.reason)
   }
+}
+
+fn History.account_for_stores(self) {
+  claim if @is_true() { succeeds }
+
+  prove every step, relation in @flow.relations {
+    if @is_true() { relation.holds(@values.truth) }
+  } by {
+    step_is_described(self, step)
+  }
+
+  step = @memory.lost_store(@flow.relations, @values) else return
+  :store(place, word) = @flow.relations[step] else panic("only a store can be lost")
+  stored = "this stored {@values.of(word)} at {@values.of(place.address)}"
+  fail @contradiction(
+    step,
+    "{stored}, but no word of the dump there fits, and no later store could have changed one",
+  )
 }
 
 fn History.contradiction(self, step: Step, reason: Str) -> Contradiction {

@@ -291,3 +291,10 @@ test "a plain sweep of every step finds nothing that the worklist missed" (seed:
     expect_settled_read(history, crash.dump, address, history.visits.size, final)
   }
 }
+
+test "a store can't have gone below 0x10, though its known bits allow it" {
+  source = "in r1\nand r1, r1, 0x30\nstore [r1], 0\nmov r1, 0\ntrap"
+  var crash = samples.crash("jump a\na: jump b\nb: {source}", [0x20], log_size: 1)
+  for address in [0x10, 0x20, 0x30] { crash.dump.memory[address] = 1 }
+  expect report_on(crash).starts_with("3: this stored 00000000 at 000000[00__]0, but")
+}
