@@ -53,6 +53,16 @@ test "a file that can't be used is named" with scenarios {
   })
 }
 
+test "every command refuses a label that's alone above a row of data" with scenarios {
+  problem = "the label 'limit' is alone above a row of data, so put it on the line that it names"
+  with_tool(() => {
+    write_file("p.asm", "limit:\n; the most that's allowed\ndata 0x100 5\nload r1, [limit]\ntrap\n")
+    for command in ["run p.asm", "history p.asm meter.dump", "step p.asm meter.dump"] {
+      expect run_command(command) == failure(2, "p.asm:1: {problem}")
+    }
+  })
+}
+
 test "history lists the steps, and finds the input that did the damage" with scenarios {
   expected = """
        step  line  instruction               effect
