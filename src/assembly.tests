@@ -49,3 +49,41 @@ test "a mistake is reported with its line" {
 
   expect parse("row: data 0x10 1\n{line}") fails syntax.InvalidLine { line_number: 2, .. }
 }
+
+type Shape = blank | comment | label | instruction | labelled_instruction | row | labelled_row
+
+fn Shape.line(self, index: Int) -> Text {
+  match self {
+    :blank => " "
+    :comment => "; data 0x10 1"
+    :label => "at{index}: ; data"
+    :instruction => "trap"
+    :labelled_instruction => "at{index}: trap"
+    :row => "data {0x100 + index} 1"
+    :labelled_row => "at{index}: data {0x100 + index} 1"
+  }
+}
+
+test "a label names what comes next, or else is refused at its own line" {
+  shapes = List.filled_by(4, _ => each(Shape.all))
+  var source = "", uses = "", meanings = List<u32>(), stranded = List<Int>()
+  for index, shape in shapes {
+    source.add("{shape.line(index)}\n")
+    if shape is not :label | :labelled_instruction | :labelled_row { continue }
+    next = shapes[index + 1..].first_where(later => later is not :blank | :comment)
+    if shape is :label and next is some(:row | :labelled_row) { stranded.push(index + 1) }
+    position = shapes[..index].count(earlier => earlier is :instruction | :labelled_instruction)
+    meanings.push(u32(if shape is :labelled_row { 0x100 + index } else { position }))
+    uses.add("mov r1, at{index}\n")
+  }
+
+  program = parse(source + uses) catch e {
+    expect e.line_number == stranded.first() and e.problem.contains("on the line that it names")
+    return
+  }
+
+  expect stranded.is_empty()
+  for index, statement in program.code.last_items(meanings.size) {
+    expect statement.instruction == :move(1, :constant(meanings[index]))
+  }
+}
