@@ -11,8 +11,6 @@
   masks.
 - Should rule 5 go further? A load from a table by an unknown index learns nothing from the table,
   and `mov r2, r1` followed by `add r3, r1, r2` isn't undone, since the operands aren't seen as one.
-- Should a label alone on the line above `data` be that row's address? Today it's the position of the
-  next instruction, with no warning.
 
 ## Rules that must always hold
 1. Every bit that I'm shown as known is what the machine really held.

@@ -55,6 +55,8 @@ start at 0, apart from the program's data. Code is kept apart from memory, and a
 *position* is its index, from 0. Running off the end halts.
 
 A line may begin with `label:`, and `;` begins a comment. A and B are registers, numbers or labels.
+A label that's alone on its line names the next instruction. It's refused if the next line, skipping
+blanks and comments, is a `data` row, since it could be meant for either.
 
 | Line | Meaning |
 |-|-|

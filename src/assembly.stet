@@ -1,7 +1,7 @@
 // Reads a program from its source text.
 import crc
 import ./machine { Comparison, Instruction, Operand, Operation, Position, Program, Statement }
-import ./syntax { MemoryRows, Mistake, expected, register }
+import ./syntax { InvalidLine, MemoryRows, Mistake, expected, register }
 
 // A line holds an optional label, and then an instruction, a row of data or nothing.
 type Line { label: Str?, body: Body }
@@ -13,6 +13,7 @@ type Labels { by_name: Map<Text, Label> = Map() }
 
 pub fn parse(source: Str) -> Program {
   labels = find_labels(source)
+  refuse_stranded_label(source)
   var code = List<Statement>(), rows = MemoryRows()
   syntax.each_line(source, (line_number, line) => {
     match split_line(line).body {
@@ -64,6 +65,24 @@ fn find_labels(source: Str) -> Labels {
   })
 
   labels
+}
+
+// A label that's alone above a row could be meant for the row, or for the next instruction.
+fn refuse_stranded_label(source: Str) {
+  var alone: (Int, Text)? = none, stranded: (Int, Text)? = none
+  syntax.each_line(source, (line_number, text) => {
+    line = split_line(text)
+    if line.body is :row(_) and stranded is none { stranded = alone }
+    alone = if line.body is :empty and line.label is some(name) {
+      (line_number, name)
+    } else {
+      none
+    }
+  })
+
+  (line_number, name) = stranded else return
+  problem = "the label '{name}' is alone above a row of data, so put it on the line that it names"
+  fail InvalidLine { line_number, problem }
 }
 
 fn is_name(text: Str) -> Bool {

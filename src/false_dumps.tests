@@ -14,7 +14,10 @@ data Planted { crash: Crash, real: List<RealStep>, steps: List<Int> }
 fn plant(instruction: Str, kind: Kind, edit rng: Rng) -> Planted {
   sample = kind.crash(rng.below(1 << 32))
   var lines = sample.source.lines()
-  at = rng.below(lines.size)
+  var at = rng.below(lines.size)
+
+  // It may end in a label, which can't be alone above a row.
+  while lines[at].starts_with("data") { at += 1 }
   lines.insert(at, instruction)
   crash = samples.crash(lines.join("\n"), sample.input, sample.log_size)
   real = crash.logged_steps()
