@@ -65,3 +65,25 @@ seq 100000 > input
 "$PROGRAM" run tables.asm --input input --branches 100000 > dump
 printf 'goto 0\nmem 0x10 65520\n' | timeout 20 "$PROGRAM" step tables.asm dump > words
 [ "$(grep -c '@0000[0-3c-f]... = 00000000' words)" -eq 32752 ]
+
+# One field of a table of records is read, while the fields on each side of it are written. This
+# takes well under a second, unless each read is compared with every store.
+{
+  echo 'next:'
+  for _ in 1 2 3 4 5 6 7 8; do
+    cat <<'END'
+        in r1
+        and r1, r1, 0x7ffc
+        store [0x8000 + r1], r1
+        store [0x8003 + r1], r1
+        add r5, r5, 4
+        and r6, r5, 0x7ffc
+        load r2, [0x8001 + r6]
+END
+  done
+  printf 'add r7, r7, 1\nbltu r7, 5000, next\ntrap\n'
+} > records.asm
+seq 40000 > input
+"$PROGRAM" run records.asm --input input > dump
+timeout 5 "$PROGRAM" history records.asm dump > history
+[ "$(grep -c 'load.*r2 = 00000000 from' history)" -eq 32768 ]
