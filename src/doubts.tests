@@ -28,8 +28,10 @@ test "a search finds what a scan of every step does" (seed: Int) {
   }
 }
 
-fn store_to_table(start: u32, size: u32) -> Doubt {
-  index = bits.partly(0, ~(size - 1))
+fn store_to_table(start: u32, size: u32) -> Doubt { store_by_mask(start, size - 1) }
+
+fn store_by_mask(start: u32, mask: u32) -> Doubt {
+  index = bits.partly(0, ~mask)
   sum = arithmetic.add(Equation { left: bits.exactly(start), right: index, answer: bits.unknown })
   Doubt { reach: Reach(sum.left, sum.right, sum.answer), word: bits.unknown }
 }
@@ -53,4 +55,29 @@ test "a search skips the stores to distant tables, however they're mixed" (seed:
   })
 
   expect found is none and looks <= steps.bit_width()
+}
+
+test "a search skips the stores to a record's other fields, and to other tables" (seed: Int) {
+  var rng = random.new(seed), stores = List<Doubt>()
+  (start, size) = (u32(rng.between(0x4000, 0x8000)), u32(4) << rng.below(8))
+  records = 0x3fff & ~(size - 1)
+  field = u32(rng.below(size))
+  address = start + (u32(rng.below(0x4000)) & records) + field
+  for _ in 0..rng.between(2, 20) {
+    stores.push(store_by_mask(start + (field + u32(rng.between(1, size - 1))) % size, records))
+  }
+
+  // The same field of another table, and any word of a buffer.
+  if rng.chance(0.5) { stores.push(store_by_mask(start + 0x4400 + field, records)) }
+  if rng.chance(0.5) { stores.push(store_to_table(0x100, 0x1000)) }
+
+  steps = 2048
+  var doubts = Doubts(steps), looks = 0
+  for step in 0..steps { _ = doubts.set(step, rng.choice(stores)) }
+  found = doubts.latest(0, steps, doubt => {
+    looks += 1
+    doubt.could_put(bits.unknown, address)
+  })
+
+  expect found is none and looks <= steps / 32
 }
