@@ -106,9 +106,15 @@ a subtler false dump may pass, and a store casts doubt on every address that the
 its base and its offset could add up to.
 
 Time goes by steps, so a long loop costs more for each branch. A log of 4,096 branches (40,000 steps)
-typically takes 0.03 s, and one of 900,000 steps about 0.6 s and 135 MB. A read skips the stores to
-distant tables. But many stores in doubt that nearly fit many reads, by address or by word, take
-quadratic time: the worst that was tried took 0.5 s for 50,000 steps, and 15 s for 700,000.
+typically takes 0.03 s, and one of 900,000 steps about 0.3 s and 155 MB. A read skips the stores to
+other tables, and to the other fields of a table of records (`sieve`). Reading one field of 8,192
+records while others are written takes 0.2 s for 240,000 steps, and 1.2 s for 1,450,000.
+
+Two cases are known to be slow still, since each address that's read is compared with every store in doubt:
+- The stores can reach the address, and only their words rule them out, as when 0 and 3 are stored
+  by turns and a 1 is read. With 8,192 such addresses, 260,000 steps take 4.5 s.
+- The address is just outside a table that isn't aligned, in the same 1,024-word page as its start
+  or its end, and other tables are written too. With 1,024 such addresses, 300,000 steps take 2 s.
 
 ## What's proved and what's tested
 The claims are about a *run* of the machine, which src/runs.stet defines, along with what makes a

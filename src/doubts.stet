@@ -7,13 +7,8 @@ import ./bits { Bits, impossible }
 import ./flow { Place }
 import ./machine { memory_size }
 import ./path { Step }
+import ./sieve { Sieve, page_shift }
 import ./values { Values }
-
-// Memory is divided into 64 pages, so that a set of them fits in a u64.
-const page_shift = 10
-const page_mask: u32 = 63 << page_shift
-
-fn page_of(address: u32) -> Int { (address & page_mask) >> page_shift }
 
 // Where a store could have gone, or any of several. Stores to different tables have few known bits
 // in common, so it's `pages` that lets a search skip them.
@@ -27,34 +22,7 @@ pub fn Reach.new(base: Bits, offset: Bits, address: Bits) -> Reach {
     result.has(sum) == (address.allows(sum) and arithmetic.can_add_up(base, offset, sum))
   }
 
-  var pages: u64 = 0
-  for page in 0..64 {
-    invariant every sum: u32 {
-      if page_of(sum) < page and address.allows(sum) and arithmetic.can_add_up(base, offset, sum) {
-        has_bit(pages, page_of(sum))
-      }
-    }
-
-    if reaches_page(base, offset, address, page) { pages |= u64(1) << page }
-  }
-
-  Reach { base, offset, address, pages }
-}
-
-fn reaches_page(base: Bits, offset: Bits, address: Bits, page: Int) -> Bool {
-  require 0 <= page < 64
-  claim every sum: u32 {
-    if page_of(sum) == page and address.allows(sum) and arithmetic.can_add_up(base, offset, sum) {
-      result
-    }
-  }
-
-  answer = address.both(bits.partly(u32(page) << page_shift, page_mask))
-  prove every sum: u32 {
-    if page_of(sum) == page and address.allows(sum) { answer.allows(sum) }
-  }
-
-  has_sum_in(base, offset, answer)
+  Reach { base, offset, address, pages: sieve.digits(base, offset, address, page_shift) }
 }
 
 fn has_sum_in(base: Bits, offset: Bits, answer: Bits) -> Bool {
@@ -76,7 +44,7 @@ pub fn Reach.of(place: Place, values: Values) -> Reach {
 }
 
 pub fn Reach.has(self, address: u32) -> Bool {
-  ((@pages >> page_of(address)) & 1) == 1
+  ((@pages >> sieve.digit(address, page_shift)) & 1) == 1
     and @address.allows(address)
     and arithmetic.can_add_up(@base, @offset, address)
 }
@@ -167,10 +135,15 @@ pub spec fn Doubt.covers(self, other: Doubt) -> Bool {
 }
 
 // Level 0 has an entry for each step, and each level above it has one for each pair below.
-pub type Doubts { levels: List<List<Doubt>> }
+pub type Doubts { levels: List<List<Doubt>>, sieve: Sieve }
   claim every height in 1..@levels.size { @levels[height].size == @levels[height - 1].size / 2 }
   claim every height in 1..@levels.size {
     every at, entry in @levels[height] { covers_pair(entry, @levels[height - 1], at) }
+  }
+  claim every step, doubt in @entries() {
+    every address: u32 {
+      if doubt.reach.has(address) { @sieve.has(step, address) }
+    }
   }
 
 pub spec fn Doubts.entries(self) -> [Doubt] {
@@ -184,6 +157,7 @@ pub fn Doubts.new(steps: Size) -> Doubts {
   proof halving(steps)
   Doubts {
     levels: List.filled_by(steps.bit_width(), height => List.filled(steps >> height, no_doubt)),
+    sieve: Sieve(steps),
   }
 }
 
@@ -200,6 +174,7 @@ pub fn Doubts.set(edit self, step: Step, doubt: Doubt?) -> Bool {
 
   var at = step, entry = doubt else no_doubt
   if entry == @of(step) { return false }
+  @sieve.set(step, entry.reach.base, entry.reach.offset, entry.reach.address)
   for height in 0..@levels.size {
     // Only the entry at `at`, on this level, is out of date.
     invariant @levels.size == old @levels.size and at >= 0
@@ -232,9 +207,15 @@ pub fn Doubts.set(edit self, step: Step, doubt: Doubt?) -> Bool {
   true
 }
 
-// Finds the last store in `from..to` that matters. If `matters` is true of a store, it has to be
-// true of anything vaguer.
-pub fn Doubts.latest(self, from: Step, to: Step, matters: fn(Doubt) -> Bool) -> Step? {
+// Finds the last store in `from..to` that matters. If `matters` is true of a store, the store has
+// to reach the address, and it has to be true of anything vaguer.
+pub inline fn Doubts.latest(
+  self,
+  address: u32,
+  from: Step,
+  to: Step,
+  matters: fn(Doubt) -> Bool,
+) -> Step? {
   spec is_monotonic = every vague: Doubt {
     every doubt: Doubt {
       if vague.covers(doubt) and matters(doubt) { matters(vague) }
@@ -248,7 +229,9 @@ pub fn Doubts.latest(self, from: Step, to: Step, matters: fn(Doubt) -> Bool) -> 
   // No store is missed.
   claim if is_monotonic {
     every step, doubt in @entries() {
-      if from <= step < to and matters(doubt) { result is some(found) and step <= found }
+      if from <= step < to and doubt.reach.has(address) and matters(doubt) {
+        result is some(found) and step <= found
+      }
     }
   }
 
@@ -257,11 +240,11 @@ pub fn Doubts.latest(self, from: Step, to: Step, matters: fn(Doubt) -> Bool) -> 
     invariant height >= 0 and end >= 0 and end << height <= to
     invariant if is_monotonic {
       every step, doubt in @entries() {
-        if end << height <= step < to { not matters(doubt) }
+        if end << height <= step < to and doubt.reach.has(address) { not matters(doubt) }
       }
     }
 
-    if matters(@levels[height][end - 1]) {
+    if matters(@levels[height][end - 1]) and @passes_sieve(address, height, end - 1) {
       if height == 0 { return end - 1 }
       height -= 1
       end *= 2
@@ -277,4 +260,13 @@ pub fn Doubts.latest(self, from: Step, to: Step, matters: fn(Doubt) -> Bool) -> 
   }
 
   none
+}
+
+fn Doubts.passes_sieve(self, address: u32, height: Size, at: Size) -> Bool {
+  claim every step, doubt in @entries() {
+    if at << height <= step < (at + 1) << height and doubt.reach.has(address) { result }
+  }
+
+  // Lower entries have too few steps to be worth sifting, and higher ones too many.
+  height is not 5..=10 or @sieve.passes(address, at << height, (at + 1) << height)
 }

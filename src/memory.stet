@@ -221,7 +221,7 @@ fn Memory.has_trace(self, store: Step, edit touched: BitSet) -> Bool {
     }
 
     if doubt.word.allows(@final[address]) or not touched.add(address) { return true }
-    overwrite = @doubts.latest(store + 1, @steps, later => later.reach.has(address))
+    overwrite = @doubts.latest(address, store + 1, @steps, later => later.reach.has(address))
     if overwrite is not none { return true }
     start = address + 1
   }
@@ -268,7 +268,7 @@ fn Memory.seen_later(
     }
   }
 
-  overwrite = @doubts.latest(step, read_at, doubt => doubt.could_put(seen, address))
+  overwrite = @doubts.latest(address, step, read_at, doubt => doubt.could_put(seen, address))
   proof if is_true {
     reads_are_true(self, read_at)
     unplaced_stores_are_in_doubt(self, address, step, read_at, seen, values)
@@ -368,7 +368,7 @@ fn Memory.explain(
       vaguer_doubts_matter(found, vague, doubt, address, seen)
     }
 
-    store = @doubts.latest(previous?.step else 0, found.suspect else step, doubt => {
+    store = @doubts.latest(address, previous?.step else 0, found.suspect else step, doubt => {
       found.would_change(doubt, address, seen)
     }) else return found
 
