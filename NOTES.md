@@ -1,26 +1,18 @@
 # Notes
 
 ## Open questions about the spec
-- The spec leaves the machine to be invented. It has sixteen 32-bit registers and 65,536 words of
-  memory, and its log keeps only the branches that were taken, as a processor's does.
-- The spec doesn't say whether a history is still shown after a contradiction. It isn't, since
-  nothing says which piece of evidence is the false one, and so no bit could be trusted.
-- Is "could have touched", in rule 3, to be judged by the known bits of a store's base, offset and
-  address? It is today. So an index that's only known to be below 10 casts doubt on sixteen words.
-  No false bit comes of that, but more may be left blank. Narrowing it would take ranges as well as
-  masks.
-- Should rule 5 go further? A load from a table by an unknown index learns nothing from the table,
-  and `mov r2, r1` followed by `add r3, r1, r2` isn't undone, since the operands aren't seen as one.
+None.
 
 ## Rules that must always hold
 1. Every bit that I'm shown as known is what the machine really held.
 2. The steps that I'm shown are the ones that the machine really ran, in their order.
 3. A store to an unknown address casts doubt on all the memory that it could have touched, and on no
-   other memory.
+   other memory. "Could have touched" is judged by the known bits of its base, offset and address.
 4. Evidence that contradicts the dump is reported with its step, and an honest dump is never
    called a contradiction.
 5. A value isn't left blank when undoing an addition, following a copy or learning from a
-   comparison would give it. A copy through memory counts once its address is known.
+   comparison would give it. A copy through memory counts once its address is known. Recovery
+   doesn't see that a register and its copy are equal, or combine comparisons into a range.
 6. I'm never shown a history when the dump's fingerprint isn't that of the program I gave.
 7. A store to an unknown address that can't have gone anywhere is always reported, at its own step.
    That's when, at every address that it could have touched, the dump's word conflicts with the
