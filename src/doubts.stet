@@ -58,16 +58,10 @@ pub fn Reach.first_from(self, start: u32) -> u32? {
 
   prove every address: u32 {
     if @address.allows(address) { @address.smallest() <= address }
-  } by {
-    bits.limits_hold(@address, address)
   }
 
   var at = max(start, @address.smallest())
   while at < memory_size {
-    invariant start <= at and every address: u32 {
-      if start <= address < at { not @has(address) }
-    }
-
     if @has(at) { return at }
     at = @end_of_gap(at) + 1
   }

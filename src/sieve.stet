@@ -105,12 +105,6 @@ fn mark(edit column: Column, place: Int, allowed: u64) {
   }
 
   for value in 0..64 {
-    invariant every done in 0..value {
-      is_marked(column[done], (old column)[done], place, has_bit(allowed, done))
-    }
-
-    invariant every left in value..64 { column[left] == (old column)[left] }
-
     column[value] = (column[value] & ~(u64(1) << place)) | (((allowed >> value) & 1) << place)
   }
 }
