@@ -96,21 +96,21 @@ is two masks, of its known zeros and known ones (`bits`). `inference` applies a 
 direction, and `recovery` queues just the steps that mention a value that changed (`worklist`).
 `memory` has one rule: a read saw what its address last held, or what a store to an unknown address
 put there since (`doubts`). The read keeps the bits that all its sources agree on, and if only one
-source fits, that source learns from the read. Last, a store to an unknown address is a contradiction
-if, at every address that it could have touched, the dump's word conflicts with what was stored and no
-later store could have touched that address.
+source fits, that source learns from the read. Last, a store to an unknown address is a
+contradiction if, at every address that it could have touched, the dump's word conflicts with what
+was stored and no later store could have touched that address.
 
 Some values that a search could settle stay blank. Only single bits are tracked, and not ranges or
 relations such as x = y + 1, and a load learns from memory only once its whole address is known. So
-a subtler false dump may pass, and a store casts doubt on every address that the known bits of
-its base and its offset could add up to.
+a subtler false dump may pass, and a store casts doubt on every address that the known bits of its
+base and its offset could add up to.
 
 Time goes by steps, so a long loop costs more for each branch. A log of 4,096 branches (40,000 steps)
 typically takes 0.03 s, and one of 900,000 steps about 0.3 s and 155 MB. A read skips the stores to
 other tables, and to the other fields of a table of records (`sieve`). Reading one field of 8,192
 records while others are written takes 0.2 s for 240,000 steps, and 1.2 s for 1,450,000.
 
-Two cases are known to be slow still, since each address that's read is compared with every store in doubt:
+Two slow cases are known. In both, each address that's read is compared with every store in doubt.
 - The stores can reach the address, and only their words rule them out, as when 0 and 3 are stored
   by turns and a 1 is read. With 8,192 such addresses, 260,000 steps take 4.5 s.
 - The address is just outside a table that isn't aligned, in the same 1,024-word page as its start
@@ -137,7 +137,7 @@ its own program:
 - A store's *reach* has just the addresses that fit the known bits of its base, its offset and their
   sum (`Reach.new`, `arithmetic.can_add_up`).
 - A read allows for every store in doubt whose reach and word fit it. If none fits, it keeps all
-  that's known of the word (`Memory.explain`, `Doubts.latest`).
+  that's known of the word (`Memory.explain`, `Doubts.latest`, `Sieve.passes`).
 - The search for a store that can't have gone anywhere finds the last one, if there's any
   (`Memory.lost_store`). It goes by what was noted of each store. That those notes have all the bits
   that are known, and that the store is then reported, is only tested.
