@@ -17,6 +17,11 @@ None.
 7. A store to an unknown address that can't have gone anywhere is always reported, at its own step.
    That's when, at every address that it could have touched, the dump's word conflicts with the
    known bits of what was stored, and no later store could have touched that address.
+8. The address that the machine really used is never ruled out, by a search or by `where`. Rules 1
+   and 4 hold with a search too.
+9. A search never loses a bit that I'm shown without it.
+10. When a search ends, `where` at a searched step has nothing to add: every bit on which all its
+    candidates agree is already shown.
 
 ## Other rules
 - Step 0 is the oldest branch in the log, or the run's first instruction if none was dropped. The
@@ -31,6 +36,10 @@ None.
 - `step` refuses a move past either end. After a mistaken command it carries on at a terminal, but
   exits with 2 if its commands come from a file or a pipe.
 - `last ADDRESS` stops at every store that could have touched it, even if it wrote somewhere else.
+- A search sweeps from the crash backward, then forward, and so on. Of several steps with no
+  candidate left, the first that it meets is reported.
+- A supposed address also goes if it would leave some store nowhere to have gone (rule 7).
+- `--search` and `--last` are independent: a step may be searched and not listed, or the reverse.
 - A dump that's cut short, repeats a line that comes once, or gives a word twice is refused.
 - A dump's `program` line may come anywhere before `end`, and is read like its other words, so
   decimal or upper-case digits will do.
