@@ -6,9 +6,11 @@ import ./assembly
 import ./dump
 import ./emulator { Emulator }
 import ./listing
+import ./machine { Program }
+import ./path { Contradiction }
 import ./recovery { History }
 import ./stepper { Stepper }
-import ./syntax { InvalidLine }
+import ./syntax { InvalidLine, Mistake }
 
 // No history is made, and no contradiction is looked for, if the dump names another program.
 claim before recovery.recover(program, evidence, _) {
@@ -87,9 +89,11 @@ fn recover(source: cli.File, dump_file: cli.File) -> History {
     fail Failure { trouble: :bad_input, message }
   }
 
-  recovery.recover(program, evidence) catch e {
-    fail Failure { trouble: :contradiction, message: listing.contradiction(program, e) }
-  }
+  recovery.recover(program, evidence) catch e { fail contradiction(program, e) }
+}
+
+fn contradiction(program: Program, found: Contradiction) -> Failure {
+  Failure { trouble: :contradiction, message: listing.contradiction(program, found) }
 }
 
 fn list(history: History, options: Listing) {
@@ -110,9 +114,14 @@ fn step_through(take history: History) {
     line = commands.read_line() catch e { fail Failure { trouble: :bad_input, message: "{e}" } }
     command = line else return
     reply = stepper.obey(command.utf8_lossy()) catch e {
+      problem = match e {
+        Mistake(mistake) => mistake.problem
+        Contradiction(found) => fail contradiction(stepper.history.program, found)
+      }
+
       // A script's later commands would be answered for the wrong step.
-      if not is_typed { fail Failure { trouble: :bad_input, message: e.problem } }
-      io.print_error(e.problem)
+      if not is_typed { fail Failure { trouble: :bad_input, message: problem } }
+      io.print_error(problem)
       continue
     }
 

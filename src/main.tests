@@ -392,3 +392,53 @@ test "comments and spacing don't make a program different" (seed: Int, kind: Kin
     expect run_command("history b.asm a.dump").exit_code == 0
   })
 }
+
+test "where shows the candidates that fit, as they were at the step" with scenarios {
+  source = "data 0x100 1 7 2 3 4 5 7 6\nin r1\nand r1, r1, 7\nload r1, [0x100 + r1]\n"
+    + "store [0x101], 0\nstore [0x102], 7\ntrap"
+  expected = """
+       step  line  instruction               effect
+          5     7  trap                      crash: trap
+          2     4  load r1, [0x100 + r1]     r1 = 00000007 from @0000010[0___]
+      candidates: 2
+      @00000101 = 00000007
+      @00000106 = 00000007
+
+    """
+  with_dump_of(samples.crash(source, [1]), () => {
+    expect run_command("step a.asm a.dump", input: "goto 2\nwhere\n")
+      == CommandResult { stdout: expected }
+  })
+}
+
+// The dump says that a 5 was loaded, from a table that has none.
+fn with_false_load(scene: fn()) {
+  with_tool(() => {
+    write_file("p.asm", "data 0x100 1 2 3 4\nin r1\nand r1, r1, 3\nload r1, [0x100 + r1]\ntrap\n")
+    write_file("p.in", "0")
+    honest = run_command("run p.asm --input p.in").stdout
+    write_file("p.dump", honest.replace("registers 0x0 0x1", "registers 0x0 0x5"))
+    scene()
+  })
+}
+
+const false_load_report = "contradiction at step 2 (line 4: load r1, [0x100 + r1]): this read "
+  + "00000005 from 0000010[00__], but every address that it could have used is ruled out"
+
+test "where with no candidate left stops a script, and a person too" with scenarios {
+  stdout = """
+       step  line  instruction               effect
+          3     5  trap                      crash: trap
+          2     4  load r1, [0x100 + r1]     r1 = 00000005 from @0000010[00__]
+
+    """
+  with_false_load(() => {
+    expect run_command("step p.asm p.dump", input: "back\nwhere\nregs\n")
+      == CommandResult { ..failure(1, false_load_report), stdout }
+
+    person = start_command("step p.asm p.dump", has_terminal: true)
+    person.type_text("back\rwhere\rregs\rquit\r")
+    expect person.wait_for_exit(1m) == 1
+    expect not person.stdout().contains("r15 =")
+  })
+}

@@ -21,7 +21,7 @@ import ./worklist { Worklist }
 pub type Memory {
   steps: Size,
   initial: List<u32>?,  // This is only known if the path reaches the start of the run.
-  final: List<u32>,
+  pub readonly final: List<u32>,
   placed: SortedMap<u64, Value> = SortedMap(),  // Each placed access's word, by `key`.
   placed_steps: BitSet = BitSet(),
   doubts: Doubts,

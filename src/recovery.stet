@@ -21,6 +21,9 @@ pub type History {
   memory: Memory,
 }
 
+// What's known of a load or a store that didn't crash.
+pub data Transfer { is_load: Bool, reach: Reach, address: Bits, word: Bits }
+
 // Whether these are the run's steps, and all that's known of them is right. The claims on the
 // methods below say what follows from that.
 pub spec fn History.is_true_of(self, run: Run) -> Bool { @run() == run and @is_true() }
@@ -100,6 +103,9 @@ pub fn History.word(self, address: u32, step: Step) -> Bits {
   @memory.word(address, step, @flow.relations, @values)
 }
 
+// What the dump has at the address.
+pub fn History.final_word(self, address: u32) -> u32 { @memory.final[address] }
+
 // The address that the step used, or crashed on.
 pub fn History.address(self, step: Step) -> Bits? {
   spec state = @run().state(step)
@@ -116,6 +122,17 @@ pub fn History.address(self, step: Step) -> Bits? {
   match @flow.relations[step] {
     :load(place, _) | :store(place, _) | :fault(place) => @values.of(place.address)
     else => none
+  }
+}
+
+pub fn History.transfer(self, step: Step) -> Transfer? {
+  relation = @flow.relations[step]
+  (:load(place, word) | :store(place, word)) = relation else return none
+  Transfer {
+    is_load: relation is :load(_, _),
+    reach: Reach.of(place, @values),
+    address: @values.of(place.address),
+    word: @values.of(word),
   }
 }
 
@@ -233,7 +250,7 @@ fn History.account_for_stores(self) {
   )
 }
 
-fn History.contradiction(self, step: Step, reason: Str) -> Contradiction {
+pub fn History.contradiction(self, step: Step, reason: Str) -> Contradiction {
   Contradiction { step, position: @visits[step].position, reason }
 }
 

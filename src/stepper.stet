@@ -3,9 +3,11 @@ import ./listing
 import ./machine { register_count }
 import ./path { Step }
 import ./recovery { History }
+import ./search
 import ./syntax { Mistake, expected }
 
 const registers_per_line = 4
+const candidates_shown = 16
 
 const help = """
   b, back [N]      go back one step, or N
@@ -14,11 +16,12 @@ const help = """
   l, last PLACE    go back to the last step that may have written a register or an address
   r, regs          show the registers, as they were before this step ran
   m, mem ADDR [N]  show one word of memory, or N, as they were before this step ran
+  w, where         show the addresses that this load or store could have used
   q, quit
 
   """
 
-pub type Stepper { history: History, cursor: Step }
+pub type Stepper { pub readonly history: History, cursor: Step }
 
 pub fn Stepper.new(take history: History) -> Stepper {
   cursor = history.crash_step()
@@ -27,7 +30,7 @@ pub fn Stepper.new(take history: History) -> Stepper {
 
 pub fn Stepper.current_line(self) -> Text { listing.step_line(@history, @cursor) }
 
-// Returns what to print, or none to quit.
+// Returns what to print, or none to quit. Fails with a Mistake, or a Contradiction that it finds.
 pub fn Stepper.obey(edit self, command: Str) -> Text? {
   words = command.words().list()
   match words {
@@ -41,6 +44,7 @@ pub fn Stepper.obey(edit self, command: Str) -> Text? {
     ["r" | "regs"] => @registers()
     ["m" | "mem", address] => @words(syntax.address(address), 1)
     ["m" | "mem", address, count] => @words(syntax.address(address), syntax.count(count))
+    ["w" | "where"] => @candidates()
     ["h" | "help"] => help
     ["q" | "quit"] => none
     else => fail expected("a command, such as help", command)
@@ -82,9 +86,21 @@ fn Stepper.words(self, start: u32, count: Size) -> Text {
   end = Int(start) + count
   if end > machine.memory_size { fail Mistake { problem: "that runs past the end of memory" } }
   var text = ""
-  for address in start..u32(end) {
-    text.add("  @{address.hex(8)} = {@history.word(address, @cursor)}\n")
+  for address in start..u32(end) { text.add(@word_line(address)) }
+  text
+}
+
+fn Stepper.candidates(self) -> Text {
+  if @history.transfer(@cursor) is none {
+    fail Mistake { problem: "where needs a load or a store that didn't crash" }
   }
 
+  addresses = search.candidates(@history, @cursor)
+  var text = "  candidates: {addresses.size}\n"
+  for address in addresses.first_items(candidates_shown) { text.add(@word_line(address)) }
   text
+}
+
+fn Stepper.word_line(self, address: u32) -> Text {
+  "  @{address.hex(8)} = {@history.word(address, @cursor)}\n"
 }

@@ -82,3 +82,15 @@ test "last stops at each store that may have written an address, and never passe
     expect stop is none
   }
 }
+
+test "where is a mistake at the crash, and at a step that's neither a load nor a store" {
+  crash = samples.crash("mov r1, 1\n{each("load r2, [r1]", "store [r1], 7")}")
+  var stepper = Stepper(recovery.recover(crash.program, crash.dump))
+  _ = stepper.obey("goto {each(0, 1)}")
+  expect stepper.obey("where") fails Mistake { .. }
+}
+
+test "help lists where" {
+  var stepper = at_crash()
+  expect stepper.obey("help")?.contains("w, where") == true
+}
