@@ -8,6 +8,7 @@ import ./flow { Place }
 import ./machine { memory_size }
 import ./path { Step }
 import ./sieve { Sieve, page_shift }
+import ./trail { Trail }
 import ./values { Values }
 
 // Where a store could have gone, or any of several. Stores to different tables have few known bits
@@ -129,7 +130,7 @@ pub spec fn Doubt.covers(self, other: Doubt) -> Bool {
 }
 
 // Level 0 has an entry for each step, and each level above it has one for each pair below.
-pub type Doubts { levels: List<List<Doubt>>, sieve: Sieve }
+pub type Doubts { levels: List<List<Doubt>>, sieve: Sieve, trail: Trail<Doubt> = Trail {} }
   claim every height in 1..@levels.size { @levels[height].size == @levels[height - 1].size / 2 }
   claim every height in 1..@levels.size {
     every at, entry in @levels[height] { covers_pair(entry, @levels[height - 1], at) }
@@ -168,6 +169,7 @@ pub fn Doubts.set(edit self, step: Step, doubt: Doubt?) -> Bool {
 
   var at = step, entry = doubt else no_doubt
   if entry == @of(step) { return false }
+  @trail.note(step, @of(step))
   @sieve.set(step, entry.reach.base, entry.reach.offset, entry.reach.address)
   for height in 0..@levels.size {
     // Only the entry at `at`, on this level, is out of date.
@@ -199,6 +201,14 @@ pub fn Doubts.set(edit self, step: Step, doubt: Doubt?) -> Bool {
   }
 
   true
+}
+
+pub fn Doubts.mark(edit self) { @trail = Trail { is_open: true } }
+
+// Undoes every `set` since the mark.
+pub fn Doubts.take_back(edit self) {
+  noted = replace(edit @trail, Trail {})
+  for change in reverse noted.changes { _ = @set(change.at, change.was) }
 }
 
 // Finds the last store in `from..to` that matters. If `matters` is true of a store, the store has

@@ -442,3 +442,26 @@ test "where with no candidate left stops a script, and a person too" with scenar
     expect not person.stdout().contains("r15 =")
   })
 }
+
+test "where supposes each of 256 candidates, but not of 257" with scenarios {
+  source = "data 0x300 0{" 9".repeat(255)}\n"
+    + "in r1\nand r1, r1, 0xff\nrem r2, r1, 101\nload r1, [0x200 + r1]\n"
+    + "in r3\nand r3, r3, 0x1ff\nrem r4, r3, 101\nload r3, [0x200 + r3]\ntrap"
+  var expected: Text = """
+       step  line  instruction               effect
+          8    10  trap                      crash: trap
+          3     5  load r1, [0x200 + r1]     r1 = 00000000 from @000002__
+      candidates: 2
+      @0000023c = 00000000
+      @000002a1 = 00000000
+          3     5  load r1, [0x200 + r1]     r1 = 00000000 from @000002__
+          7     9  load r3, [0x200 + r3]     r3 = 00000000 from @00000[001_]__
+      candidates: 257
+
+    """
+  for address in 0x200..0x210 { expected.add("  @{address.hex(8)} = 00000000\n") }
+  with_dump_of(samples.crash(source, [60, 60]), () => {
+    expect run_command("step a.asm a.dump", input: "goto 3\nwhere\ngoto 3\ngoto 7\nwhere\n")
+      == CommandResult { stdout: expected }
+  })
+}

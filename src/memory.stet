@@ -32,6 +32,11 @@ pub type Memory {
   // For each unplaced store, the reads whose conclusions it held back.
   watchers: Map<Step, List<Size>> = Map(),
 
+  // While there's a mark, these have the keys that were placed since, and the watchers from before.
+  is_marked: Bool = false,
+  newly_placed: List<u64> = [],
+  older_watchers: Map<Step, List<Size>> = Map(),
+
   pub readonly facts: ProofOnly<Facts>,
 }
   claim @placed.is_valid()
@@ -121,15 +126,49 @@ pub fn Memory.update(edit self, step: Step, relation: Relation, values: Values) 
       Doubt { reach: Reach.of(place, values), word: values.of(word) }
     }
 
-    if @doubts.set(step, doubt) and @watchers.swap_remove(step) is some(reads) {
-      for read in reads { @pending_reads.add(read) }
-    }
+    if @doubts.set(step, doubt) { @wake_watchers(step) }
   }
 
   exact = address.word() else return
-  if @placed_steps.add(step) { _ = @placed.put(key(exact, step), word) }
+  if @placed_steps.add(step) {
+    _ = @placed.put(key(exact, step), word)
+    if @is_marked { @newly_placed.push(key(exact, step)) }
+  }
+
   if relation is :load(_, _) { @pending_reads.add(step) }
   @pending_reads.add(@first_access(exact, step + 1)?.step else (@steps + exact))
+}
+
+fn Memory.wake_watchers(edit self, store: Step) {
+  if @watchers.swap_remove(store) is some(reads) {
+    for read in reads { @pending_reads.add(read) }
+  }
+
+  if @older_watchers.get(store) is some(reads) {
+    for read in reads { @pending_reads.add(read) }
+  }
+}
+
+// No read may be left to settle.
+pub fn Memory.mark(edit self) {
+  @is_marked = true
+  @newly_placed.clear()
+  @older_watchers = replace(edit @watchers, Map())
+  @doubts.mark()
+  @pending_reads.reset()
+}
+
+// Forgets all that was noted since the mark.
+pub fn Memory.take_back(edit self) {
+  for placed in @newly_placed {
+    _ = @placed.remove(placed)
+    @placed_steps.remove(u32.wrap(placed))
+  }
+
+  @is_marked = false
+  @watchers = replace(edit @older_watchers, Map())
+  @doubts.take_back()
+  @pending_reads.reset()
 }
 
 // Learns from one queued read, or returns false if there's none. Every step whose values have
@@ -150,7 +189,7 @@ pub fn Memory.settle_next(edit self, relations: [Relation], edit values: Values)
   } else if relations[read] is :load(place, word) {
     address = values.of(place.address).word() else panic("only placed loads are queued")
     learned = @settle(read, address, values.of(word), relations, edit values)
-    learn_compatible(edit values, word, learned)
+    values.learn_compatible(word, learned)
   }
 
   true
@@ -308,20 +347,13 @@ fn Memory.settle(
   if found.sources > 1 { return found.word }
   if found.suspect is some(store) {
     :store(place, word) = relations[store] else panic("only stores are in doubt")
-    learn_compatible(edit values, place.address, exactly(address))
-    learn_compatible(edit values, word, found.word)
+    values.learn_compatible(place.address, exactly(address))
+    values.learn_compatible(word, found.word)
   } else if previous is some(access) {
-    learn_compatible(edit values, access.word, found.word)
+    values.learn_compatible(access.word, found.word)
   }
 
   found.word
-}
-
-fn learn_compatible(edit values: Values, value: Value, learned: Bits) {
-  claim values.truth == old values.truth
-  claim if (old values).are_true() and learned.allows(values.truth.of(value)) { values.are_true() }
-
-  values.learn(value, learned) catch _ { panic("a read's sources are chosen to fit it") }
 }
 
 // Finds how the address could have held `seen` as the step began. Only the stores that are passed

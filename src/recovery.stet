@@ -19,6 +19,8 @@ pub type History {
   flow: Flow,
   values: Values,
   memory: Memory,
+  users: Users,
+  pending: Worklist,
 }
 
 // What's known of a load or a store that didn't crash.
@@ -65,7 +67,15 @@ pub fn recover(take program: Program, dump: Dump, run: ProofOnly<Run> = any_run(
     proof_only(Facts { run, relations: relations.relations, truth: known.truth })
   proof if run.left(program, dump) { flows_track_memory(facts, program.code) }
   memory = Memory(visits.size, initial, dump.memory, facts)
-  var history = History { program, visits, flow: relations, values: known, memory }
+  users = Users(relations.relations, known)
+  var pending = Worklist(visits.size)
+  for step in 0..visits.size {
+    invariant every earlier in 0..step { pending.has(earlier) }
+
+    pending.add(step)
+  }
+
+  var history = History { program, visits, flow: relations, values: known, memory, users, pending }
   history.learn_registers(dump)
   history.settle()
   history.account_for_stores()
@@ -159,6 +169,32 @@ pub fn History.last_possible_store(self, address: u32, before: Step) -> Step? {
   })
 }
 
+// Whether recovery would find no contradiction, if the load or store had used this address. Nothing
+// that's learned is kept.
+pub fn History.can_suppose(edit self, step: Step, address: u32) -> Bool {
+  // What recovery finds can depend on its order, so every supposition starts its sweeps afresh.
+  @pending.reset()
+  @values.mark()
+  @memory.mark()
+  var is_possible = true
+  @narrow(step, bits.exactly(address), bits.unknown) catch _ { is_possible = false }
+  @pending.reset()
+  @values.take_back()
+  @memory.take_back()
+  is_possible
+}
+
+// Learns more of a load's or a store's address and word, and all that follows from that. They have
+// to fit what's known. Fails with a Contradiction, if it finds one.
+pub fn History.narrow(edit self, step: Step, address: Bits, word: Bits) {
+  (:load(place, moved) | :store(place, moved)) =
+    @flow.relations[step] else panic("only a load or a store is narrowed")
+  @values.learn_compatible(place.address, address)
+  @values.learn_compatible(moved, word)
+  @settle()
+  @account_for_stores()
+}
+
 fn History.learn_registers(edit self, dump: Dump) {
   spec is_true = (old self).is_sound() and (old self).run().left(old @program, dump)
   claim @is_about(old self)
@@ -184,25 +220,17 @@ fn History.learn_registers(edit self, dump: Dump) {
 
 fn History.settle(edit self) {
   claim @is_about(old self)
-  claim if (old self).is_sound() { succeeds and @is_true() }
-
-  users = Users(@flow.relations, @values)
-  var pending = Worklist(@visits.size)
-  for step in 0..@visits.size {
-    invariant every earlier in 0..step { pending.has(earlier) }
-
-    pending.add(step)
-  }
+  claim if (old self).is_on_course() { succeeds and @is_true() }
 
   loop {
-    invariant @is_about(old self) and if (old self).is_sound() { @is_on_course(pending) }
+    invariant @is_about(old self) and if (old self).is_on_course() { @is_on_course() }
 
     while @values.next_changed() is some(value) {
-      for step in users.of(value) { pending.add(step) }
+      for step in @users.of(value) { @pending.add(step) }
     }
 
     // Reads wait until the registers have settled, since by then most stores are out of doubt.
-    if pending.next() is some(step) { @visit(step) } else if not @settle_next_read() { return }
+    if @pending.next() is some(step) { @visit(step) } else if not @settle_next_read() { return }
   }
 }
 

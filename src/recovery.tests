@@ -298,3 +298,50 @@ test "a store can't have gone below 0x10, though its known bits allow it" {
   for address in [0x10, 0x20, 0x30] { crash.dump.memory[address] = 1 }
   expect report_on(crash).starts_with("3: this stored 00000000 at 000000[00__]0, but")
 }
+
+// The plain version of a supposition, which works on a copy and looks at every store.
+fn plainly_supposes(history: History, step: Step, address: u32) -> Bool {
+  (:load(place, _) | :store(place, _)) = history.flow.relations[step] else return false
+  var trial = copy history
+  trial.pending.reset()
+  trial.memory.mark()
+  {
+    trial.values.learn(place.address, bits.exactly(address))
+    trial.settle()
+    trial.account_for_stores()
+  } catch _ {
+    return false
+  }
+
+  true
+}
+
+test "a supposition answers as it would on a copy, and leaves nothing behind" (seed: Int) {
+  var rng = random.new(seed)
+  crash = each(samples.Kind.all).crash(seed)
+  untouched = recover(crash.program, crash.dump)
+  watched = crash.watched_addresses()
+  var history = copy untouched, guesses = List<(Step, u32)>()
+  for step in 0..history.visits.size {
+    transfer = history.transfer(step) else continue
+    for address in watched {
+      if transfer.reach.has(address) and not transfer.address.is_exact() {
+        guesses.push((step, address))
+      }
+    }
+  }
+
+  rng.shuffle(edit guesses)
+  for (step, address) in guesses.first_items(40) {
+    expect history.can_suppose(step, address) == plainly_supposes(untouched, step, address)
+  }
+
+  expect samples.shown(history, watched) == samples.shown(untouched, watched)
+}
+
+test "an address can't be supposed if it leaves an earlier store nowhere to have gone" {
+  var history =
+    history_of("{stray_store}\n{stray_store.replace("7", "0").replace("3", "7")}\ntrap", [2, 2])
+  address = each(u32(0x20), 0x23, 0x24, 0x27)
+  expect history.can_suppose(6, address) == (address < 0x24)
+}

@@ -2,8 +2,8 @@
 part of recovery
 
 // Every store is noted in memory before the first read is settled, since it's pending until then.
-spec fn History.is_on_course(self, pending: Worklist) -> Bool {
-  @is_sound() and every step in 0..@visits.size { pending.has(step) or @memory.has_noted(step) }
+spec fn History.is_on_course(self) -> Bool {
+  @is_sound() and every step in 0..@visits.size { @pending.has(step) or @memory.has_noted(step) }
 }
 
 proof fn step_is_described(history: History, step: Step) {

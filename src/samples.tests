@@ -120,6 +120,18 @@ pub fn could_store(history: History, step: Size, address: u32) -> Bool {
   history.address(step)?.allows(address) == true and arithmetic.add(sum).is_possible()
 }
 
+// All that the history shows of each step's address and registers, and of the watched words.
+pub fn shown(history: History, watched: [u32]) -> List<Bits> {
+  var found = List<Bits>()
+  for step in 0..history.visits.size {
+    if history.address(step) is some(address) { found.push(address) }
+    for number in 0..register_count { found.push(history.register(number, step)) }
+    for address in watched { found.push(history.word(address, step)) }
+  }
+
+  found
+}
+
 pub type Kind = mixed | crowded | scattered
 
 pub fn Kind.crash(self, seed: Int) -> Crash {

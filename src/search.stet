@@ -3,15 +3,19 @@
 // A step's *candidates* are the addresses in its reach, less those that these tests rule out.
 // 1. A load can't have read a word that conflicts with what it loaded.
 // 2. A store can't have gone where the dump conflicts with it, unless a later store could hide it.
+// 3. If few are left, each is supposed in turn, and can't be one that leads to a contradiction.
 import ./machine { first_address }
 import ./path { Step }
 import ./recovery { History, Transfer }
 
+const max_suppositions = 256
+
 // Lists a load's or a store's candidates in rising order. Fails with a Contradiction if it has
 // none.
-pub fn candidates(history: History, step: Step) -> List<u32> {
+pub fn candidates(edit history: History, step: Step) -> List<u32> {
   transfer = history.transfer(step) else panic("only a load or a store has candidates")
-  left = sift(history, step, transfer)
+  var left = sift(history, step, transfer)
+  if left.size <= max_suppositions { left.retain(address => history.can_suppose(step, address)) }
   if left.is_empty() { fail no_candidate(history, step, transfer) }
   left
 }

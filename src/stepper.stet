@@ -90,12 +90,12 @@ fn Stepper.words(self, start: u32, count: Size) -> Text {
   text
 }
 
-fn Stepper.candidates(self) -> Text {
+fn Stepper.candidates(edit self) -> Text {
   if @history.transfer(@cursor) is none {
     fail Mistake { problem: "where needs a load or a store that didn't crash" }
   }
 
-  addresses = search.candidates(@history, @cursor)
+  addresses = search.candidates(edit @history, @cursor)
   var text = "  candidates: {addresses.size}\n"
   for address in addresses.first_items(candidates_shown) { text.add(@word_line(address)) }
   text

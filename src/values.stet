@@ -1,11 +1,17 @@
-// What's known of every value on the path. Knowledge only ever grows, so a value changes at most 32
-// times, and recovery has to end.
+// What's known of every value on the path. Unless it's taken back, knowledge only ever grows, so a
+// value changes at most 32 times, and recovery has to end.
 import ./bits { Bits }
+import ./trail { Trail }
 
 // One word that the machine held, such as the answer of one run of one instruction.
 pub type Value = distinct u32
 
-pub type Values { known: List<Bits>, changed: List<Value>, pub readonly truth: ProofOnly<Truth> }
+pub type Values {
+  known: List<Bits>,
+  changed: List<Value>,
+  trail: Trail<Bits> = Trail {},
+  pub readonly truth: ProofOnly<Truth>,
+}
   claim every each in @known { each.is_possible() }
   claim @truth.words.size == @known.size
 
@@ -62,14 +68,31 @@ pub fn Values.learn(edit self, value: Value, learned: Bits) {
   combined = known.both(learned)
   if combined == known { return }
   if not combined.is_possible() { fail Clash {} }
+  @trail.note(u32(value), known)
   known = combined
   @changed.push(value)
+}
+
+pub fn Values.learn_compatible(edit self, value: Value, learned: Bits) {
+  claim @truth == old @truth
+  claim if (old self).are_true() and learned.allows(@truth.of(value)) { @are_true() }
+
+  @learn(value, learned) catch _ { panic("these bits were chosen to fit the value") }
 }
 
 pub fn Values.next_changed(edit self) -> Value? {
   claim @truth == old @truth and @are_true() == (old self).are_true()
 
   @changed.pop()
+}
+
+pub fn Values.mark(edit self) { @trail = Trail { is_open: true } }
+
+// Forgets all that was learned since the mark.
+pub fn Values.take_back(edit self) {
+  while @trail.changes.pop() is some(change) { @known[change.at] = change.was }
+  @trail.is_open = false
+  @changed.clear()
 }
 
 test "only new knowledge counts as a change, and a clash changes nothing" {

@@ -74,6 +74,13 @@ pub fn Worklist.next(edit self) -> Size? {
   item
 }
 
+// Empties the list, and starts the next sweep backward from the end, as in a new one.
+pub fn Worklist.reset(edit self) {
+  while @next() is not none {}
+  @position = @levels[0].size * word_bits - 1
+  @is_going_backward = true
+}
+
 fn Worklist.remove(edit self, item: Size) {
   claim every other: Int {
     if other != item and (old self).has(other) { @has(other) }
