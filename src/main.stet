@@ -9,6 +9,7 @@ import ./listing
 import ./machine { Program }
 import ./path { Contradiction }
 import ./recovery { History }
+import ./search
 import ./stepper { Stepper }
 import ./syntax { InvalidLine, Mistake }
 
@@ -21,7 +22,7 @@ claim before recovery.recover(program, evidence, _) {
 type Command =
   | run(program: cli.File, Run)  // run a program until it crashes, and print the dump
   | history(program: cli.File, dump: cli.File, Listing)  // list the steps that led to the crash
-  | step(program: cli.File, dump: cli.File)  // step through them by typed commands
+  | step(program: cli.File, dump: cli.File, Stepping)  // step through them by typed commands
 
 data Run {
   input: cli.File?,       // the numbers that the program reads
@@ -30,11 +31,17 @@ data Run {
 }
 
 data Listing {
-  last: Size?,  // list only this many steps
+  last: Size?,       // list only this many steps
+  search: Size = 0,  // search out the addresses in this many of the last steps
+}
+
+data Stepping {
+  search: Size = 0,  // search out the addresses in this many of the last steps
 }
 
 Command is cli.Cli
-Listing is cli.Cli { last as "--last N" }
+Listing is cli.Cli { last as "--last N", search as "--search N" }
+Stepping is cli.Cli { search as "--search N" }
 
 Run is cli.Cli {
   input as "--input FILE", branches as "--branches N", max_steps as "--max-steps N"
@@ -81,7 +88,7 @@ fn run(source: cli.File, options: Run) {
   }
 }
 
-fn recover(source: cli.File, dump_file: cli.File) -> History {
+fn recover(source: cli.File, dump_file: cli.File, searched: Size) -> History {
   program = read_file(source, assembly.parse)
   evidence = read_file(dump_file, dump.parse)
   if evidence.fingerprint is some(fingerprint) and fingerprint != program.fingerprint {
@@ -89,7 +96,13 @@ fn recover(source: cli.File, dump_file: cli.File) -> History {
     fail Failure { trouble: :bad_input, message }
   }
 
-  recovery.recover(program, evidence) catch e { fail contradiction(program, e) }
+  {
+    var history = recovery.recover(program, evidence)
+    search.search(edit history, searched)
+    history
+  } catch e {
+    fail contradiction(program, e)
+  }
 }
 
 fn contradiction(program: Program, found: Contradiction) -> Failure {
@@ -98,7 +111,7 @@ fn contradiction(program: Program, found: Contradiction) -> Failure {
 
 fn list(history: History, options: Listing) {
   steps = history.visits.size
-  first = if options.last is some(count) and count < steps { steps - count } else { 0 }
+  first = history.first_of_last(options.last else steps)
   print_pieces(add => {
     add(listing.heading)
     for step in first..steps { add(listing.step_line(history, step)) }
@@ -141,7 +154,8 @@ fn main() -> u8 {
 fn perform(command: Command) {
   match command {
     :run(program, options) => run(program, options)
-    :history(program, dump_file, options) => list(recover(program, dump_file), options)
-    :step(program, dump_file) => step_through(recover(program, dump_file))
+    :history(program, dump_file, options) =>
+      list(recover(program, dump_file, options.search), options)
+    :step(program, dump_file, options) => step_through(recover(program, dump_file, options.search))
   }
 }

@@ -84,6 +84,9 @@ pub fn recover(take program: Program, dump: Dump, run: ProofOnly<Run> = any_run(
 
 pub fn History.crash_step(self) -> Step { @visits.size - 1 }
 
+// Where the last `count` steps begin. They include the crash.
+pub fn History.first_of_last(self, count: Size) -> Step { max(@visits.size - count, 0) }
+
 // What the register held as the step began.
 pub fn History.register(self, number: Register, step: Step) -> Bits {
   claim if @is_true() and step < @visits.size {

@@ -46,22 +46,7 @@ test "registers start at 0 only if the log reaches the start" {
 
 test "every known bit is what the machine held" (seed: Int) {
   crash = each(samples.Kind.all).crash(seed)
-  history = recover(crash.program, crash.dump)
-  watched = crash.watched_addresses()
-  var real = crash.rewind(history.visits.size)
-  for step, ran in crash.real_steps(history.visits.size) {
-    for number, word in real.registers { expect history.register(number, step).allows(word) }
-    for address in watched {
-      expect history.word(address, step).allows(real.memory[address])
-    }
-
-    match ran.address() {
-      some(address) => expect history.address(step)?.allows(address) == true
-      none => expect history.address(step) is none
-    }
-
-    _ = real.step()
-  }
+  crash.expect_true(recover(crash.program, crash.dump))
 }
 
 // Puts a false word in the dump's r1, and returns the report.

@@ -107,10 +107,40 @@ pub fn Crash.watched_addresses(self) -> List<u32> {
   watched.keys().filter(address => machine.is_mapped(address))
 }
 
+// Checks every bit that the history shows against the real machine.
+pub fn Crash.expect_true(self, history: History) {
+  watched = @watched_addresses()
+  var real = @rewind(history.visits.size)
+  for step, ran in @real_steps(history.visits.size) {
+    for number, word in real.registers { expect history.register(number, step).allows(word) }
+    for address in watched {
+      expect history.word(address, step).allows(real.memory[address])
+    }
+
+    match ran.address() {
+      some(address) => expect history.address(step)?.allows(address) == true
+      none => expect history.address(step) is none
+    }
+
+    _ = real.step()
+  }
+}
+
 // Whether the step is a store that could have used the address, going by what the history shows.
 pub fn could_store(history: History, step: Size, address: u32) -> Bool {
   instruction = history.program.code[history.visits[step].position].instruction
-  :store(base, offset, _) = instruction else return false
+  instruction is :store(_, _, _) and could_use(history, step, address)
+}
+
+// Every address that a load or a store could have touched, going by what the history shows.
+pub fn reach_of(history: History, step: Size) -> List<u32> {
+  known = history.address(step) else return []
+  words_of(known).filter(address => address >= 0x10 and could_use(history, step, address))
+}
+
+fn could_use(history: History, step: Size, address: u32) -> Bool {
+  instruction = history.program.code[history.visits[step].position].instruction
+  (:load(_, base, offset) | :store(base, offset, _)) = instruction else return false
   sum = Equation {
     left: history.operand(base, step),
     right: history.operand(offset, step),
@@ -132,18 +162,19 @@ pub fn shown(history: History, watched: [u32]) -> List<Bits> {
   found
 }
 
-pub type Kind = mixed | crowded | scattered
+pub type Kind = mixed | crowded | scattered | linked
 
 pub fn Kind.crash(self, seed: Int) -> Crash {
   match self {
     :mixed => random_crash(seed)
     :crowded => crowded_crash(seed)
     :scattered => scattered_crash(seed)
+    :linked => linked_crash(seed)
   }
 }
 
-// Mixed and crowded programs keep to a few words from here on, and a few registers, so that their
-// steps overlap.
+// All but the scattered programs keep to a few words from here on, and a few registers, so that
+// their steps overlap.
 pub const busy_start = 0x20
 pub const busy_end = 0x2a
 
@@ -173,6 +204,26 @@ fn crowded_crash(seed: Int) -> Crash {
   }
 
   crash(source + "trap", List.filled_by(20, _ => u32(rng.below(4))), rng.between(1, 2))
+}
+
+// Each index comes from the one before, through a table or a remainder, so it takes a search to
+// find them, and what's found at one step helps at others.
+fn linked_crash(seed: Int) -> Crash {
+  var rng = random.new(seed)
+  links = List.filled_by(8, _ => "{rng.below(8)}").join(" ")
+  var source = "data {busy_start} {links}\njump a\na: jump b\nb: in r1\nand r1, r1, 7\n"
+  for _ in 0..rng.between(3, 16) {
+    source.add(match rng.below(8) {
+      0 | 1 => "load r1, [{busy_start} + r1]\nand r1, r1, 7\n"
+      2 | 3 => "add r1, r1, {rng.below(4)}\nrem r1, r1, {rng.between(5, 7)}\n"
+      4 => "load r{rng.between(2, 3)}, [{busy_start} + r1]\n"
+      5 => "load r2, [{busy_start + rng.below(8)}]\nadd r3, r3, r2\n"
+      6 => "store [{busy_start} + r1], r{rng.between(1, 3)}\n"
+      else => "store [{busy_start} + r1], {rng.below(8)}\n"
+    })
+  }
+
+  crash(source + "trap", [u32(rng.below(8))], rng.between(1, 2))
 }
 
 // Groups of four words: at each end of memory, and where an index carries into the high bits.

@@ -4,41 +4,96 @@
 // 1. A load can't have read a word that conflicts with what it loaded.
 // 2. A store can't have gone where the dump conflicts with it, unless a later store could hide it.
 // 3. If few are left, each is supposed in turn, and can't be one that leads to a contradiction.
+import ./bits { Bits }
 import ./machine { first_address }
-import ./path { Step }
+import ./path { Contradiction, Step }
 import ./recovery { History, Transfer }
+import ./worklist { Worklist }
 
 const max_suppositions = 256
+
+// `word` is what a load would have read there. For a store, it's blank.
+type Candidate { address: u32, word: Bits }
+
+// The bits on which some candidates agree.
+type Agreement { address: Bits = bits.impossible, word: Bits = bits.impossible }
+
+// Searches the last `count` steps, until none gains a bit. Fails with a Contradiction, if it finds
+// one.
+pub fn search(edit history: History, count: Size) {
+  var pending = Worklist(history.visits.size)
+  for step in history.first_of_last(count)..history.visits.size { pending.add(step) }
+
+  // A supposition can reach any step, so a gain anywhere calls for another look at all of these.
+  var tried = List<Step>()
+  while pending.next() is some(step) {
+    transfer = history.transfer(step) else continue
+    if transfer.address.is_exact() { continue }
+    tried.push(step)
+    agreed = agreement(edit history, step, transfer)
+    if not agreed.adds_to(transfer) { continue }
+    history.narrow(step, agreed.address, agreed.word)
+    while tried.pop() is some(earlier) { pending.add(earlier) }
+  }
+}
 
 // Lists a load's or a store's candidates in rising order. Fails with a Contradiction if it has
 // none.
 pub fn candidates(edit history: History, step: Step) -> List<u32> {
   transfer = history.transfer(step) else panic("only a load or a store has candidates")
-  var left = sift(history, step, transfer)
+  var left = sift(history, step, transfer).map(candidate => candidate.address)
   if left.size <= max_suppositions { left.retain(address => history.can_suppose(step, address)) }
   if left.is_empty() { fail no_candidate(history, step, transfer) }
   left
 }
 
+fn agreement(edit history: History, step: Step, transfer: Transfer) -> Agreement {
+  left = sift(history, step, transfer)
+  var agreed = Agreement {}
+  for candidate in left {
+    // A candidate that would change nothing needn't be supposed.
+    wider = agreed.including(candidate)
+    if wider == agreed { continue }
+    if left.size > max_suppositions or history.can_suppose(step, candidate.address) {
+      agreed = wider
+    }
+  }
+
+  if not agreed.address.is_possible() { fail no_candidate(history, step, transfer) }
+  agreed
+}
+
+fn Agreement.including(self, candidate: Candidate) -> Agreement {
+  Agreement {
+    address: @address.either(bits.exactly(candidate.address)),
+    word: @word.either(candidate.word),
+  }
+}
+
+fn Agreement.adds_to(self, transfer: Transfer) -> Bool {
+  transfer.address.both(@address) != transfer.address or transfer.word.both(@word) != transfer.word
+}
+
 // Applies the first two tests.
-fn sift(history: History, step: Step, transfer: Transfer) -> List<u32> {
-  var left = List<u32>(), start: u32 = first_address
+fn sift(history: History, step: Step, transfer: Transfer) -> List<Candidate> {
+  var left = List<Candidate>(), start: u32 = first_address
   while transfer.reach.first_from(start) is some(address) {
+    word = if transfer.is_load { history.word(address, step) } else { bits.unknown }
     fits = if transfer.is_load {
-      transfer.word.can_equal(history.word(address, step))
+      transfer.word.can_equal(word)
     } else {
       transfer.word.allows(history.final_word(address))
         or (history.last_possible_store(address, history.visits.size) is some(last) and last > step)
     }
 
-    if fits { left.push(address) }
+    if fits { left.push(Candidate { address, word }) }
     start = address + 1
   }
 
   left
 }
 
-fn no_candidate(history: History, step: Step, transfer: Transfer) -> path.Contradiction {
+fn no_candidate(history: History, step: Step, transfer: Transfer) -> Contradiction {
   action = if transfer.is_load { "read {transfer.word} from" } else { "stored {transfer.word} at" }
   history.contradiction(
     step,

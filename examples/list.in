@@ -1,0 +1,1 @@
+100001 100002 100003 100004
