@@ -268,6 +268,21 @@ fn Memory.has_trace(self, store: Step, edit touched: BitSet) -> Bool {
   false
 }
 
+pub fn Memory.last_possible_store(
+  self,
+  address: u32,
+  before: Step,
+  relations: [Relation],
+) -> Step? {
+  var placed = @last_access(address, before)
+  while placed is some(access) and relations[access.step] is :load(_, _) {
+    placed = @last_access(address, access.step)
+  }
+
+  in_doubt = @doubts.latest(address, placed?.step else 0, before, doubt => doubt.reach.has(address))
+  in_doubt else placed?.step
+}
+
 // What the address held as the step began. No read may be left to settle.
 pub fn Memory.word(self, address: u32, step: Step, relations: [Relation], values: Values) -> Bits {
   spec is_true = @is_ready(values) and relations == @facts.relations and step <= relations.size

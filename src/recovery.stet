@@ -159,17 +159,9 @@ pub fn History.last_possible_store(self, address: u32, before: Step) -> Step? {
     every step in (result else -1) + 1..before {
       @run().state(step + 1).word(address) == @run().state(step).word(address)
     }
-  } by {
-    prove every step in (result else -1) + 1..before {
-      @run().state(step + 1).word(address) == @run().state(step).word(address)
-    } by {
-      step_is_described(self, step)
-    }
   }
 
-  @flow.relations[..before].find_last_where(relation => {
-    relation is :store(place, _) and Reach.of(place, @values).has(address)
-  })
+  @memory.last_possible_store(address, before, @flow.relations)
 }
 
 // Whether recovery would find no contradiction, if the load or store had used this address. Nothing

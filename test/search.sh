@@ -1,0 +1,55 @@
+#!/bin/sh
+# Searches long logs with the built program, $PROGRAM. It runs in an empty folder.
+set -eu
+
+# Prints the address of each load and store in the file history.
+addresses() { sed -n 's/.*@\([^ ]*\).*/\1/p' history; }
+
+# A ring of ten slots yields a zero. Each slot is found from the one after it.
+cat > ring.asm <<'END'
+head:   data 0x20 0
+tail:   data 0x21 0
+loop:   in r1
+        load r2, [head]
+        store [0x100 + r2], r1
+        add r2, r2, 1
+        rem r2, r2, 10
+        store [head], r2
+        load r2, [tail]
+        load r3, [0x100 + r2]
+        add r2, r2, 1
+        rem r2, r2, 10
+        store [tail], r2
+        div r4, 1000, r3
+        add r5, r5, r4
+        jump loop
+END
+{ seq 6000; echo 0; } > input
+"$PROGRAM" run ring.asm --input input > dump
+timeout 10 "$PROGRAM" history ring.asm dump --search 1000 --last 1000 > history
+seq 0 6000 | awk '{
+  for (end = 32; end <= 33; end++) printf "%08x\n%08x\n%08x\n", end, 256 + $1 % 10, end
+}' | tail -n 429 > expected
+addresses | diff expected -
+
+# A walk runs off the end of 6,144 nodes. Each pointer starts with all of memory as candidates.
+cat > list.asm <<'END'
+        mov r1, 0x1000
+build:  in r3
+        store [r1], r3
+        store [r1 + 1], r2
+        mov r2, r1
+        add r1, r1, 2
+        bltu r1, 0x4000, build
+walk:   load r3, [r2]
+        beq r3, 5, found
+        load r2, [r2 + 1]
+        jump walk
+found:  halt
+END
+seq 100001 106144 > input
+"$PROGRAM" run list.asm --input input > dump
+timeout 10 "$PROGRAM" history list.asm dump --search 20000 > history
+# The log begins and ends with a jump, so its 4,096 branches have 4,095 nodes between them.
+seq 4094 -1 0 | awk '{ printf "%08x\n%08x\n", 4096 + 2 * $1, 4097 + 2 * $1 }' > expected
+addresses | diff expected -
