@@ -211,6 +211,16 @@ pub fn Doubts.take_back(edit self) {
   for change in reverse noted.changes { _ = @set(change.at, change.was) }
 }
 
+// A reach that covers every entry from `at` on, at this height.
+pub fn Doubts.reach_from(self, at: Size, height: Size = 0) -> Reach {
+  level = @levels.get(height) else return nowhere
+  if at >= level.size { return nowhere }
+
+  // The entries between the two ends come in pairs.
+  ends = level[at].reach.either(level[level.size - 1].reach)
+  ends.either(@reach_from((at + 1) / 2, height + 1))
+}
+
 // Finds the last store in `from..to` that matters. If `matters` is true of a store, the store has
 // to reach the address, and it has to be true of anything vaguer.
 pub inline fn Doubts.latest(

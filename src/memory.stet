@@ -26,6 +26,9 @@ pub type Memory {
   placed_steps: BitSet = BitSet(),
   doubts: Doubts,
 
+  // For each address, a step that all its placed stores come before. A supposition may raise it.
+  stored_until: List<u32> = List.filled(memory_size, u32(0)),
+
   // Here a load is numbered by its step, and the dump's words follow the last step.
   pending_reads: Worklist,
 
@@ -71,6 +74,15 @@ pub spec fn Memory.is_ready(self, values: Values) -> Bool {
 
 // Nothing could have put there what a read saw.
 pub data Unexplained { step: Step, reason: Text }
+
+// A rough outline of the stores from some step on. An unknown pointer has all of memory as its
+// candidates, and this lets most of them be judged by the dump alone.
+pub type LaterStores { from: Step, stored_until: [u32], in_doubt: Reach }
+
+// If this is false, none of them could have touched the address.
+pub fn LaterStores.may_touch(self, address: u32) -> Bool {
+  @stored_until[address] > @from or @in_doubt.has(address)
+}
 
 type Access { step: Step, word: Value }
 
@@ -135,7 +147,12 @@ pub fn Memory.update(edit self, step: Step, relation: Relation, values: Values) 
     if @is_marked { @newly_placed.push(key(exact, step)) }
   }
 
-  if relation is :load(_, _) { @pending_reads.add(step) }
+  if relation is :load(_, _) {
+    @pending_reads.add(step)
+  } else {
+    @stored_until[exact] = max(@stored_until[exact], u32(step + 1))
+  }
+
   @pending_reads.add(@first_access(exact, step + 1)?.step else (@steps + exact))
 }
 
@@ -266,6 +283,10 @@ fn Memory.has_trace(self, store: Step, edit touched: BitSet) -> Bool {
   }
 
   false
+}
+
+pub fn Memory.stores_from(self, from: Step) -> LaterStores {
+  LaterStores { from, stored_until: @stored_until, in_doubt: @doubts.reach_from(from) }
 }
 
 pub fn Memory.last_possible_store(

@@ -7,7 +7,7 @@ import ./dump { Dump }
 import ./flow { Flow, Relation }
 import ./inference
 import ./machine { Operand, Program, Register, Statement }
-import ./memory { Facts, Memory }
+import ./memory { Facts, LaterStores, Memory }
 import ./path { Contradiction, Step, Visit }
 import ./runs { Run, any_run }
 import ./values { Value, Values }
@@ -163,6 +163,8 @@ pub fn History.last_possible_store(self, address: u32, before: Step) -> Step? {
 
   @memory.last_possible_store(address, before, @flow.relations)
 }
+
+pub fn History.stores_from(self, step: Step) -> LaterStores { @memory.stores_from(step) }
 
 // Whether recovery would find no contradiction, if the load or store had used this address. Nothing
 // that's learned is kept.

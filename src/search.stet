@@ -5,7 +5,8 @@
 // 2. A store can't have gone where the dump conflicts with it, unless a later store could hide it.
 // 3. If few are left, each is supposed in turn, and can't be one that leads to a contradiction.
 import ./bits { Bits }
-import ./machine { first_address, memory_size }
+import ./machine { first_address }
+import ./memory { LaterStores }
 import ./path { Contradiction, Step }
 import ./recovery { History, Transfer }
 import ./worklist { Worklist }
@@ -21,7 +22,7 @@ type Agreement { address: Bits = bits.impossible, word: Bits = bits.impossible }
 // Searches the last `count` steps, until none gains a bit. Fails with a Contradiction, if it finds
 // one.
 pub fn search(edit history: History, count: Size) {
-  var pending = Worklist(history.visits.size), quiet = Quiet(history)
+  var pending = Worklist(history.visits.size)
   for step in history.first_of_last(count)..history.visits.size { pending.add(step) }
 
   // A supposition can reach any step, so a gain anywhere calls for another look at all of these.
@@ -30,7 +31,7 @@ pub fn search(edit history: History, count: Size) {
     transfer = history.transfer(step) else continue
     if transfer.address.is_exact() { continue }
     tried.push(step)
-    agreed = agreement(edit history, step, transfer, edit quiet)
+    agreed = agreement(edit history, step, transfer)
     if not agreed.adds_to(transfer) { continue }
     history.narrow(step, agreed.address, agreed.word)
     while tried.pop() is some(earlier) { pending.add(earlier) }
@@ -41,20 +42,14 @@ pub fn search(edit history: History, count: Size) {
 // none.
 pub fn candidates(edit history: History, step: Step) -> List<u32> {
   transfer = history.transfer(step) else panic("only a load or a store has candidates")
-  var quiet = Quiet(history)
-  var left = sift(history, step, transfer, edit quiet).map(candidate => candidate.address)
+  var left = sift(history, step, transfer).map(candidate => candidate.address)
   if left.size <= max_suppositions { left.retain(address => history.can_suppose(step, address)) }
   if left.is_empty() { fail no_candidate(history, step, transfer) }
   left
 }
 
-fn agreement(
-  edit history: History,
-  step: Step,
-  transfer: Transfer,
-  edit quiet: Quiet,
-) -> Agreement {
-  left = sift(history, step, transfer, edit quiet)
+fn agreement(edit history: History, step: Step, transfer: Transfer) -> Agreement {
+  left = sift(history, step, transfer)
   var agreed = Agreement {}
   for candidate in left {
     // A candidate that would change nothing needn't be supposed.
@@ -81,22 +76,43 @@ fn Agreement.adds_to(self, transfer: Transfer) -> Bool {
 }
 
 // Applies the first two tests.
-fn sift(history: History, step: Step, transfer: Transfer, edit quiet: Quiet) -> List<Candidate> {
+fn sift(history: History, step: Step, transfer: Transfer) -> List<Candidate> {
+  later = history.stores_from(step + 1)
   var left = List<Candidate>(), start: u32 = first_address
-  while transfer.reach.first_from(start) is some(address) {
-    final = history.final_word(address)
-    if transfer.is_load {
-      is_final = quiet.has_no_store(history, address, step)
-      word = if is_final { bits.exactly(final) } else { history.word(address, step) }
-      if transfer.word.can_equal(word) { left.push(Candidate { address, word }) }
-    } else if transfer.word.allows(final) or not quiet.has_no_store(history, address, step + 1) {
-      left.push(Candidate { address, word: bits.unknown })
-    }
-
-    start = address + 1
+  while first_candidate(history, step, transfer, later, start) is some(candidate) {
+    left.push(candidate)
+    start = candidate.address + 1
   }
 
   left
+}
+
+// The lowest address from `start` on that passes the first two tests.
+fn first_candidate(
+  history: History,
+  step: Step,
+  transfer: Transfer,
+  later: LaterStores,
+  start: u32,
+) -> Candidate? {
+  for address in max(start, transfer.address.smallest())..transfer.address.largest() + 1 {
+    final = history.final_word(address)
+    fits_dump = transfer.word.allows(final)
+    may_change = later.may_touch(address)
+    if not (fits_dump or may_change) or not transfer.reach.has(address) { continue }
+    if transfer.is_load {
+      word = if may_change { history.word(address, step) } else { bits.exactly(final) }
+      if transfer.word.can_equal(word) { return Candidate { address, word } }
+    } else if fits_dump or is_stored_after(history, step, address) {
+      return Candidate { address, word: bits.unknown }
+    }
+  }
+
+  none
+}
+
+fn is_stored_after(history: History, step: Step, address: u32) -> Bool {
+  history.last_possible_store(address, history.visits.size) is some(last) and last > step
 }
 
 fn no_candidate(history: History, step: Step, transfer: Transfer) -> Contradiction {
@@ -105,21 +121,4 @@ fn no_candidate(history: History, step: Step, transfer: Transfer) -> Contradicti
     step,
     "this {action} {transfer.address}, but every address that it could have used is ruled out",
   )
-}
-
-// For each address, a step from which no store could have touched it. An unknown pointer has all of
-// memory as candidates, and this lets most of them be judged by the dump alone.
-type Quiet { from: List<u32> }
-
-fn Quiet.new(history: History) -> Quiet {
-  Quiet { from: List.filled(memory_size, u32(history.visits.size)) }
-}
-
-// Whether no store from this step on could have touched the address.
-fn Quiet.has_no_store(edit self, history: History, address: u32, from: Step) -> Bool {
-  // A store's reach only ever shrinks, so a yes stands, but a no may be out of date.
-  if @from[address] <= from { return true }
-  last = history.last_possible_store(address, history.visits.size)
-  @from[address] = u32((last else -1) + 1)
-  @from[address] <= from
 }

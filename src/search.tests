@@ -9,7 +9,7 @@ fn plain_candidates(history: History, dump: Dump, step: Step) -> List<u32> {
     match history.program.code[history.visits[step].position].instruction {
       :load(to, _, _) => history.register(to, step + 1).can_equal(history.word(address, step))
       :store(_, _, word) => history.operand(word, step).allows(dump.memory[address])
-        or is_stored_after(history, step, address)
+        or has_later_store(history, step, address)
       else => false
     }
   })
@@ -25,7 +25,7 @@ fn plain_candidates(history: History, dump: Dump, step: Step) -> List<u32> {
   left
 }
 
-fn is_stored_after(history: History, step: Step, address: u32) -> Bool {
+fn has_later_store(history: History, step: Step, address: u32) -> Bool {
   for later in step + 1..history.crash_step() {
     if samples.could_store(history, later, address) { return true }
   }

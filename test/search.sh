@@ -53,3 +53,12 @@ timeout 10 "$PROGRAM" history list.asm dump --search 20000 > history
 # The log begins and ends with a jump, so its 4,096 branches have 4,095 nodes between them.
 seq 4094 -1 0 | awk '{ printf "%08x\n%08x\n", 4096 + 2 * $1, 4097 + 2 * $1 }' > expected
 addresses | diff expected -
+
+# The same walk adds 1 to each key. Until it's found, each of those stores could be anywhere, which
+# mustn't slow the search of the steps after it.
+sed 's/beq r3, 5, found/&\nadd r3, r3, 1\nstore [r2], r3/' list.asm > update.asm
+"$PROGRAM" run update.asm --input input > dump
+timeout 10 "$PROGRAM" history update.asm dump --search 6000 --last 6000 > history
+seq 999 -1 0 | awk '{ at = 4096 + 2 * $1; printf "%08x\n%08x\n%08x\n", at, at, at + 1 }' |
+  tail -n +2 > expected
+addresses | diff expected -
