@@ -5,7 +5,7 @@
 // 2. A store can't have gone where the dump conflicts with it, unless a later store could hide it.
 // 3. If few are left, each is supposed in turn, and can't be one that leads to a contradiction.
 import ./bits { Bits }
-import ./machine { first_address }
+import ./machine { first_address, memory_size }
 import ./memory { LaterStores }
 import ./path { Contradiction, Step }
 import ./recovery { History, Transfer }
@@ -42,25 +42,40 @@ pub fn search(edit history: History, count: Size) {
 // none.
 pub fn candidates(edit history: History, step: Step) -> List<u32> {
   transfer = history.transfer(step) else panic("only a load or a store has candidates")
-  var left = sift(history, step, transfer).map(candidate => candidate.address)
+  var left = sift(history, step, transfer, memory_size).map(candidate => candidate.address)
   if left.size <= max_suppositions { left.retain(address => history.can_suppose(step, address)) }
   if left.is_empty() { fail no_candidate(history, step, transfer) }
   left
 }
 
 fn agreement(edit history: History, step: Step, transfer: Transfer) -> Agreement {
-  left = sift(history, step, transfer)
+  left = sift(history, step, transfer, max_suppositions + 1)
+  if left.size > max_suppositions { return agreement_of_many(history, step, transfer) }
   var agreed = Agreement {}
   for candidate in left {
     // A candidate that would change nothing needn't be supposed.
     wider = agreed.including(candidate)
-    if wider == agreed { continue }
-    if left.size > max_suppositions or history.can_suppose(step, candidate.address) {
-      agreed = wider
-    }
+    if wider != agreed and history.can_suppose(step, candidate.address) { agreed = wider }
   }
 
   if not agreed.address.is_possible() { fail no_candidate(history, step, transfer) }
+  agreed
+}
+
+// When there are too many to suppose, they seldom agree on much, and most needn't be looked at.
+fn agreement_of_many(history: History, step: Step, transfer: Transfer) -> Agreement {
+  later = history.stores_from(step + 1)
+  var agreed = Agreement {}, start: u32 = first_address
+  while first_candidate(history, step, transfer, later, start) is some(candidate) {
+    agreed = agreed.including(candidate)
+    if not agreed.adds_to(transfer) { break }
+
+    // If only the address stands to gain, skip to where the lowest of its new bits changes.
+    gain = new_bits(agreed.address, transfer.address)
+    skipped = if new_bits(agreed.word, transfer.word) == 0 { (gain - 1) & ~gain } else { 0 }
+    start = (candidate.address | skipped) + 1
+  }
+
   agreed
 }
 
@@ -72,14 +87,17 @@ fn Agreement.including(self, candidate: Candidate) -> Agreement {
 }
 
 fn Agreement.adds_to(self, transfer: Transfer) -> Bool {
-  transfer.address.both(@address) != transfer.address or transfer.word.both(@word) != transfer.word
+  new_bits(@address, transfer.address) != 0 or new_bits(@word, transfer.word) != 0
 }
 
-// Applies the first two tests.
-fn sift(history: History, step: Step, transfer: Transfer) -> List<Candidate> {
+fn new_bits(agreed: Bits, shown: Bits) -> u32 { agreed.known() & ~shown.known() }
+
+// The lowest addresses that pass the first two tests, up to `limit` of them.
+fn sift(history: History, step: Step, transfer: Transfer, limit: Size) -> List<Candidate> {
   later = history.stores_from(step + 1)
   var left = List<Candidate>(), start: u32 = first_address
-  while first_candidate(history, step, transfer, later, start) is some(candidate) {
+  while left.size < limit
+      and first_candidate(history, step, transfer, later, start) is some(candidate) {
     left.push(candidate)
     start = candidate.address + 1
   }

@@ -130,3 +130,24 @@ test "a store whose every address leads to a contradiction is reported at its st
   var history = recover(crash.program, crash.dump)
   expect search(edit history, 3) fails Contradiction { step: 3, .. }
 }
+
+test "hundreds of candidates give just the bits that they agree on" (seed: Int, is_load: Bool) {
+  var rng = random.new(seed)
+  access = if is_load { "load r1, [r1]\nand r2, r1, 0x100" } else { "store [r1], 0x100" }
+  real = u32(rng.between(0x10, 0xffff))
+  source = "data {real} 0x100\njump a\na: jump b\nb: in r1\n{access}\nmov r1, 0\ntrap"
+  var crash = samples.crash(source, [real], log_size: 1)
+
+  // Most differ from the real one in a few bits. One more may be the only one to differ in others.
+  var varied: u32 = 0
+  while varied.count_ones() < 10 { varied |= u32(1) << rng.below(16) }
+  for _ in 0..rng.between(200, 600) {
+    crash.dump.memory[real ^ (u32.wrap(rng.next()) & varied)] = 0x100
+  }
+
+  crash.dump.memory[rng.between(0x10, 0xffff)] = if rng.chance(0.5) { 0x100 } else { 0xffff_ffff }
+  var history = recover(crash.program, crash.dump)
+  expected = with_agreed_bits(history, 2, plain_candidates(history, crash.dump, 2))
+  search(edit history, history.visits.size)
+  expect history.transfer(2) is some(transfer) and (transfer.address, transfer.word) == expected
+}

@@ -62,3 +62,20 @@ timeout 10 "$PROGRAM" history update.asm dump --search 6000 --last 6000 > histor
 seq 999 -1 0 | awk '{ at = 4096 + 2 * $1; printf "%08x\n%08x\n%08x\n", at, at, at + 1 }' |
   tail -n +2 > expected
 addresses | diff expected -
+
+# Every pointer comes from the input and could be almost anywhere, so the search soon gives up.
+cat > wild.asm <<'END'
+again:  in r1
+        load r2, [r1]
+        in r1
+        in r2
+        store [r1], r2
+        add r9, r9, 1
+        bltu r9, 6000, again
+        trap
+END
+seq 16 18015 > input
+"$PROGRAM" run wild.asm --input input > dump
+"$PROGRAM" history wild.asm dump > expected
+timeout 10 "$PROGRAM" history wild.asm dump --search 30000 > history
+diff expected history
