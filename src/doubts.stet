@@ -131,6 +131,7 @@ pub spec fn Doubt.covers(self, other: Doubt) -> Bool {
 
 // Level 0 has an entry for each step, and each level above it has one for each pair below.
 pub type Doubts { levels: List<List<Doubt>>, sieve: Sieve, trail: Trail<Doubt> = Trail {} }
+  claim @levels.size == 0 or @levels[@levels.size - 1].size == 1
   claim every height in 1..@levels.size { @levels[height].size == @levels[height - 1].size / 2 }
   claim every height in 1..@levels.size {
     every at, entry in @levels[height] { covers_pair(entry, @levels[height - 1], at) }
@@ -143,6 +144,11 @@ pub type Doubts { levels: List<List<Doubt>>, sieve: Sieve, trail: Trail<Doubt> =
 
 pub spec fn Doubts.entries(self) -> [Doubt] {
   if @levels.size == 0 { [] } else { @levels[0] }
+}
+
+// The entries at the mark, if there is one.
+pub spec fn Doubts.marked(self) -> [Doubt]? {
+  if @trail.is_open { trail.rewound(@entries(), @trail.changes) } else { none }
 }
 
 pub fn Doubts.new(steps: Size) -> Doubts {
@@ -164,7 +170,7 @@ pub fn Doubts.of(self, step: Step) -> Doubt {
 
 // Returns whether that changed anything.
 pub fn Doubts.set(edit self, step: Step, doubt: Doubt?) -> Bool {
-  claim step < (old self).entries().size
+  claim step < (old self).entries().size and @marked() == (old self).marked()
   claim @entries() == (old self).entries().with_item_at(step, doubt else no_doubt)
 
   var at = step, entry = doubt else no_doubt
@@ -203,16 +209,42 @@ pub fn Doubts.set(edit self, step: Step, doubt: Doubt?) -> Bool {
   true
 }
 
-pub fn Doubts.mark(edit self) { @trail = Trail { is_open: true } }
+pub fn Doubts.mark(edit self) {
+  claim @entries() == (old self).entries() and @marked() == @entries()
+
+  @trail = Trail { is_open: true }
+}
 
 // Undoes every `set` since the mark.
 pub fn Doubts.take_back(edit self) {
-  noted = replace(edit @trail, Trail {})
-  for change in reverse noted.changes { _ = @set(change.at, change.was) }
+  claim @entries().size == (old self).entries().size
+  claim if (old self).marked() is some(marked) { @entries() == marked }
+
+  var changes = replace(edit @trail, Trail {}).changes
+  while changes.pop() is some(change) {
+    invariant trail.rewound(@entries(), changes)
+      == trail.rewound((old self).entries(), old @trail.changes)
+
+    _ = @set(change.at, change.was)
+  }
 }
 
 // A reach that covers every entry from `at` on, at this height.
 pub fn Doubts.reach_from(self, at: Size, height: Size = 0) -> Reach {
+  decreases @levels.size - height
+  claim if height < @levels.size {
+    every index in at..@levels[height].size { result.covers(@levels[height][index].reach) }
+  } by {
+    prove every index in at..@levels[height].size {
+      result.covers(@levels[height][index].reach)
+    } by {
+      if at < index < @levels[height].size - 1 {
+        prove @levels[height + 1][index / 2].reach.covers(@levels[height][index].reach)
+        prove result.covers(@levels[height + 1][index / 2].reach)
+      }
+    }
+  }
+
   level = @levels.get(height) else return nowhere
   if at >= level.size { return nowhere }
 

@@ -9,7 +9,7 @@ import ./values { Clash, Value, Values }
 
 pub fn apply(relation: Relation, edit values: Values) {
   // A step that really ran never clashes, and teaches nothing false.
-  claim values.truth == old values.truth
+  claim values.truth == old values.truth and values.extends(old values)
   claim if (old values).are_true() and relation.holds(values.truth) {
     succeeds and values.are_true()
   }
@@ -67,7 +67,7 @@ fn solve(operation: Operation, left: Value, right: Value, answer: Value, edit va
   spec truth = old values.truth
   spec is_true =
     (old values).are_true() and operation.apply(truth.of(left), truth.of(right)) == truth.of(answer)
-  claim values.truth == truth
+  claim values.truth == truth and values.extends(old values)
   claim if is_true { succeeds and values.are_true() }
 
   known = Equation { left: values.of(left), right: values.of(right), answer: values.of(answer) }

@@ -50,7 +50,7 @@ pub spec data Facts { run: Run, relations: List<Relation>, truth: Truth }
 // Whether all that's noted here is true. Some stores may not have been noted yet.
 pub spec fn Memory.is_sound(self) -> Bool {
   opaque
-  @fits_run() and @has_true_places()
+  @fits_run() and @has_true_places([])
 }
 
 // Whether the step, if it's a store, is either placed or else in doubt wherever it could have gone.
@@ -66,10 +66,17 @@ pub spec fn Memory.has_noted(self, step: Int) -> Bool {
 
 // Whether reads can be settled from these values.
 pub spec fn Memory.is_ready(self, values: Values) -> Bool {
-  @is_sound()
-    and values.are_true()
-    and values.truth == @facts.truth
-    and every step in 0..@facts.relations.size { @has_noted(step) }
+  @is_complete() and values.are_true() and values.truth == @facts.truth
+}
+
+pub spec fn Memory.is_complete(self) -> Bool {
+  @is_sound() and every step in 0..@facts.relations.size { @has_noted(step) }
+}
+
+// Whether it would be complete if all since the mark were taken back.
+pub spec fn Memory.was_ready(self) -> Bool {
+  opaque
+  @is_marked and @fits_run() and @has_true_places(@newly_placed) and @had_noted_stores()
 }
 
 // Nothing could have put there what a read saw.
@@ -79,8 +86,14 @@ pub data Unexplained { step: Step, reason: Text }
 // candidates, and this lets most of them be judged by the dump alone.
 pub type LaterStores { from: Step, stored_until: [u32], in_doubt: Reach }
 
+pub spec fn LaterStores.all_miss(self, address: u32) -> Bool {
+  (@stored_until.get(address) else 0) <= @from and not @in_doubt.has(address)
+}
+
 // If this is false, none of them could have touched the address.
 pub fn LaterStores.may_touch(self, address: u32) -> Bool {
+  claim result == not @all_miss(address)
+
   @stored_until[address] > @from or @in_doubt.has(address)
 }
 
@@ -116,7 +129,7 @@ pub fn Memory.update(edit self, step: Step, relation: Relation, values: Values) 
     and values.truth == old @facts.truth
     and (old @facts.relations).get(step) == relation
     and relation.holds(values.truth)
-  claim @facts == old @facts
+  claim @facts == old @facts and if (old self).was_ready() { @was_ready() }
   claim if is_true { @is_sound() and @has_noted(step) }
 
   claim if is_true {
@@ -157,6 +170,8 @@ pub fn Memory.update(edit self, step: Step, relation: Relation, values: Values) 
 }
 
 fn Memory.wake_watchers(edit self, store: Step) {
+  claim identical(self, Memory { ..old self, pending_reads: @pending_reads, watchers: @watchers })
+
   if @watchers.swap_remove(store) is some(reads) {
     for read in reads { @pending_reads.add(read) }
   }
@@ -168,6 +183,9 @@ fn Memory.wake_watchers(edit self, store: Step) {
 
 // No read may be left to settle.
 pub fn Memory.mark(edit self) {
+  claim @facts == old @facts
+  claim if (old self).is_complete() { @is_complete() and @was_ready() }
+
   @is_marked = true
   @newly_placed.clear()
   @older_watchers = replace(edit @watchers, Map())
@@ -177,7 +195,24 @@ pub fn Memory.mark(edit self) {
 
 // Forgets all that was noted since the mark.
 pub fn Memory.take_back(edit self) {
-  for placed in @newly_placed {
+  claim @facts == old @facts
+  claim if (old self).was_ready() { @is_complete() }
+
+  for at, placed in @newly_placed {
+    invariant @placed.is_valid()
+    invariant every entry in @placed.entries() {
+      (old @placed).entries().has(entry) and not @newly_placed[..at].has(entry.key)
+    }
+
+    invariant every other: u64 {
+      if (old @placed).has(other) and not @newly_placed.has(other) { @placed.has(other) }
+    }
+
+    invariant every step: Int {
+      @placed_steps.has(step)
+        == ((old @placed_steps).has(step) and not has_step(@newly_placed[..at], step))
+    }
+
     _ = @placed.remove(placed)
     @placed_steps.remove(u32.wrap(placed))
   }
@@ -194,10 +229,11 @@ pub fn Memory.settle_next(edit self, relations: [Relation], edit values: Values)
   // A real read always has a source, and nothing false is learned from it.
   spec is_true = (old self).is_ready(old values) and relations == old @facts.relations
   claim @facts == old @facts and values.truth == old values.truth
+  claim values.extends(old values) and if (old self).was_ready() { @was_ready() }
   claim if is_true { succeeds and @is_ready(values) }
 
   next = @pending_reads.next()
-  proof if is_true { queues_are_no_evidence(old self, self, values) }
+  proof queues_are_no_evidence(old self, self)
   read = next else return false
   proof if is_true { reads_are_true(self, read) }
   if read >= @steps {
@@ -286,6 +322,14 @@ fn Memory.has_trace(self, store: Step, edit touched: BitSet) -> Bool {
 }
 
 pub fn Memory.stores_from(self, from: Step) -> LaterStores {
+  claim every address: u32 {
+    if @is_complete() and from <= @facts.relations.size and result.all_miss(address) {
+      @facts.word(address, from) == @facts.word(address, @facts.relations.size)
+    }
+  } by {
+    changes_are_noted(self, address, from, @facts.relations.size)
+  }
+
   LaterStores { from, stored_until: @stored_until, in_doubt: @doubts.reach_from(from) }
 }
 
@@ -295,8 +339,21 @@ pub fn Memory.last_possible_store(
   before: Step,
   relations: [Relation],
 ) -> Step? {
+  spec is_true = @is_complete() and relations == @facts.relations and before <= relations.size
+  claim every step in (result else -1) + 1..=before {
+    if is_true { @facts.word(address, step) == @facts.word(address, before) }
+  } by {
+    changes_are_noted(self, address, step, before)
+  }
+
   var placed = @last_access(address, before)
   while placed is some(access) and relations[access.step] is :load(_, _) {
+    invariant if is_true {
+      every step in (placed?.step else -1) + 1..before {
+        not @is_placed(address, step) or relations[step] is :load(_, _)
+      }
+    }
+
     placed = @last_access(address, access.step)
   }
 
@@ -365,6 +422,7 @@ fn Memory.settle(
   spec is_true =
     (old self).is_ready(old values) and relations == old @facts.relations and seen.allows(real)
   claim @facts == old @facts and values.truth == old values.truth
+  claim values.extends(old values) and if (old self).was_ready() { @was_ready() }
   claim if is_true { succeeds and @is_ready(values) and result.allows(real) }
 
   step = min(read, @steps)
@@ -377,7 +435,7 @@ fn Memory.settle(
   }
 
   for store in witnesses { @watchers.get_or_insert(store, []).push(read) }
-  proof if is_true { queues_are_no_evidence(old self, self, values) }
+  proof queues_are_no_evidence(old self, self)
 
   if found.sources == 0 { fail @unexplained(address, previous, step, seen, values) }
   if found.sources > 1 { return found.word }

@@ -64,16 +64,60 @@ spec fn Memory.fits_run(self) -> Bool {
   @facts.fit(@steps, @initial, @final) and @doubts.entries().size == @steps
 }
 
-spec fn Memory.has_true_places(self) -> Bool {
+// Whether the accesses are placed where they really were, apart from those with these keys.
+spec fn Memory.has_true_places(self, supposed: [u64]) -> Bool {
   (every entry in @placed.entries() {
-    @facts.has(Access { step: entry.key % (1 << 32), word: entry.value }, entry.key / (1 << 32))
-      and @placed_steps.has(entry.key % (1 << 32))
+    step = entry.key % (1 << 32)
+    @placed_steps.has(step)
+      and if has_step(supposed, step) {
+        supposed.has(entry.key)
+      } else {
+        @facts.has(Access { step, word: entry.value }, entry.key / (1 << 32))
+      }
   })
     and every step, relation in @facts.relations {
-      if @placed_steps.has(step) and relation is :load(place, _) | :store(place, _) {
-        @is_placed(@facts.truth.of(place.address), step)
+      if @placed_steps.has(step)
+          and not has_step(supposed, step)
+          and relation is :load(place, _) | :store(place, _) {
+        address = @facts.truth.of(place.address)
+        @is_placed(address, step)
+          and (relation is :load(_, _) or step < (@stored_until.get(address) else 0))
       }
     }
+}
+
+spec fn has_step(keys: [u64], step: Int) -> Bool {
+  any each in keys { each % (1 << 32) == step }
+}
+
+// Whether each store was placed at the mark, or else in doubt wherever it could have gone.
+spec fn Memory.had_noted_stores(self) -> Bool {
+  @doubts.marked() is some(marked) and every step, relation in @facts.relations {
+    if relation is :store(place, word) {
+      (@placed_steps.has(step) and not has_step(@newly_placed, step))
+        or (marked.get(step) is some(doubt)
+          and doubt.reach.has(@facts.truth.of(place.address))
+          and doubt.word.allows(@facts.truth.of(word)))
+    }
+  }
+}
+
+// A word only changes at a store that's placed there, or that's in doubt and reaches it.
+proof fn changes_are_noted(memory: Memory, address: u32, from: Int, to: Int) {
+  spec facts = memory.facts
+  spec is_true = memory.is_complete() and 0 <= from <= to <= facts.relations.size
+  claim if is_true {
+    match facts.last_store(address, from, to) {
+      some(store) => (memory.is_placed(address, store)
+          and store < (memory.stored_until.get(address) else 0))
+        or (memory.doubts.entries().get(store) is some(doubt) and doubt.reach.has(address))
+      none => facts.word(address, from) == facts.word(address, to)
+    }
+  }
+
+  if not is_true { return }
+  words_come_from_stores(facts, address, from, to)
+  if facts.last_store(address, from, to) is some(store) { unfold memory.has_noted(store) }
 }
 
 spec fn Memory.is_placed(self, address: u32, step: Int) -> Bool {
@@ -94,15 +138,15 @@ spec fn Memory.is_last_access(self, found: Access?, address: u32, before: Int) -
 }
 
 // The queue of reads and the watchers only decide what's looked at, and when.
-proof fn queues_are_no_evidence(before: Memory, after: Memory, values: Values) {
-  require before.is_ready(values)
+proof fn queues_are_no_evidence(before: Memory, after: Memory) {
   require identical(after, Memory {
     ..before,
     pending_reads: after.pending_reads,
     watchers: after.watchers,
   })
 
-  claim after.is_ready(values)
+  claim if before.is_complete() { after.is_complete() }
+  claim if before.was_ready() { after.was_ready() }
 }
 
 // A load, or a word of the dump, shows what its address really held.

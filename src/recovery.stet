@@ -43,11 +43,55 @@ spec fn History.is_sound(self) -> Bool {
     and @memory.facts.truth == @values.truth
 }
 
-spec fn History.is_about(self, earlier: History) -> Bool {
+pub spec fn History.is_about(self, earlier: History) -> Bool {
   @memory.facts == earlier.memory.facts
     and @program == earlier.program
     and @visits == earlier.visits
     and @flow == earlier.flow
+}
+
+// Whether this has every bit that the earlier one had. See `no_bit_is_lost`.
+pub spec fn History.keeps(self, earlier: History) -> Bool {
+  @is_about(earlier) and values.keeps_bits(earlier.values.all(), @values.all())
+}
+
+// Whether this has just the bits that the earlier one had.
+pub spec fn History.knows_same_as(self, earlier: History) -> Bool {
+  @is_about(earlier) and @values.all() == earlier.values.all()
+}
+
+// What all learning keeps to, even from a false supposition.
+pub spec fn History.extends(self, earlier: History) -> Bool {
+  @is_about(earlier)
+    and @values.truth == earlier.values.truth
+    and @values.extends(earlier.values)
+    and if earlier.memory.was_ready() { @memory.was_ready() }
+}
+
+// The address that the machine used, if the step is a load or a store.
+pub spec fn History.real_address(self, step: Int) -> u32 {
+  state = @run().state(step)
+  match @program.code.get(state.position)?.instruction {
+    some(:load(_, base, offset) | :store(base, offset, _)) => state.address(base, offset)
+    else => 0
+  }
+}
+
+// The word that it loaded or stored.
+pub spec fn History.real_word(self, step: Int) -> u32 {
+  @run().state(step + 1).word(@real_address(step))
+}
+
+pub spec fn Transfer.is_true_of(self, history: History, step: Int) -> Bool {
+  real = history.real_address(step)
+  step < history.visits.size
+    and 0x10 <= real <= 0xffff
+    and @reach.has(real)
+    and @address.allows(real)
+    and @word.allows(history.real_word(step))
+    and if @is_load {
+      history.run().state(step).word(real) == history.real_word(step)
+    }
 }
 
 // Fails with a Contradiction, if it finds one.
@@ -117,7 +161,11 @@ pub fn History.word(self, address: u32, step: Step) -> Bits {
 }
 
 // What the dump has at the address.
-pub fn History.final_word(self, address: u32) -> u32 { @memory.final[address] }
+pub fn History.final_word(self, address: u32) -> u32 {
+  claim if @is_true() { result == @run().state(@visits.size).word(address) }
+
+  @memory.final[address]
+}
 
 // The address that the step used, or crashed on.
 pub fn History.address(self, step: Step) -> Bits? {
@@ -139,6 +187,10 @@ pub fn History.address(self, step: Step) -> Bits? {
 }
 
 pub fn History.transfer(self, step: Step) -> Transfer? {
+  claim if @is_true() and result is some(transfer) { transfer.is_true_of(self, step) } by {
+    step_is_described(self, step)
+  }
+
   relation = @flow.relations[step]
   (:load(place, word) | :store(place, word)) = relation else return none
   Transfer {
@@ -154,21 +206,34 @@ pub fn History.last_write(self, number: Register, before: Step) -> Step? {
 }
 
 pub fn History.last_possible_store(self, address: u32, before: Step) -> Step? {
+  require before <= @visits.size
+
   // It never passes a step that changed the word.
   claim if @is_true() {
-    every step in (result else -1) + 1..before {
-      @run().state(step + 1).word(address) == @run().state(step).word(address)
+    every step in (result else -1) + 1..=before {
+      @run().state(step).word(address) == @run().state(before).word(address)
     }
   }
 
   @memory.last_possible_store(address, before, @flow.relations)
 }
 
-pub fn History.stores_from(self, step: Step) -> LaterStores { @memory.stores_from(step) }
+pub fn History.stores_from(self, step: Step) -> LaterStores {
+  claim every address: u32 {
+    if @is_true() and step <= @visits.size and result.all_miss(address) {
+      @run().state(step).word(address) == @run().state(@visits.size).word(address)
+    }
+  }
+
+  @memory.stores_from(step)
+}
 
 // Whether recovery would find no contradiction, if the load or store had used this address. Nothing
 // that's learned is kept.
 pub fn History.can_suppose(edit self, step: Step, address: u32) -> Bool {
+  claim @knows_same_as(old self)
+  claim if (old self).is_true() { @is_true() and (result or address != @real_address(step)) }
+
   // What recovery finds can depend on its order, so every supposition starts its sweeps afresh.
   @pending.reset()
   @values.mark()
@@ -184,6 +249,14 @@ pub fn History.can_suppose(edit self, step: Step, address: u32) -> Bool {
 // Learns more of a load's or a store's address and word, and all that follows from that. They have
 // to fit what's known. Fails with a Contradiction, if it finds one.
 pub fn History.narrow(edit self, step: Step, address: Bits, word: Bits) {
+  claim @extends(old self)
+  claim if (old self).is_true()
+      and address.allows(@real_address(step))
+      and word.allows(@real_word(step)) {
+    succeeds and @is_true()
+  }
+
+  proof step_is_described(self, step)
   (:load(place, moved) | :store(place, moved)) =
     @flow.relations[step] else panic("only a load or a store is narrowed")
   @values.learn_compatible(place.address, address)
@@ -216,11 +289,11 @@ fn History.learn_registers(edit self, dump: Dump) {
 }
 
 fn History.settle(edit self) {
-  claim @is_about(old self)
+  claim @extends(old self)
   claim if (old self).is_on_course() { succeeds and @is_true() }
 
   loop {
-    invariant @is_about(old self) and if (old self).is_on_course() { @is_on_course() }
+    invariant @extends(old self) and if (old self).is_on_course() { @is_on_course() }
 
     while @values.next_changed() is some(value) {
       for step in @users.of(value) { @pending.add(step) }
@@ -232,7 +305,7 @@ fn History.settle(edit self) {
 }
 
 fn History.visit(edit self, step: Step) {
-  claim @is_about(old self)
+  claim @extends(old self)
   claim if (old self).is_sound() {
     succeeds and @is_sound() and every other in 0..@visits.size {
       if other == step or (old @memory).has_noted(other) { @memory.has_noted(other) }
@@ -249,7 +322,7 @@ fn History.visit(edit self, step: Step) {
 }
 
 fn History.settle_next_read(edit self) -> Bool {
-  claim @is_about(old self)
+  claim @extends(old self)
   claim if (old self).is_true() { succeeds and @is_true() }
 
   @memory.settle_next(@flow.relations, edit @values) catch e {

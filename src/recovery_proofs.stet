@@ -20,3 +20,18 @@ proof fn flows_track_memory(facts: Facts, code: [Statement]) {
   require flow.are_true(facts.relations, facts.truth, facts.run, code)
   claim facts.are_tracked()
 }
+
+pub proof fn no_bit_is_lost(earlier: History, later: History, number: Register, step: Step) {
+  require later.keeps(earlier)
+  claim if earlier.register(number, step) returns before
+      and later.register(number, step) returns after {
+    before.covers(after)
+  }
+
+  claim if earlier.address(step) is some(before) {
+    later.address(step) is some(after) and before.covers(after)
+  }
+
+  unfold values.keeps_bits(earlier.values.all(), later.values.all())
+  prove identical(earlier.flow, later.flow)
+}

@@ -14,6 +14,7 @@ pub type Values {
 }
   claim every each in @known { each.is_possible() }
   claim @truth.words.size == @known.size
+  claim every change in @trail.changes { change.was.is_possible() }
 
 // The word that each value really was, for claims.
 pub spec data Truth { words: List<u32> = [] }
@@ -30,6 +31,33 @@ pub spec fn Truth.extends(self, earlier: Truth) -> Bool {
 pub spec fn Values.are_true(self) -> Bool {
   opaque
   every index, known in @known { known.allows(@truth.words[index]) }
+}
+
+pub spec fn Values.all(self) -> [Bits] { @known }
+
+// What was known at the mark, if there is one.
+pub spec fn Values.marked(self) -> [Bits]? {
+  if @trail.is_open { trail.rewound(@known, @trail.changes) } else { none }
+}
+
+// Whether this has every bit that the earlier one had, and the same mark.
+pub spec fn Values.extends(self, earlier: Values) -> Bool {
+  @marked() == earlier.marked() and keeps_bits(earlier.known, @known)
+}
+
+pub spec fn keeps_bits(earlier: [Bits], later: [Bits]) -> Bool {
+  opaque
+  earlier.size == later.size and every index, known in earlier { known.covers(later[index]) }
+}
+
+pub proof fn keeping_is_reflexive(a: [Bits]) {
+  about keeps_bits(a, a)
+  claim keeps_bits(a, a)
+}
+
+pub proof fn keeping_is_transitive(a: [Bits], b: [Bits], c: [Bits]) {
+  about keeps_bits(a, b), keeps_bits(b, c)
+  claim if keeps_bits(a, b) and keeps_bits(b, c) { keeps_bits(a, c) }
 }
 
 // What was learned can't be squared with what was known.
@@ -54,14 +82,14 @@ pub fn Values.add(edit self, known: Bits, real: ProofOnly<u32>) -> Value {
 pub fn Values.count(self) -> Size { @known.size }
 
 pub fn Values.of(self, value: Value) -> Bits {
-  claim result.is_possible()
+  claim result.is_possible() and @all().get(u32(value)) == result
   claim if @are_true() { result.allows(@truth.of(value)) }
 
   @known[u32(value)]
 }
 
 pub fn Values.learn(edit self, value: Value, learned: Bits) {
-  claim @truth == old @truth
+  claim @truth == old @truth and @extends(old self)
   claim if (old self).are_true() and learned.allows(@truth.of(value)) { succeeds and @are_true() }
 
   edit known = @known[u32(value)]
@@ -74,23 +102,36 @@ pub fn Values.learn(edit self, value: Value, learned: Bits) {
 }
 
 pub fn Values.learn_compatible(edit self, value: Value, learned: Bits) {
-  claim @truth == old @truth
+  claim @truth == old @truth and @extends(old self)
   claim if (old self).are_true() and learned.allows(@truth.of(value)) { @are_true() }
 
   @learn(value, learned) catch _ { panic("these bits were chosen to fit the value") }
 }
 
 pub fn Values.next_changed(edit self) -> Value? {
+  claim @extends(old self)
   claim @truth == old @truth and @are_true() == (old self).are_true()
 
   @changed.pop()
 }
 
-pub fn Values.mark(edit self) { @trail = Trail { is_open: true } }
+pub fn Values.mark(edit self) {
+  claim @truth == old @truth and @all() == (old self).all() and @marked() == @all()
+
+  @trail = Trail { is_open: true }
+}
 
 // Forgets all that was learned since the mark.
 pub fn Values.take_back(edit self) {
-  while @trail.changes.pop() is some(change) { @known[change.at] = change.was }
+  claim @truth == old @truth
+  claim if (old self).marked() is some(marked) { @all() == marked }
+
+  while @trail.changes.pop() is some(change) {
+    invariant trail.rewound(@known, @trail.changes) == trail.rewound(old @known, old @trail.changes)
+
+    @known[change.at] = change.was
+  }
+
   @trail.is_open = false
   @changed.clear()
 }
