@@ -240,7 +240,6 @@ pub fn Doubts.reach_from(self, at: Size, height: Size = 0) -> Reach {
     } by {
       if at < index < @levels[height].size - 1 {
         prove @levels[height + 1][index / 2].reach.covers(@levels[height][index].reach)
-        prove result.covers(@levels[height + 1][index / 2].reach)
       }
     }
   }

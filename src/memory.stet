@@ -199,7 +199,6 @@ pub fn Memory.take_back(edit self) {
   claim if (old self).was_ready() { @is_complete() }
 
   for at, placed in @newly_placed {
-    invariant @placed.is_valid()
     invariant every entry in @placed.entries() {
       (old @placed).entries().has(entry) and not @newly_placed[..at].has(entry.key)
     }

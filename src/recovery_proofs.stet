@@ -31,7 +31,4 @@ pub proof fn no_bit_is_lost(earlier: History, later: History, number: Register, 
   claim if earlier.address(step) is some(before) {
     later.address(step) is some(after) and before.covers(after)
   }
-
-  unfold values.keeps_bits(earlier.values.all(), later.values.all())
-  prove identical(earlier.flow, later.flow)
 }

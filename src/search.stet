@@ -77,7 +77,6 @@ fn suppose_each(edit history: History, step: Step, addresses: [u32]) -> List<u32
 
   var left = List<u32>()
   for at, address in addresses {
-    invariant history.knows_same_as(old history)
     invariant if (old history).is_true() {
       history.is_true() and left.has(real) == addresses[..at].has(real)
     }
@@ -99,7 +98,6 @@ fn agreement(edit history: History, step: Step, transfer: Transfer) -> Agreement
   if left.size > max_suppositions { return agreement_of_many(history, step, transfer) }
   var agreed = Agreement {}
   for at, candidate in left {
-    invariant history.knows_same_as(old history)
     invariant if is_true {
       history.is_true() and every earlier in 0..at {
         if left[earlier].is_true_of(old history, step) { agreed.is_true_of(old history, step) }
