@@ -35,10 +35,11 @@ spelled as its four bits, as in `0000002[01__]`.
 - `run PROGRAM [--input FILE] [--branches N] [--max-steps N]` runs a program until it crashes, and
   prints the dump. The input is numbers, separated by white space. The log keeps 4,096 branches by
   default.
-- `history PROGRAM DUMP [--last N]` lists the steps.
-- `step PROGRAM DUMP` starts at the crash and reads commands: `back [N]`, `next [N]`, `goto STEP`,
-  `regs`, `mem ADDR [N]`, `help` and `quit`. `last r3` or `last 0x108` goes back to the last step that
-  may have written there. Registers and memory are shown as they were before the current step ran.
+- `history PROGRAM DUMP [--last N] [--search N]` lists the steps.
+- `step PROGRAM DUMP [--search N]` starts at the crash and reads commands: `back [N]`, `next [N]`,
+  `goto STEP`, `regs`, `mem ADDR [N]`, `where`, `help` and `quit`. `last r3` or `last 0x108` goes back
+  to the last step that may have written there. Registers and memory are shown as they were before
+  the current step ran.
 
       printf 'last 0x108\nmem 0x108\nregs\n' | tmp/backward step examples/meter.asm tmp/meter.dump
 
@@ -48,6 +49,60 @@ Evidence that can't all be true is reported with its step, and no history is sho
 
 The exit code is 1 for a contradiction or a `run` with no crash, 2 for input that can't be used, and
 3 if output was lost.
+
+## Searching for addresses
+Ordinary recovery stops at a pointer or an index. `--search N` goes on to try the addresses of the
+loads and stores among the last N steps. Here a walk has run off the end of a list:
+
+    tmp/backward run examples/list.asm --input examples/list.in --branches 4 > tmp/list.dump
+    tmp/backward history examples/list.asm tmp/list.dump --search 100 --last 9
+
+```
+   step  line  instruction               effect
+      5     9  load r3, [r2]             r3 = 000186a2 from @00001002
+      6    10  beq r3, 5, found          000186a2, 00000005: not taken
+      7    11  load r2, [r2 + 1]         r2 = 00001000 from @00001003
+      8    12  jump walk
+      9     9  load r3, [r2]             r3 = 000186a1 from @00001000
+     10    10  beq r3, 5, found          000186a1, 00000005: not taken
+     11    11  load r2, [r2 + 1]         r2 = 00000000 from @00001001
+     12    12  jump walk
+     13     9  load r3, [r2]             crash: bad_address 00000000
+```
+
+Without the search, each of those loads is from `@0000____`. A step's *candidates* are the addresses
+that its known bits allow, less those that three tests rule out.
+1. A load's candidate goes if its word at that step conflicts with what was loaded.
+2. A store's goes if the dump's word conflicts with what was stored, and no later store could have
+   touched it.
+3. If 256 or fewer are left, each is supposed in turn, and goes if ordinary recovery would then find
+   a contradiction.
+
+The address, and a loaded value, gain the bits on which the rest agree, and recovery carries those to
+every step. That repeats until nothing is gained. A step with no candidate is a contradiction.
+
+In `step`, `where` applies the tests once to the current load or store, searched or not, and changes
+nothing. It counts the candidates, and shows the lowest sixteen.
+
+    printf 'goto 9\nwhere\n' | tmp/backward step examples/list.asm tmp/list.dump
+
+**What still stays blank:**
+- The bits in which the candidates differ, as when two slots held the same word, or nothing is known
+  of what was loaded. A store's doubt and `last` go by known bits, and not by the candidates.
+- What only a supposition would settle, if more than 256 candidates are left, or if it would take two
+  suppositions at once.
+- Values that don't follow from an address, such as an input that passed through a ring and was
+  overwritten. Only addresses are supposed.
+
+**Speed.** With the default log, the last 1,000 steps of a ring of ten slots take 0.1 s, and all
+57,000 take 1.3 s. A walk over 4,095 nodes takes 0.7 s, and one over 30,000 takes 8 s. These searches
+are slow, so begin with a small N:
+- In a very long log with many stores in doubt, since each supposition that survives ends by checking
+  every store. With 100,000 of them in 900,000 steps, `--search 1000` takes 12 s.
+- A walk that also writes to its nodes, or whose nodes each have several pointers to them. Either
+  takes about 10 s for 4,095 nodes.
+- Where a supposition has consequences all along the history, which it then costs as much to follow
+  as a whole recovery.
 
 ## The machine
 It has 32-bit registers `r0` to `r15`, and a 32-bit word at each address from 0x10 to 0xffff. They
@@ -100,17 +155,21 @@ source fits, that source learns from the read. Last, a store to an unknown addre
 contradiction if, at every address that it could have touched, the dump's word conflicts with what
 was stored and no later store could have touched that address.
 
-Some values that a search could settle stay blank. Only single bits are tracked, and not ranges or
-relations such as x = y + 1, and a load learns from memory only once its whole address is known. So
-a subtler false dump may pass, and a store casts doubt on every address that the known bits of its
-base and its offset could add up to.
+`search` supposes an address by running that same recovery in place, and then taking back what it
+changed (`trail`). It skips the candidates that couldn't change what the others agree on.
+
+Some values that the evidence settles stay blank. Only single bits are tracked, and not ranges or
+relations such as x = y + 1, and without a search, a load learns from memory only once its whole
+address is known. So a subtler false dump may pass, and a store casts doubt on every address that the
+known bits of its base and its offset could add up to.
 
 Time goes by steps, so a long loop costs more for each branch. A log of 4,096 branches (40,000 steps)
 typically takes 0.03 s, and one of 900,000 steps about 0.3 s and 155 MB. A read skips the stores to
 other tables, and to the other fields of a table of records (`sieve`). Reading one field of 8,192
 records while others are written takes 0.2 s for 240,000 steps, and 1.2 s for 1,450,000.
 
-Two slow cases are known. In both, each address that's read is compared with every store in doubt.
+Without a search, two slow cases are known. In both, each address that's read is compared with every
+store in doubt.
 - The stores can reach the address, and only their words rule them out, as when 0 and 3 are stored
   by turns and a 1 is read. With 8,192 such addresses, 260,000 steps take 4.5 s.
 - The address is just outside a table that isn't aligned, in the same 1,024-word page as its start
@@ -129,6 +188,9 @@ its own program:
   of every operation's and comparison's rule, of the rules for mapped and bad addresses, of the
   rewriting of instructions such as `xor r1, r1, r1`, and of the rule for memory.
 - The search for the last store to an address never passes a step that changed its word.
+- All of that still holds after `--search` or `where`, and neither calls the dump a contradiction
+  (`search.search`, `search.candidates`).
+- The address that was really used is always among a step's candidates.
 
 **Also proved:**
 - The emulator keeps to that definition, and the dump that it makes at a crash is honest and has
@@ -141,7 +203,9 @@ its own program:
 - The search for a store that can't have gone anywhere finds the last one, if there's any
   (`Memory.lost_store`). It goes by what was noted of each store. That those notes have all the bits
   that are known, and that the store is then reported, is only tested.
-- The rule for addition gives any one of a sum's three words from the other two.
+- For any dump, a search never loses a bit of a register or an address (`recovery.no_bit_is_lost`),
+  and `where` leaves them just as they were. The same for the words that `mem` shows is only tested.
+ any one of a sum's three words from the other two.
 
 **Where the proofs stop:**
 - They begin with a program and a dump that have been read, and end with the bits that are known.
@@ -163,6 +227,9 @@ its own program:
   branch outcome or branch target is planted where the step to report is known. With the whole log
   and no input, every lie that's tried is caught. A store that can't have gone anywhere is compared
   with trying every sum of its base and its offset.
+- That the three tests rule out just what they should, that a search gains just what the candidates
+  agree on, and that `where` then has nothing to add. These are compared with a plain search, which
+  tries every candidate on a copy of the history.
 - What `history` and `step` print, from a dump that `run` printed, and exactly where `last` stops.
   These are compared with the emulator.
 - How programs, dumps and commands are read, and how mistakes in them are refused.

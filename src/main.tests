@@ -650,3 +650,16 @@ test "a bad count is refused for --search as it is for --last" with scenarios {
     }
   })
 }
+
+const list_source: Str = embed "../examples/list.asm"
+const list_input: Str = embed "../examples/list.in"
+
+test "the example of a list has blanks until it's searched" with scenarios {
+  with_dump_of(samples.crash(list_source, syntax.words(list_input), log_size: 4), () => {
+    expect run_command("history a.asm a.dump --last 9").stdout.count("@0000____") == 4
+    searched = run_command("history a.asm a.dump --search 100 --last 9").stdout
+    expect searched.count("from @0000100") == 4 and not searched.contains("__")
+    expect run_command("step a.asm a.dump", input: "goto 9\nwhere\n").stdout
+      .ends_with("  candidates: 1\n  @00001000 = 000186a1\n")
+  })
+}
