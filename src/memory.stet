@@ -345,19 +345,37 @@ pub fn Memory.last_possible_store(
     changes_are_noted(self, address, step, before)
   }
 
-  var placed = @last_access(address, before)
-  while placed is some(access) and relations[access.step] is :load(_, _) {
-    invariant if is_true {
-      every step in (placed?.step else -1) + 1..before {
-        not @is_placed(address, step) or relations[step] is :load(_, _)
+  placed = @last_placed_store(address, before, relations)
+  @doubts.latest(address, placed else 0, before, doubt => doubt.reach.has(address)) else placed
+}
+
+fn Memory.last_placed_store(self, address: u32, before: Step, relations: [Relation]) -> Step? {
+  claim every step in (result else -1) + 1..before {
+    not @is_placed(address, step) or relations.get(step) is not some(:store(_, _))
+  }
+
+  var earlier =
+    @placed.iter().at_least(key(address, 0)).less_than(key(address, before)).descending()
+  while earlier.next() is some(entry) {
+    invariant every each in @placed.entries() {
+      if address << 32 <= each.key < (address << 32) + before
+          and relations.get(each.key % (1 << 32)) is some(:store(_, _)) {
+        earlier.entries().has(each)
       }
     }
 
-    placed = @last_access(address, access.step)
+    invariant every each in earlier.entries() { each.key / (1 << 32) == address }
+    invariant every i in 0..earlier.entries().size {
+      every j in i + 1..earlier.entries().size {
+        earlier.entries()[i].key < earlier.entries()[j].key
+      }
+    }
+
+    step = u32.wrap(entry.key)
+    if relations[step] is :store(_, _) { return step }
   }
 
-  in_doubt = @doubts.latest(address, placed?.step else 0, before, doubt => doubt.reach.has(address))
-  in_doubt else placed?.step
+  none
 }
 
 // What the address held as the step began. No read may be left to settle.
