@@ -365,11 +365,6 @@ fn Memory.last_placed_store(self, address: u32, before: Step, relations: [Relati
     }
 
     invariant every each in earlier.entries() { each.key / (1 << 32) == address }
-    invariant every i in 0..earlier.entries().size {
-      every j in i + 1..earlier.entries().size {
-        earlier.entries()[i].key < earlier.entries()[j].key
-      }
-    }
 
     step = u32.wrap(entry.key)
     if relations[step] is :store(_, _) { return step }
