@@ -1,7 +1,11 @@
 # Notes
 
 ## Open questions about the spec
-None.
+- What should `--input` do when the log has dropped branches? The ticket doesn't say, and the first
+  `in` that's shown needn't have read the file's first number, nor the last `in` its last. For now,
+  the program is run again on the file, past as many branches as were dropped, and recovery starts
+  from the registers, memory and unread numbers that this leaves. That takes as long as `run` did,
+  and has no limit but the dump's `dropped` count.
 
 ## Rules that must always hold
 1. Every bit that I'm shown as known is what the machine really held.
@@ -22,6 +26,9 @@ None.
 9. A search never loses a bit that I'm shown without it.
 10. When a search ends, `where` at a searched step has nothing to add: every bit on which all its
     candidates agree is already shown.
+11. Without `--input`, every answer is as it was before that option, and no slower.
+12. A history that I'm shown with `--input` has every bit that I'm shown without it. Rules 1, 2 and 4
+    hold with the file that `run` was given, however many branches were dropped.
 
 ## Other rules
 - Step 0 is the oldest branch in the log, or the run's first instruction if none was dropped. The
@@ -43,3 +50,9 @@ None.
 - A dump that's cut short, repeats a line that comes once, or gives a word twice is refused.
 - A dump's `program` line may come anywhere before `end`, and is read like its other words, so
   decimal or upper-case digits will do.
+- If the input doesn't bring the program to step 0, that's a contradiction at step 0. So is an `in`
+  with no number left that ran before step 0, and the report gives its line.
+- A register that no step writes, and in which the input leaves another word than the dump's, is
+  reported at the crash.
+- The input is read after the program and the dump have been accepted, and before any contradiction
+  is looked for.
