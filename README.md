@@ -205,7 +205,7 @@ its own program:
   that are known, and that the store is then reported, is only tested.
 - For any dump, a search never loses a bit of a register or an address (`recovery.no_bit_is_lost`),
   and `where` leaves them just as they were. The same for the words that `mem` shows is only tested.
- any one of a sum's three words from the other two.
+- The rule for addition gives any one of a sum's three words from the other two.
 
 **Where the proofs stop:**
 - They begin with a program and a dump that have been read, and end with the bits that are known.
