@@ -14,10 +14,10 @@ pub type Emulator {
   pub readonly memory: List<u32>,
   code: List<Instruction>,
   fingerprint: u32,
-  input: Deque<u32>,
+  pub readonly input: Deque<u32>,  // The numbers that it has yet to read.
   log: Deque<Branch> = Deque(),
   log_size: Size,
-  dropped: Size = 0,
+  pub readonly dropped: Size = 0,
   program: ProofOnly<Program>,
   past: ProofOnly<Run>,  // Every step so far.
 }
