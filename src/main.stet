@@ -14,7 +14,7 @@ import ./stepper { Stepper }
 import ./syntax { InvalidLine, Mistake }
 
 // No history is made, and no contradiction is looked for, if the dump names another program.
-claim before recovery.recover(program, evidence, _) {
+claim before recovery.recover(program, evidence, _, _) {
   evidence.fingerprint is none or evidence.fingerprint == program.fingerprint
 }
 

@@ -4,11 +4,13 @@ part recovery_proofs
 import ./bits { Bits }
 import ./doubts { Reach }
 import ./dump { Dump }
+import ./emulator { Emulator }
 import ./flow { Flow, Relation }
 import ./inference
 import ./machine { Operand, Program, Register, Statement }
 import ./memory { Facts, LaterStores, Memory }
 import ./path { Contradiction, Step, Visit }
+import ./replay
 import ./runs { Run, any_run }
 import ./values { Value, Values }
 import ./worklist { Worklist }
@@ -94,10 +96,16 @@ pub spec fn Transfer.is_true_of(self, history: History, step: Int) -> Bool {
     }
 }
 
-// Fails with a Contradiction, if it finds one.
-pub fn recover(take program: Program, dump: Dump, run: ProofOnly<Run> = any_run()) -> History {
+// `input` is all that the program was given to read, if that's known. Fails with a Contradiction,
+// if it finds one.
+pub fn recover(
+  take program: Program,
+  dump: Dump,
+  input: [u32]? = none,
+  run: ProofOnly<Run> = any_run(),
+) -> History {
   // An honest dump is never called a contradiction, and its history is true.
-  claim if run.left(program, dump) {
+  claim if run.left(program, dump) and input is none {
     succeeds
       and result.program == program
       and result.visits == run.visits
@@ -105,8 +113,10 @@ pub fn recover(take program: Program, dump: Dump, run: ProofOnly<Run> = any_run(
   }
 
   visits = path.follow(program, dump, run)
+  start: Emulator? =
+    input.map(numbers => replay.to_first_step(program, numbers, dump.dropped, visits[0].position))
   (relations, known) = flow.build(program, visits, run)
-  initial: List<u32>? = if dump.covers_whole_run() { program.memory } else { none }
+  initial: List<u32>? = if dump.covers_whole_run() { program.memory } else { start?.memory }
   facts: ProofOnly<Facts> =
     proof_only(Facts { run, relations: relations.relations, truth: known.truth })
   proof if run.left(program, dump) { flows_track_memory(facts, program.code) }
@@ -121,6 +131,11 @@ pub fn recover(take program: Program, dump: Dump, run: ProofOnly<Run> = any_run(
 
   var history = History { program, visits, flow: relations, values: known, memory, users, pending }
   history.learn_registers(dump)
+  if start is some(rerun) {
+    history.learn_first_registers(rerun)
+    history.learn_input(rerun)
+  }
+
   history.settle()
   history.account_for_stores()
   history
@@ -284,6 +299,32 @@ fn History.learn_registers(edit self, dump: Dump) {
     } catch _ {
       reason = "the dump has {word.hex(8)} in r{number}, which started at 0 and was never written"
       fail @contradiction(@crash_step(), reason)
+    }
+  }
+}
+
+fn History.learn_first_registers(edit self, start: Emulator) {
+  for number, word in start.registers {
+    value = @flow.register(number, 0)
+    @values.learn(value, bits.exactly(word)) catch _ {
+      dumped = "the dump has {@values.of(value)} in r{number}"
+      reason = "{dumped}, which this input leaves at {word.hex(8)}, and which no step wrote"
+      fail @contradiction(@crash_step(), reason)
+    }
+  }
+}
+
+fn History.learn_input(edit self, start: Emulator) {
+  var used = 0
+  for step in 0..@visits.size {
+    :input(to) = @program.code[@visits[step].position].instruction else continue
+    word = start.input.get(used)
+      else fail @contradiction(step, "the input has no number left for this to read")
+    used += 1
+    value = @flow.register(to, step + 1)
+    @values.learn(value, bits.exactly(word)) catch _ {
+      reason = "the input has {word.hex(8)}, but the other evidence needs {@values.of(value)}"
+      fail @contradiction(step, reason)
     }
   }
 }

@@ -56,8 +56,8 @@ fn with_false_register(source: Str, input: u32, word: u32) -> Text {
   report_on(crash)
 }
 
-fn report_on(crash: samples.Crash) -> Text {
-  _ = recover(crash.program, crash.dump) catch e { return "{e.step}: {e.reason}" }
+fn report_on(crash: samples.Crash, input: [u32]? = none) -> Text {
+  _ = recover(crash.program, crash.dump, input) catch e { return "{e.step}: {e.reason}" }
   "no contradiction"
 }
 
@@ -329,4 +329,78 @@ test "an address can't be supposed if it leaves an earlier store nowhere to have
     history_of("{stray_store}\n{stray_store.replace("7", "0").replace("3", "7")}\ntrap", [2, 2])
   address = each(u32(0x20), 0x23, 0x24, 0x27)
   expect history.can_suppose(6, address) == (address < 0x24)
+}
+
+// The samples' own logs seldom reach the start, or are empty.
+fn crash_with_any_log(kind: samples.Kind, edit rng: random.Rng) -> samples.Crash {
+  sample = kind.crash(rng.below(1 << 32))
+  samples.crash(sample.source, sample.input, [0, 1, sample.log_size, 4096][rng.below(4)])
+}
+
+fn numbers_read(crash: samples.Crash) -> Size { crash.input.size - crash.rewind(0).input.size }
+
+test "with its input, a history is true, has no blank and loses no bit" (seed: Int) {
+  var rng = random.new(seed)
+  crash = crash_with_any_log(each(samples.Kind.all), edit rng)
+  input = crash.input.first_items(numbers_read(crash) + rng.below(3))
+  history = recover(crash.program, crash.dump, input)
+  crash.expect_true(history)
+
+  watched = crash.watched_addresses()
+  without = samples.shown(recover(crash.program, crash.dump), watched)
+  for at, shown in samples.shown(history, watched) {
+    expect shown.is_exact() and shown.both(without[at]) == shown
+  }
+}
+
+test "a changed input is a contradiction just if it wouldn't leave the dump" (seed: Int) {
+  var rng = random.new(seed)
+  crash = crash_with_any_log(each(samples.Kind.all), edit rng)
+  var input = crash.input + [0]
+  at = rng.below(numbers_read(crash) + 1)
+  match rng.below(4) {
+    0 => input.remove(at)
+    1 => input.insert(at, samples.random_word(edit rng))
+    2 => input[at] ^= u32(1) << rng.below(2)
+    else => input[at] ^= u32(1) << rng.below(32)
+  }
+
+  var rerun = Emulator(crash.program, input, crash.log_size)
+  if rerun.run(100_000) is some(:crashed(cause)) and rerun.dump(cause) == crash.dump {
+    samples.crash(crash.source, input, crash.log_size)
+      .expect_true(recover(crash.program, crash.dump, input))
+  } else {
+    expect recover(crash.program, crash.dump, input) fails Contradiction { .. }
+  }
+}
+
+test "an input that's cut short is reported at the first `in` with no number" (seed: Int) {
+  var rng = random.new(seed)
+  crash = crash_with_any_log(each(samples.Kind.all), edit rng)
+  lost_steps = crash.length - crash.logged_steps().size
+  var reads = List<Int>()
+  for at, ran in crash.real_steps(crash.length) {
+    if ran.instruction is :input(_) { reads.push(at - lost_steps) }
+  }
+
+  if reads.is_empty() { return }
+  kept = rng.below(reads.size)
+  report = report_on(crash, crash.input[..kept])
+  if reads[kept] >= 0 {
+    expect report == "{reads[kept]}: the input has no number left for this to read"
+  } else {
+    expect report.starts_with("0: with this input, the program has no number left to read at line")
+  }
+}
+
+test "a number that conflicts is reported, even if it was read before step 0" {
+  source = "in r1\nin r2\nstore [0x20], r2\njump a\na: jump b\nb: in r2\ntrap"
+  crash = samples.crash(source, [1, 2, 3], log_size: 1)
+  expect report_on(crash, [1, 2, 3, 9]) == "no contradiction"
+  expect report_on(crash, [9, 2, 3])
+    == "2: the dump has 00000001 in r1, which this input leaves at 00000009, and which no step wrote"
+  expect report_on(crash, [1, 9, 3])
+    == "2: the dump has 00000002 at 0x0020, which held 00000009 at the start, and no store since fits"
+  expect report_on(crash, [1, 2, 9, 3])
+    == "1: the input has 00000009, but the other evidence needs 00000003"
 }
