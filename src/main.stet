@@ -31,17 +31,23 @@ data Run {
 }
 
 data Listing {
+  input: cli.File?,  // the file that run was given
   last: Size?,       // list only this many steps
   search: Size = 0,  // search out the addresses in this many of the last steps
 }
 
 data Stepping {
+  input: cli.File?,  // the file that run was given
   search: Size = 0,  // search out the addresses in this many of the last steps
 }
 
 Command is cli.Cli
-Listing is cli.Cli { last as "--last N", search as "--search N" }
-Stepping is cli.Cli { search as "--search N" }
+
+Listing is cli.Cli {
+  input as "--input FILE", last as "--last N", search as "--search N"
+}
+
+Stepping is cli.Cli { input as "--input FILE", search as "--search N" }
 
 Run is cli.Cli {
   input as "--input FILE", branches as "--branches N", max_steps as "--max-steps N"
@@ -88,7 +94,12 @@ fn run(source: cli.File, options: Run) {
   }
 }
 
-fn recover(source: cli.File, dump_file: cli.File, searched: Size) -> History {
+fn recover(
+  source: cli.File,
+  dump_file: cli.File,
+  input_file: cli.File?,
+  searched: Size,
+) -> History {
   program = read_file(source, assembly.parse)
   evidence = read_file(dump_file, dump.parse)
   if evidence.fingerprint is some(fingerprint) and fingerprint != program.fingerprint {
@@ -96,8 +107,9 @@ fn recover(source: cli.File, dump_file: cli.File, searched: Size) -> History {
     fail Failure { trouble: :bad_input, message }
   }
 
+  input = input_file.map(file => read_file(file, syntax.words))
   {
-    var history = recovery.recover(program, evidence)
+    var history = recovery.recover(program, evidence, input)
     search.search(edit history, searched)
     history
   } catch e {
@@ -155,7 +167,8 @@ fn perform(command: Command) {
   match command {
     :run(program, options) => run(program, options)
     :history(program, dump_file, options) =>
-      list(recover(program, dump_file, options.search), options)
-    :step(program, dump_file, options) => step_through(recover(program, dump_file, options.search))
+      list(recover(program, dump_file, options.input, options.search), options)
+    :step(program, dump_file, options) =>
+      step_through(recover(program, dump_file, options.input, options.search))
   }
 }
