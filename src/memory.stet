@@ -181,6 +181,12 @@ fn Memory.wake_watchers(edit self, store: Step) {
   }
 }
 
+pub fn Memory.settle_oldest_first(edit self) {
+  claim @facts == old @facts and if (old self).is_sound() { @is_sound() }
+
+  @pending_reads.go_forward()
+}
+
 // No read may be left to settle.
 pub fn Memory.mark(edit self) {
   claim @facts == old @facts

@@ -134,6 +134,9 @@ pub fn recover(
   if start is some(rerun) {
     history.learn_first_registers(rerun)
     history.learn_input(rerun)
+
+    // Each load now follows from the steps before it, so no read has to search the stores in doubt.
+    history.memory.settle_oldest_first()
   }
 
   history.settle()

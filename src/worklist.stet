@@ -81,6 +81,12 @@ pub fn Worklist.reset(edit self) {
   @is_going_backward = true
 }
 
+// Starts the next sweep forward from 0.
+pub fn Worklist.go_forward(edit self) {
+  @position = 0
+  @is_going_backward = false
+}
+
 fn Worklist.remove(edit self, item: Size) {
   claim every other: Int {
     if other != item and (old self).has(other) { @has(other) }
