@@ -23,10 +23,11 @@ pub type Emulator {
 }
 
 pub fn Emulator.new(program: Program, input: [u32], log_size: Size) -> Emulator {
-  claim result.has_run(program)
+  claim result.has_run(program) and result.whole_input() == input
+  claim result.state() == runs.start(program, input) and result.dropped == 0
+  claim result.has_no_log() == (log_size == 0)
 
   code = program.code.map(statement => statement.instruction)
-  spec start = State { position: 0, registers: [0; register_count], memory: program.memory }
   Emulator {
     memory: program.memory,
     code,
@@ -34,7 +35,7 @@ pub fn Emulator.new(program: Program, input: [u32], log_size: Size) -> Emulator 
     input: Deque.of(copy input),
     log_size,
     program: proof_only(program),
-    past: proof_only(Run { states: [start] }),
+    past: proof_only(Run { states: [runs.start(program, input)] }),
   }
 }
 
@@ -42,6 +43,7 @@ pub fn Emulator.new(program: Program, input: [u32], log_size: Size) -> Emulator 
 pub fn Emulator.run(edit self, max_steps: Size?) -> Stop? {
   claim @program == old @program and if (old self).has_run(@program) { @has_run(@program) }
   claim if result is some(:crashed(cause)) { @is_crashing(cause) }
+  claim if (old self).has_run(@program) { @whole_input() == (old self).whole_input() }
 
   var steps = 0
   while max_steps != steps {
@@ -57,6 +59,22 @@ pub fn Emulator.step(edit self) -> Stop? {
   claim @program == old @program and if (old self).has_run(@program) { @has_run(@program) }
   claim if result is some(:crashed(cause)) { @is_crashing(cause) }
   claim if result is not none { @state() == (old self).state() }
+  claim if (old self).has_run(@program) { @whole_input() == (old self).whole_input() }
+
+  // It takes any step that the machine could.
+  claim every ending: Exit {
+    every next: State {
+      if (old @code).get(old @position) is some(instruction)
+          and ending is not :crashed(_)
+          and (old self).state().leads_to(instruction, @code.size, ending, next) {
+        result is none
+          and @state() == next
+          and if (old self).has_no_log() {
+            @has_no_log() and @dropped == old @dropped + Int(ending is :went_to(_))
+          }
+      }
+    }
+  }
 
   spec before = self
   if @position == @code.size { return :halted }
@@ -97,6 +115,24 @@ pub fn Emulator.step(edit self) -> Stop? {
   @past = proof_only(@past.then(Visit { position: before.position, exit }, @state()))
   prove before.state().leads_to(@code[before.position], @code.size, exit, @state())
   proof if before.has_run(@program) { steps_add_up(before, self, exit) }
+  prove every ending: Exit {
+    every next: State {
+      if before.state().leads_to(@code[before.position], @code.size, ending, next) {
+        ending == exit and next == @state()
+      }
+    }
+  } by {
+    runs.steps_have_one_outcome(
+      before.state(),
+      @code[before.position],
+      @code.size,
+      exit,
+      @state(),
+      ending,
+      next,
+    )
+  }
+
   none
 }
 
@@ -104,6 +140,8 @@ pub fn Emulator.dump(self, cause: Cause) -> Dump {
   // The dump is honest.
   claim if @has_run(@program) and @is_crashing(cause) {
     @logged_run(cause).left(@program, result)
+      and @lost_run()
+        .leads_up_to(@logged_run(cause).state(0), @program, @whole_input(), result.dropped)
   } by {
     dumps_are_honest(self, cause, result)
   }

@@ -103,9 +103,16 @@ pub fn recover(
   dump: Dump,
   input: [u32]? = none,
   run: ProofOnly<Run> = any_run(),
+  lost: ProofOnly<Run> = any_run(),
 ) -> History {
-  // An honest dump is never called a contradiction, and its history is true.
-  claim if run.left(program, dump) and input is none {
+  // An honest dump is never called a contradiction, and its history is true, with no input or with
+  // the real one.
+  spec is_honest = run.left(old program, dump)
+    and if input is some(numbers) {
+      lost.leads_up_to(run.state(0), old program, numbers, dump.dropped)
+    }
+
+  claim if is_honest {
     succeeds
       and result.program == program
       and result.visits == run.visits
@@ -113,8 +120,9 @@ pub fn recover(
   }
 
   visits = path.follow(program, dump, run)
-  start: Emulator? =
-    input.map(numbers => replay.to_first_step(program, numbers, dump.dropped, visits[0].position))
+  start: Emulator? = input.map(
+    numbers => replay.to_first_step(program, numbers, dump.dropped, visits[0].position, lost)
+  )
   (relations, known) = flow.build(program, visits, run)
   initial: List<u32>? = if dump.covers_whole_run() { program.memory } else { start?.memory }
   facts: ProofOnly<Facts> =
@@ -307,7 +315,17 @@ fn History.learn_registers(edit self, dump: Dump) {
 }
 
 fn History.learn_first_registers(edit self, start: Emulator) {
+  spec is_true = (old self).is_sound() and start.state() == (old self).run().state(0)
+  claim @is_about(old self)
+  claim if is_true { succeeds and @is_sound() }
+
   for number, word in start.registers {
+    invariant @is_about(old self) and if is_true { @is_sound() }
+
+    proof if is_true {
+      flow.register_is_true(@flow, @values.truth, @run(), number, 0)
+    }
+
     value = @flow.register(number, 0)
     @values.learn(value, bits.exactly(word)) catch _ {
       dumped = "the dump has {@values.of(value)} in r{number}"
@@ -318,12 +336,28 @@ fn History.learn_first_registers(edit self, start: Emulator) {
 }
 
 fn History.learn_input(edit self, start: Emulator) {
+  spec is_true = (old self).is_sound()
+    and start.state() == (old self).run().state(0)
+    and (old self).run().crashes(old @program.code)
+  claim @is_about(old self)
+  claim if is_true { succeeds and @is_sound() }
+
   var used = 0
   for step in 0..@visits.size {
+    invariant @is_about(old self) and 0 <= used <= start.input.size
+    invariant if is_true {
+      @is_sound() and @run().state(step).input == start.state().input[used..]
+    }
+
+    proof if is_true { runs.input_is_read_in_order(@run(), @program.code, step) }
     :input(to) = @program.code[@visits[step].position].instruction else continue
     word = start.input.get(used)
       else fail @contradiction(step, "the input has no number left for this to read")
     used += 1
+    proof if is_true {
+      flow.register_is_true(@flow, @values.truth, @run(), to, step + 1)
+    }
+
     value = @flow.register(to, step + 1)
     @values.learn(value, bits.exactly(word)) catch _ {
       reason = "the input has {word.hex(8)}, but the other evidence needs {@values.of(value)}"

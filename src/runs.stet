@@ -7,7 +7,16 @@ import ./machine { Instruction, Operand, Position, Program, Register, Statement,
 import ./path { Exit, Visit }
 
 // The machine, as a step begins.
-pub spec data State { position: Position, registers: [u32; register_count], memory: List<u32> }
+pub spec data State {
+  position: Position,
+  registers: [u32; register_count],
+  memory: List<u32>,
+  input: List<u32>,  // The numbers that it has yet to read.
+}
+
+pub spec fn start(program: Program, input: [u32]) -> State {
+  State { position: 0, registers: [0; register_count], memory: program.memory, input }
+}
 
 pub spec fn State.word(self, address: Int) -> u32 { @memory.get(address) else 0 }
 
@@ -58,27 +67,30 @@ pub spec fn State.exit(self, instruction: Instruction, code_size: Int) -> Exit? 
   }
 }
 
-// Whether the instruction can leave the registers and memory of `next`, if it doesn't crash. The
-// input may be any word.
+// Whether the instruction can leave the registers, memory and input of `next`, if it doesn't crash.
 pub spec fn State.gives(self, instruction: Instruction, next: State) -> Bool {
-  has_effect = match instruction {
+  fits_register = match instruction {
     :move(to, from) => next.registers[to] == @operand(from)
     :compute(operation, to, left, right) =>
       operation.apply(@operand(left), @operand(right)) == next.registers[to]
     :load(to, base, offset) => next.registers[to] == @word(@address(base, offset))
-    :store(base, offset, word) => next.word(@address(base, offset)) == @operand(word)
     :call(link, _) => next.registers[link] == @position + 1
-    :input(_) | :branch(_, _, _, _) | :jump(_) | :jump_to(_) | :trap | :halt => true
+    :store(_, _, _) | :input(_) | :branch(_, _, _, _) | :jump(_) | :jump_to(_) | :trap | :halt =>
+      true
   }
 
-  keeps_memory = match instruction {
-    :store(base, offset, _) => every address: u32 {
-      address == @address(base, offset) or next.word(address) == @word(address)
-    }
+  fits_memory = match instruction {
+    :store(base, offset, word) => @address(base, offset) < @memory.size
+      and next.memory == @memory.with_item_at(@address(base, offset), @operand(word))
     else => next.memory == @memory
   }
 
-  has_effect and keeps_memory and every number in 0..register_count {
+  fits_input = match instruction {
+    :input(to) => @input.size > 0 and next.registers[to] == @input[0] and next.input == @input[1..]
+    else => next.input == @input
+  }
+
+  fits_register and fits_memory and fits_input and every number in 0..register_count {
     written(instruction) == number or next.registers[number] == @registers[number]
   }
 }
@@ -120,6 +132,21 @@ pub spec fn Run.left(self, program: Program, dump: Dump) -> Bool {
   @crashes(program.code) and @fits_log(dump) and @fits_words(program, dump)
 }
 
+// Whether this is all that the program ran on that input before it got to `next`, and it took that
+// many branches.
+pub spec fn Run.leads_up_to(
+  self,
+  next: State,
+  program: Program,
+  input: [u32],
+  branches: Int,
+) -> Bool {
+  @goes_on(program.code)
+    and @state(0) == start(program, input)
+    and @state(@visits.size) == next
+    and @branches_from(0).size == branches
+}
+
 // Whether every step obeys the code, and the last one crashes.
 pub spec fn Run.crashes(self, code: [Statement]) -> Bool {
   @visits.size > 0 and @states.size == @visits.size + 1 and every step in 0..@visits.size {
@@ -150,7 +177,8 @@ pub spec fn Run.fits_words(self, program: Program, dump: Dump) -> Bool {
 }
 
 pub spec fn Run.state(self, step: Int) -> State {
-  @states.get(step) else State { position: 0, registers: [0; register_count], memory: [] }
+  @states.get(step)
+    else State { position: 0, registers: [0; register_count], memory: [], input: [] }
 }
 
 pub spec fn Run.branches_from(self, step: Int) -> [Branch] {

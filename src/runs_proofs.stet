@@ -23,6 +23,14 @@ pub spec fn Run.from(self, first: Int) -> Run {
   }
 }
 
+pub spec fn Run.until(self, end: Int) -> Run {
+  if 0 <= end <= @visits.size and end < @states.size {
+    Run { visits: @visits[..end], states: @states[..end + 1] }
+  } else {
+    self
+  }
+}
+
 // Goes back from the step until it has passed `count` branches that were taken.
 pub spec fn Run.oldest_of(self, count: Int, step: Int) -> Int {
   decreases step
@@ -63,6 +71,20 @@ pub proof fn later_branches_stay(run: Run, first: Int, step: Int) {
   if step < run.visits.size { later_branches_stay(run, first, step + 1) }
 }
 
+pub proof fn earlier_steps_stay(run: Run, code: [Statement], end: Int) {
+  require run.goes_on(code), 0 <= end <= run.visits.size
+  claim run.until(end).goes_on(code)
+}
+
+pub proof fn earlier_branches_stay(run: Run, end: Int, step: Int) {
+  require 0 <= step <= end <= run.visits.size, run.visits.size < run.states.size
+  decreases end - step
+  claim run.until(end).branches_from(step).size
+    == run.branches_from(step).size - run.branches_from(end).size
+
+  if step < end { earlier_branches_stay(run, end, step + 1) }
+}
+
 pub proof fn branches_come_in_order(run: Run, first: Int, step: Int) {
   require 0 <= first <= step <= run.visits.size
   decreases step - first
@@ -94,5 +116,43 @@ pub proof fn oldest_is_a_branch(run: Run, count: Int, step: Int) {
       if run.visits[step - 1].exit is :went_to(_) { count - 1 } else { count },
       step - 1,
     )
+  }
+}
+
+pub proof fn steps_have_one_outcome(
+  state: State,
+  instruction: Instruction,
+  code_size: Int,
+  exit: Exit,
+  next: State,
+  other_exit: Exit,
+  other: State,
+) {
+  claim if state.leads_to(instruction, code_size, exit, next)
+      and state.leads_to(instruction, code_size, other_exit, other) {
+    exit == other_exit and next == other
+  }
+}
+
+pub proof fn only_branches_go_back(run: Run, code: [Statement], step: Int) {
+  require run.goes_on(code), 0 <= step <= run.visits.size
+  decreases run.visits.size - step
+  claim if run.branches_from(step).size == 0 {
+    run.state(run.visits.size).position == run.state(step).position + run.visits.size - step
+  }
+
+  if step < run.visits.size { only_branches_go_back(run, code, step + 1) }
+}
+
+pub proof fn input_is_read_in_order(run: Run, code: [Statement], step: Int) {
+  require run.crashes(code), 0 <= step < run.visits.size
+
+  spec before = run.state(step)
+  spec after = run.state(step + 1)
+  claim match code[run.visits[step].position].instruction {
+    :input(to) => before.input.size > 0
+      and after.registers[to] == before.input[0]
+      and after.input == before.input[1..]
+    else => after.input == before.input
   }
 }
