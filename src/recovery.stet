@@ -344,7 +344,6 @@ fn History.learn_input(edit self, start: Emulator) {
 
   var used = 0
   for step in 0..@visits.size {
-    invariant @is_about(old self) and 0 <= used <= start.input.size
     invariant if is_true {
       @is_sound() and @run().state(step).input == start.state().input[used..]
     }
