@@ -35,11 +35,11 @@ spelled as its four bits, as in `0000002[01__]`.
 - `run PROGRAM [--input FILE] [--branches N] [--max-steps N]` runs a program until it crashes, and
   prints the dump. The input is numbers, separated by white space. The log keeps 4,096 branches by
   default.
-- `history PROGRAM DUMP [--last N] [--search N]` lists the steps.
-- `step PROGRAM DUMP [--search N]` starts at the crash and reads commands: `back [N]`, `next [N]`,
-  `goto STEP`, `regs`, `mem ADDR [N]`, `where`, `help` and `quit`. `last r3` or `last 0x108` goes back
-  to the last step that may have written there. Registers and memory are shown as they were before
-  the current step ran.
+- `history PROGRAM DUMP [--input FILE] [--last N] [--search N]` lists the steps.
+- `step PROGRAM DUMP [--input FILE] [--search N]` starts at the crash and reads commands: `back [N]`,
+  `next [N]`, `goto STEP`, `regs`, `mem ADDR [N]`, `where`, `help` and `quit`. `last r3` or
+  `last 0x108` goes back to the last step that may have written there. Registers and memory are shown
+  as they were before the current step ran.
 
       printf 'last 0x108\nmem 0x108\nregs\n' | tmp/backward step examples/meter.asm tmp/meter.dump
 
@@ -49,6 +49,36 @@ Evidence that can't all be true is reported with its step, and no history is sho
 
 The exit code is 1 for a contradiction or a `run` with no crash, 2 for input that can't be used, and
 3 if output was lost.
+
+## Using the input
+If you have the file that `run` was given, pass it to `history` or `step` with `--input`. This is the
+same dump as above:
+
+    tmp/backward history examples/meter.asm tmp/meter.dump --input examples/meter.in | head -n 8
+
+```
+   step  line  instruction               effect
+      0     7  bltu 8, r1, next          00000008, 0000000c: taken
+      1     5  in r1                     r1 = 00000003
+      2     6  in r2                     r2 = 00000004
+      3     7  bltu 8, r1, next          00000008, 00000003: not taken
+      4     8  load r3, [totals + r1]    r3 = 00000014 from @00000103
+      5     9  add r3, r3, r2            r3 = 00000018
+      6    10  store [totals + r1], r3   @00000103 = 00000018
+```
+
+Nothing is then left blank, so `--search` has nothing to add. Numbers that are left over are no
+mistake. A number that conflicts with the other evidence is a contradiction, and so is an `in` for
+which the file has no number left.
+
+That log has dropped two branches, and no dump says how many numbers were read before its step 0. So
+the program is first run again on the file, as far as step 0, and recovery starts from the registers,
+memory and unread numbers that it has there. Step 1 above read the file's seventh number. If the
+program doesn't get to step 0, that's a contradiction at step 0.
+
+**Speed.** A log of 900,000 steps takes about 0.3 s. The part of the run that the log has lost takes
+as long as it does in `run`. Only the dump's `dropped` count limits that, so leave the option out for
+a run that's too long to repeat.
 
 ## Searching for addresses
 Ordinary recovery stops at a pointer or an index. `--search N` goes on to try the addresses of the
@@ -156,12 +186,13 @@ contradiction if, at every address that it could have touched, the dump's word c
 was stored and no later store could have touched that address.
 
 `search` supposes an address by running that same recovery in place, and then taking back what it
-changed (`trail`). It skips the candidates that couldn't change what the others agree on.
+changed (`trail`). It skips the candidates that couldn't change what the others agree on. With
+`--input`, `replay` finds the machine at step 0, and each `in` learns its number.
 
-Some values that the evidence settles stay blank. Only single bits are tracked, and not ranges or
-relations such as x = y + 1, and without a search, a load learns from memory only once its whole
-address is known. So a subtler false dump may pass, and a store casts doubt on every address that the
-known bits of its base and its offset could add up to.
+Without `--input`, some values that the evidence settles stay blank. Only single bits are tracked, and
+not ranges or relations such as x = y + 1, and without a search, a load learns from memory only once
+its whole address is known. So a subtler false dump may pass, and a store casts doubt on every address
+that the known bits of its base and its offset could add up to.
 
 Time goes by steps, so a long loop costs more for each branch. A log of 4,096 branches (40,000 steps)
 typically takes 0.03 s, and one of 900,000 steps about 0.3 s and 155 MB. A read skips the stores to
@@ -191,10 +222,12 @@ its own program:
 - All of that still holds after `--search` or `where`, and neither calls the dump a contradiction
   (`search.search`, `search.candidates`).
 - The address that was really used is always among a step's candidates.
+- All of that holds with `--input` too, if its numbers are the ones that the run was given, however
+  many are left over (`recovery.recover`, `replay.to_first_step`).
 
 **Also proved:**
-- The emulator keeps to that definition, and the dump that it makes at a crash is honest and has
-  its program's fingerprint.
+- The emulator keeps to that definition, and reads its input in order. The dump that it makes at a
+  crash is honest and has its program's fingerprint.
 - Recovery never starts on a dump whose fingerprint isn't the program's (src/main.stet).
 - A store's *reach* has just the addresses that fit the known bits of its base, its offset and their
   sum (`Reach.new`, `arithmetic.can_add_up`).
@@ -214,19 +247,22 @@ its own program:
   panic. Elsewhere, indexes, overflow and a few `panic` lines are checked at run time.
 - The definition of a run shares `Operation.apply` and `Comparison.holds` with the code. Those say
   what the machine computes, and are only tested.
-- That the emulator reads its input in order, halts only when it should, and keeps as many branches
-  as it's asked to is only tested.
+- That the emulator halts only when it should, and keeps as many branches as it's asked to, is only
+  tested.
 - They hardly say how much is recovered, or which false dumps are noticed.
 
 **Only tested,** mostly on random programs, which also use both ends of memory:
 - That the rules learn enough, and that a store's doubt is as narrow as its known bits allow. The
   rules for comparisons, sums, bit operations and shifts are compared with trying every pair of
-  words. A plain sweep finds nothing that the worklist missed, and with the whole log and no input,
+  words. A plain sweep finds nothing that the worklist missed, and with the whole log and no `in`,
   nothing is blank.
 - That a contradiction is reported with its step. With any log and input, a false register, word,
   branch outcome or branch target is planted where the step to report is known. With the whole log
-  and no input, every lie that's tried is caught. A store that can't have gone anywhere is compared
+  and no `in`, every lie that's tried is caught. A store that can't have gone anywhere is compared
   with trying every sum of its base and its offset.
+- That with `--input` nothing is blank, and so no bit that's shown without it is lost. A changed input
+  is a contradiction just if the emulator wouldn't make the same dump from it, and one that's cut
+  short is reported at the first `in` with no number, or at step 0 if that ran earlier.
 - That the three tests rule out just what they should, that a search gains just what the candidates
   agree on, and that `where` then has nothing to add. These are compared with a plain search, which
   tries every candidate on a copy of the history.
