@@ -207,49 +207,50 @@ store in doubt.
   or its end, and other tables are written too. With 1,024 such addresses, 300,000 steps take 2 s.
 
 ## What's proved and what's tested
-The claims are about a *run* of the machine, which src/runs.stet defines, along with what makes a
-dump honest. A module's lemmas are in the `_proofs` file beside it.
+A dump is *honest* if a run of the machine really left it. src/runs.stet defines such a run, and a
+module's lemmas are in the `_proofs` file beside it.
 
 **Proved,** for every program, input and length of log, when the dump is honest and is given with
 its own program:
 - Recovery never calls the dump a contradiction (`recovery.recover`).
 - The steps that it finds are the ones that ran, in their order, as far back as the log reaches.
 - Every bit that it knows of a register, an operand, an address or a word of memory, at any step, is
-  what the machine held (`History.register`, `operand`, `address` and `word`). That rests on proofs
-  of every operation's and comparison's rule, of the rules for mapped and bad addresses, of the
-  rewriting of instructions such as `xor r1, r1, r1`, and of the rule for memory.
-- The search for the last store to an address never passes a step that changed its word.
-- All of that still holds after `--search` or `where`, and neither calls the dump a contradiction
-  (`search.search`, `search.candidates`).
-- The address that was really used is always among a step's candidates.
-- All of that holds with `--input` too, if its numbers are the ones that the run was given, however
-  many are left over (`recovery.recover`, `replay.to_first_step`).
+  what the machine held (`History.register`, `operand`, `address` and `word`).
+- `last ADDRESS` never passes a step that changed the word there (`History.last_possible_store`).
+- The address that a load or a store really used is always among its candidates.
+- All of that still holds after `--search` or `where` (`search.search`, `search.candidates`).
+- It holds with `--input` too, if the numbers are the ones that the run was given, however many are
+  left over (`recovery.recover`, `replay.to_first_step`).
 
 **Also proved:**
-- The emulator keeps to that definition, and reads its input in order. The dump that it makes at a
-  crash is honest and has its program's fingerprint.
-- Recovery never starts on a dump whose fingerprint isn't the program's (src/main.stet).
-- A store's *reach* has just the addresses that fit the known bits of its base, its offset and their
-  sum (`Reach.new`, `arithmetic.can_add_up`).
-- A read allows for every store in doubt whose reach and word fit it. If none fits, it keeps all
-  that's known of the word (`Memory.explain`, `Doubts.latest`, `Sieve.passes`).
-- The search for a store that can't have gone anywhere finds the last one, if there's any
-  (`Memory.lost_store`). It goes by what was noted of each store. That those notes have all the bits
-  that are known, and that the store is then reported, is only tested.
+- The emulator behind `run` keeps to that definition, and reads its input in order. The dump that it
+  makes at a crash is honest and has its program's fingerprint.
+- If a dump has a fingerprint, recovery never starts with a program that has another (src/main.stet).
 - For any dump, a search never loses a bit of a register or an address (`recovery.no_bit_is_lost`),
   and `where` leaves them just as they were. The same for the words that `mem` shows is only tested.
+- A store to an unknown address casts doubt on just the addresses that fit the known bits of its
+  base, its offset and their sum (`Reach.new`, `arithmetic.can_add_up`).
+- A read of memory allows for every such store that could have put its word there. If there's none,
+  it keeps all that's known of the word (`Memory.explain`).
 - The rule for addition gives any one of a sum's three words from the other two.
 
+The last three are about single rules. That recovery gives them every bit that it knows, and keeps
+all that they find, is only tested.
+
 **Where the proofs stop:**
-- They begin with a program and a dump that have been read, and end with the bits that are known.
-  Text isn't covered, in either direction.
-- They say nothing of a call that panics or never ends. The operations' rules are proved not to
-  panic. Elsewhere, indexes, overflow and a few `panic` lines are checked at run time.
-- The definition of a run shares `Operation.apply` and `Comparison.holds` with the code. Those say
-  what the machine computes, and are only tested.
+- They hardly say how much is recovered, or which false dumps are noticed. A store that can't have
+  gone anywhere should always be reported, but that's only tested. The claim on `Memory.lost_store`
+  assumes that the stores really left the dump's memory, so it doesn't cover such a dump.
+- They say nothing of the wrong input. A file from another run is accepted if it would leave the same
+  dump, and the history then shows that run's values.
+- They begin with a program, a dump and an input that have been read, and end with the bits that are
+  known. Reading and printing text aren't covered.
+- They don't rule out a panic, except in the operations' rules, or a command that never ends.
+  Elsewhere, indexes, overflow and a few `panic` lines are checked at run time.
+- What each operation and comparison computes is only tested. The definition of a run shares that
+  with the code (`Operation.apply`, `Comparison.holds`).
 - That the emulator halts only when it should, and keeps as many branches as it's asked to, is only
   tested.
-- They hardly say how much is recovered, or which false dumps are noticed.
 
 **Only tested,** mostly on random programs, which also use both ends of memory:
 - That the rules learn enough, and that a store's doubt is as narrow as its known bits allow. The
@@ -263,9 +264,9 @@ its own program:
 - That with `--input` nothing is blank, and so no bit that's shown without it is lost. A changed input
   is a contradiction just if the emulator wouldn't make the same dump from it, and one that's cut
   short is reported at the first `in` with no number, or at step 0 if that ran earlier.
-- That the three tests rule out just what they should, that a search gains just what the candidates
-  agree on, and that `where` then has nothing to add. These are compared with a plain search, which
-  tries every candidate on a copy of the history.
+- That a search rules out just the candidates that it should, that it gains just what the rest agree
+  on, and that `where` then has nothing to add. These are compared with a plain search, which tries
+  every candidate on a copy of the history.
 - What `history` and `step` print, from a dump that `run` printed, and exactly where `last` stops.
   These are compared with the emulator.
 - How programs, dumps and commands are read, and how mistakes in them are refused.
