@@ -55,3 +55,63 @@ Each of these is deliberate or follows from a gap that's already named, but coul
    if `is_ready`, which needs stores that really left the dump's memory. In a scratch copy, the prover
    showed that no store is then lost, if its reach is all mapped. So the claim says nothing of a false
    dump such as one with no trace of `store [0x100 + r1], 7`. Should it be claimed for any dump?
+
+## 2027-01-08, a second review, at 4b4c759
+One new bug, of speed. No wrong answer or panic was seen. The code is as it was for the review above,
+so that one's bug is still open.
+
+**Tried,** mostly where that review didn't look:
+- Whether enough is recovered. On 6,000 random programs, plainly, with `--search` and with `--input`,
+  a checker written for this review found no bit that a copy, a sum, a difference, a comparison or
+  an address would add (rule 5). A word changed only at a store that could reach it (rule 3), and
+  `last ADDRESS` stopped at just those stores. Neither option lost a bit, even in `mem` (rules 9 and
+  12), and `where` had nothing to add after a search, when it listed all its candidates (rule 10).
+- The same on three dumps of each with one bit flipped. With `--input`, all 18,000 were reported.
+- The time that a search takes, on 40 ordinary programs (sorts, heaps, hash tables, recursion, state
+  machines, checksums), and on about 6,000 random loops of 8,000 rounds.
+- Odd operands, labels, counts and options, `-` as a file, a program of 400,000 lines, a loop of 1,000
+  instructions (4 million steps, 1 s and 700 MB), and a dump that's emptied while `step` has it open.
+
+### Bug: a short search of a default log takes minutes
+There are twenty jobs, each with a tag. The input points to them, and each is marked busy (1) and
+then done (2). The last pointer is bad. The history has 24,569 steps.
+
+    awk 'BEGIN { for (i = 1; i <= 20; i++) print "data", i * 3001, "0xcafe" }' > jobs.asm
+    printf 'again: in r1\nload r2, [r1]\nbne r2, 0xcafe, bad\n' >> jobs.asm
+    printf 'store [r1 + 1], 1\nstore [r1 + 1], 2\njump again\nbad: trap\n' >> jobs.asm
+    awk 'BEGIN { for (i = 0; i < 5000; i++) print (i % 20 + 1) * 3001; print 99 }' > jobs.in
+    tmp/main run jobs.asm --input jobs.in > jobs.dump
+    time tmp/main history jobs.asm jobs.dump --search 100 --last 1
+    time (printf 'back 8\nwhere\n' | tmp/main step jobs.asm jobs.dump)
+
+**Right:** under a second. It takes that if "done" is 3 in place of 2, and README.md gives 0.1 s for
+1,000 steps of a default log. It's none of README.md's three slow searches: the log isn't very long,
+there's no walk, and the suppositions are the same as with a 3. It does resemble the first
+slow case "without a search", but that's given as 4.5 s for ten times the steps, and here plain
+`history` takes 0.01 s.
+
+**Seen:** the answer is true, but each load that's searched takes about 10 s, with nothing printed.
+So beginning with a small N, as README.md advises, hardly helps.
+
+| Command | "Done" is 2 | "Done" is 3 |
+|-|-|-|
+| `where`, at one load | 10 s | 0.02 s |
+| `--search 10` | 9 s | 0.01 s |
+| `--search 100` | 142 s | 0.13 s |
+| `--search 1000` | not run, and about 25 minutes at that rate | 0.9 s |
+
+One more input for whoever mends the first review's bug: a doubly linked list, made by `in r1`,
+`store [r2], r1`, `store [r1 + 1], r2`, `mov r2, r1`. With 16,000 scattered nodes and the whole log,
+plain `history` takes 27 s.
+
+### For the owner to decide
+These follow on from the seven above.
+
+8. **A dump that has lost a line from its middle can show a false history, and exit with 0.** `end`
+   only guards its tail. Run `in r1`, `beq r1, 5, skip`, `mov r2, 1`, `skip: mov r1, 0`, `mov r2, 0`,
+   `trap` on 5, and delete the `branch` line. `history` shows the branch as not taken, and a step
+   that never ran. Likewise, if branches were dropped, a lost `memory` row is read as known zeros.
+   Should `end` carry a checksum of the dump?
+9. **Searching all of a default log takes 26 s on examples/meter.asm,** after 6,000 readings, where
+   README.md's ring takes 1.3 s. The time is linear, at about 0.7 ms a step, but there's no sign of
+   progress.
