@@ -825,3 +825,23 @@ test "--input prints all that happened, and loses no bit" (seed: Int, kind: Kind
     }
   })
 }
+
+const skip_source = "in r1\nbeq r1, 5, skip\nmov r2, 1\nskip: mov r1, 0\nmov r2, 0\ntrap\n"
+
+fn expect_damaged(text: Str, options: Str = "") {
+  write_file("b.dump", text)
+  for command in ["history", "step"] {
+    shown = run_command("{command} a.asm b.dump {options}", input: "mem 0x100\n")
+    expect (shown.exit_code, shown.stdout) == (2, "") and shown.stderr.contains("damaged")
+  }
+}
+
+test "a dump that has lost a branch or a row of memory is refused" with scenarios {
+  stores = "in r1\nstore [0x100], r1\njump a\na: jump b\nb: load r1, [0x100]\nmov r1, 0\ntrap\n"
+  (source, lost) = each((skip_source, "branch"), (stores, "memory"))
+  crash = samples.crash(source, [5], log_size: 1)
+  text = crash.dump.encode()
+  with_dump_of(crash, () => {
+    expect_damaged(text.lines().filter(line => not line.starts_with(lost)).join("\n"))
+  })
+}
