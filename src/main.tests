@@ -377,18 +377,23 @@ test "any edit to the program is refused" (seed: Int, kind: Kind, change: Edit) 
   })
 }
 
-test "comments and spacing don't make a program different" (seed: Int, kind: Kind) with scenarios {
-  var rng = random.new(seed), restyled = ""
-  crash = kind.crash(seed)
+fn restyled(text: Str, edit rng: Rng) -> Text {
+  var styled = ""
   gaps = [" ", "\t", "  \t "]
   endings = ["\n", "\r\n", ";why\n", "\n\n", "\n  ; a: b\n"]
-  for line in crash.source.lines() {
-    for word in line.words() { restyled.add("{gaps[rng.below(gaps.size)]}{word}") }
-    restyled.add(endings[rng.below(endings.size)])
+  for line in text.lines() {
+    for word in line.words() { styled.add("{gaps[rng.below(gaps.size)]}{word}") }
+    styled.add(endings[rng.below(endings.size)])
   }
 
+  styled
+}
+
+test "comments and spacing don't make a program different" (seed: Int, kind: Kind) with scenarios {
+  var rng = random.new(seed)
+  crash = kind.crash(seed)
   with_dump_of(crash, () => {
-    write_file("b.asm", restyled)
+    write_file("b.asm", restyled(crash.source, edit rng))
     expect run_command("history b.asm a.dump").exit_code == 0
   })
 }
@@ -843,5 +848,51 @@ test "a dump that has lost a branch or a row of memory is refused" with scenario
   text = crash.dump.encode()
   with_dump_of(crash, () => {
     expect_damaged(text.lines().filter(line => not line.starts_with(lost)).join("\n"))
+  })
+}
+
+type Damage = lose_line | repeat_line | swap_lines | lose_word | change_digit | add_line
+
+// The `end` line is left alone. The result is sometimes the text as it was.
+fn Damage.apply(self, text: Str, edit rng: Rng) -> Text {
+  var lines = text.lines().map(line => "{line}")
+  (at, other) = (rng.below(lines.size - 1), rng.below(lines.size - 1))
+  line = copy lines[at]
+  match self {
+    :lose_line => lines.remove(at)
+    :repeat_line => lines.insert(other, line)
+    :swap_lines => lines.swap(at, other)
+    :lose_word => lines[at] = line.cut_last(' ').0
+    :change_digit => lines[at] = "{line[..line.size - 1]}{rng.below(10)}"
+    :add_line => lines.insert(at, if rng.chance(0.5) { "memory 0x5000 1" } else { "branch 1 2" })
+  }
+
+  lines.join("\n") + "\n"
+}
+
+test "a dump that isn't as run printed it is refused" (seed: Int, kind: Kind) with scenarios {
+  var rng = random.new(seed)
+  crash = kind.crash(seed)
+  honest = crash.dump.encode()
+  with_dump_of(crash, () => {
+    for damage in Damage.all {
+      text = damage.apply(honest, edit rng)
+      if text == honest { continue }
+      write_file("b.dump", text)
+      for command in ["history", "step"] {
+        shown = run_command("{command} a.asm b.dump")
+        expect (shown.exit_code, shown.stdout) == (2, "")
+      }
+    }
+  })
+}
+
+test "comments and spacing don't damage a dump" (seed: Int, kind: Kind) with scenarios {
+  var rng = random.new(seed)
+  crash = kind.crash(seed)
+  with_dump_of(crash, () => {
+    write_file("b.dump", restyled(crash.dump.encode(), edit rng))
+    shown = run_command("history a.asm a.dump")
+    expect shown.exit_code == 0 and run_command("history a.asm b.dump") == shown
   })
 }
