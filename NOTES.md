@@ -29,6 +29,8 @@
 11. Without `--input`, every answer is as it was before that option, and no slower.
 12. A history that I'm shown with `--input` has every bit that I'm shown without it. Rules 1, 2 and 4
     hold with the file that `run` was given, however many branches were dropped.
+13. I'm never shown a history from a dump whose checksum doesn't match, and a dump as `run` printed
+    it is never called damaged.
 
 ## Other rules
 - Step 0 is the oldest branch in the log, or the run's first instruction if none was dropped. The
@@ -49,7 +51,9 @@
 - `--search` and `--last` are independent: a step may be searched and not listed, or the reverse.
 - A dump that's cut short, repeats a line that comes once, or gives a word twice is refused.
 - A dump's `program` line may come anywhere before `end`, and is read like its other words, so
-  decimal or upper-case digits will do.
+  decimal or upper-case digits will do. They will in a checksum too.
+- A checksum that doesn't match is reported at the `end` line. That comes after the refusals of a dump
+  that can't be read, and before the fingerprint is compared.
 - If the input doesn't bring the program to step 0, that's a contradiction at step 0. So is an `in`
   with no number left that ran before step 0, and the report gives its line.
 - A register that no step writes, and in which the input leaves another word than the dump's, is

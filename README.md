@@ -167,13 +167,17 @@ A dump is text, with these lines.
 | `memory ADDRESS WORD...` | any number of rows. Other words are 0 |
 | `dropped N` | how many older branches were lost. If none were, the history reaches the run's start |
 | `branch FROM TO` | each branch, jump, call or return that was taken, oldest first |
-| `end` | shows that the dump wasn't cut short |
+| `end CHECKSUM` | shows that the dump wasn't cut short or damaged |
 
 The fingerprint is the CRC-32, as in gzip, of the program's text once comments and blank lines are
 dropped, each line's words are joined by single spaces, and each line ends in a newline. If it isn't
 that of the program that they're given, `history` and `step` say that the dump came from a different
 program, and exit with 2. **A dump with no `program` line opens unchecked,** and with the wrong
 program it may show false values.
+
+The checksum is worked out in the same way, from all the dump's lines before `end`. If it doesn't
+match, `history` and `step` say that the dump is damaged, and exit with 2. **A dump with a bare `end`
+opens unchecked,** and if it has lost a line it may show a false history.
 
 ## How it works
 `path` rebuilds the steps from the log, and `flow` turns them into relations between values. A value
@@ -271,3 +275,5 @@ all that they find, is only tested.
   These are compared with the emulator.
 - How programs, dumps and commands are read, and how mistakes in them are refused.
 - How the fingerprint is worked out, so that an edit changes it and a comment doesn't.
+- That a dump is refused if a line was lost, added, moved or changed, and isn't if it's as `run`
+  printed it, whatever its comments and spacing.

@@ -1,5 +1,4 @@
 // Reads a program from its source text.
-import crc
 import ./machine { Comparison, Instruction, Operand, Operation, Position, Program, Statement }
 import ./syntax { InvalidLine, MemoryRows, Mistake, expected, register }
 
@@ -18,7 +17,7 @@ pub fn parse(source: Str) -> Program {
   syntax.each_line(source, (line_number, line) => {
     match split_line(line).body {
       :instruction(written) => {
-        text = single_spaced(written)
+        text = syntax.single_spaced(written)
         code.push(Statement { instruction: labels.instruction(text), line_number, text })
       }
       :row(row) => rows.add(row)
@@ -32,11 +31,9 @@ pub fn parse(source: Str) -> Program {
 // Comments, blank lines and the spacing of words don't count.
 fn fingerprint(source: Str) -> u32 {
   var sum: u32 = 0
-  syntax.each_line(source, (_, line) => sum = crc.crc32(sum, "{single_spaced(line)}\n"))
+  syntax.each_line(source, (_, line) => syntax.add_to_checksum(edit sum, line))
   sum
 }
-
-fn single_spaced(text: Str) -> Text { text.words().list().join(" ") }
 
 fn split_line(line: Str) -> Line {
   (before, after) = line.cut(':')

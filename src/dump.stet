@@ -31,7 +31,9 @@ pub fn Dump.encode(self) -> Text {
 
   text.add("dropped {@dropped}\n")
   for branch in @branches { text.add("branch {branch.from} {branch.to}\n") }
-  text + "end\n"
+  var checksum: u32 = 0
+  for line in text.lines() { syntax.add_to_checksum(edit checksum, line) }
+  text + "end 0x{checksum.hex(8)}\n"
 }
 
 fn hex_words(words: [u32]) -> Text { words.map(word => "0x{word.hex(1)}").join(" ") }
@@ -45,6 +47,8 @@ type Parts {
   branches: List<Branch> = [],
   dropped: Size? = none,
   has_ended: Bool = false,
+  checksum: u32 = 0,  // Of the lines before the end.
+  stated_checksum: u32? = none,
 }
 
 fn Parts.add(edit self, line: Str) {
@@ -62,8 +66,14 @@ fn Parts.add(edit self, line: Str) {
     ["registers", ..] => set_once(edit @registers, parse_registers(fields[1..]))
     ["dropped", count] => set_once(edit @dropped, syntax.count(count))
     ["end"] => @has_ended = true
+    ["end", checksum] => {
+      @has_ended = true
+      @stated_checksum = syntax.word(checksum)
+    }
     else => fail expected("a line of a dump", line)
   }
+
+  if not @has_ended { syntax.add_to_checksum(edit @checksum, line) }
 }
 
 fn set_once<T>(edit slot: T?, take value: T) {
@@ -93,6 +103,11 @@ pub fn parse(text: Str) -> Dump {
   (cause, position) = parts.crash else fail missing("crash", last_line)
   registers = parts.registers else fail missing("registers", last_line)
   dropped = parts.dropped else fail missing("dropped", last_line)
+  if parts.stated_checksum is some(stated) and stated != parts.checksum {
+    problem = "the dump is damaged: its lines don't match this checksum"
+    fail InvalidLine { line_number: last_line, problem }
+  }
+
   Dump {
     fingerprint: parts.fingerprint,
     cause,

@@ -6,9 +6,12 @@ const sample = """
   dropped 3
   branch 5 2
   branch 3 6
-  end
+  end 0x72b4301b
 
   """
+
+const checksum = "0x72b4301b"
+const unchecked = sample.replace(" {checksum}", "")
 
 test "a dump is read, and written back the same" {
   dump = parse(sample)
@@ -20,7 +23,37 @@ test "a dump is read, and written back the same" {
 }
 
 test "a dump that's cut short anywhere is refused" {
-  expect parse(sample[..each(0..sample.size - 1)]) fails InvalidLine { .. }
+  cut = sample[..each(0..sample.size - 1)]
+
+  // One that has lost just its whole checksum is left with a bare `end`.
+  if cut.trim() == unchecked.trim() {
+    expect parse(cut) == parse(sample)
+  } else {
+    expect parse(cut) fails InvalidLine { .. }
+  }
+}
+
+test "a checksum is read like any other word" {
+  expect parse(sample.replace(checksum, each("0x72B4301B", "1924411419"))) == parse(sample)
+}
+
+fn refusal(text: Str) -> Text? {
+  _ = parse(text) catch e { return "{e.line_number}: {e.problem}" }
+  none
+}
+
+test "a dump is only called damaged if it can be read" {
+  (original, changed, report) = each(
+    ("dropped 3", "dropped 4", "8: the dump is damaged: its lines don't match this checksum"),
+    (checksum, "0", "8: the dump is damaged: its lines don't match this checksum"),
+    ("dropped 3", "", "8: the dump has no 'dropped' line"),
+    ("dropped 3", "dropped x", "5: expected a number, but found 'x'"),
+    (checksum, "x", "8: expected a number, but found 'x'"),
+    (checksum, "1 2", "8: expected a line of a dump, but found 'end 1 2'"),
+    (checksum, "1\nbranch 1 2", "9: expected nothing after the end, but found 'branch 1 2'"),
+  )
+
+  expect refusal(sample.replace(original, changed)) == report
 }
 
 test "a line that's needed comes exactly once" {
@@ -34,7 +67,7 @@ test "a mistake is reported with its line" {
 }
 
 test "a program line has eight digits, and comes at most once" {
-  named = "program 0x00c0ffee\n{sample}"
+  named = "program 0x00c0ffee\n{sample}".replace(checksum, "0x6014e470")
   expect parse(named).fingerprint == 0xc0ffee and parse(sample).fingerprint is none
   expect parse(named).encode() == named
   expect parse("program {each("0x00c0ffee", "0x1")}\n{named}") fails InvalidLine {

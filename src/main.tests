@@ -16,7 +16,7 @@ const meter_dump = """
   dropped 2
   branch 2 0
   branch 9 0
-  end
+  end 0xc769c5a1
 
   """
 
@@ -28,6 +28,9 @@ fn with_tool(scene: fn()) {
 fn failure(exit_code: u8, message: Str) -> CommandResult {
   CommandResult { exit_code, stderr: "backward: {message}\n" }
 }
+
+// With a bare `end`, a dump can be edited without being refused as damaged.
+fn unchecked(dump_text: Str) -> Text { "{dump_text.cut_last(' ').0}\n" }
 
 test "run prints the dump of a crash" with scenarios {
   with_tool(() => {
@@ -93,13 +96,13 @@ test "history lists the steps, and finds the input that did the damage" with sce
 
 test "a contradiction is reported with its step, and no history is shown" with scenarios {
   with_tool(() => {
-    write_file("value.dump", meter_dump.replace("0x11370 0x11170", "0x200 0x11170"))
+    write_file("value.dump", unchecked(meter_dump).replace("0x11370 0x11170", "0x200 0x11170"))
     expect run_command("history meter.asm value.dump") == failure(
       1,
       "contradiction at step 19 (line 13: store [r1], r4): 00000200 + 00000000 isn't a bad address",
     )
 
-    write_file("path.dump", meter_dump.replace("branch 2 0", "branch 99 0"))
+    write_file("path.dump", unchecked(meter_dump).replace("branch 2 0", "branch 99 0"))
     expect run_command("history meter.asm path.dump")
       == failure(1, "contradiction at step 0 (position 99): the path leaves the program")
   })
@@ -132,7 +135,7 @@ const adds_five_dump = """
   crash trap at 2
   registers 0x0 0x6 0x0 0x0 0x0 0x0 0x0 0x0 0x0 0x0 0x0 0x0 0x0 0x0 0x0 0x0
   dropped 0
-  end
+  end 0xf33ce725
 
   """
 
@@ -150,7 +153,8 @@ test "a dump names its program, but one that doesn't still opens" with scenarios
     expect run_command("run p.asm --input p.in") == CommandResult { stdout: adds_five_dump }
 
     write_file("p.asm", "start:\nin r1\nadd r1, r1, 5\ntrap\n")
-    for text in [adds_five_dump, adds_five_dump.trim_prefix("program 0x285a4ddc\n")] {
+    bare = unchecked(adds_five_dump)
+    for text in [adds_five_dump, bare, bare.trim_prefix("program 0x285a4ddc\n")] {
       write_file("p.dump", text)
       expect run_command("history p.asm p.dump") == CommandResult { stdout: expected }
     }
@@ -422,7 +426,7 @@ fn with_false_load(scene: fn()) {
     write_file("p.asm", "data 0x100 1 2 3 4\nin r1\nand r1, r1, 3\nload r1, [0x100 + r1]\ntrap\n")
     write_file("p.in", "0")
     honest = run_command("run p.asm --input p.in").stdout
-    write_file("p.dump", honest.replace("registers 0x0 0x1", "registers 0x0 0x5"))
+    write_file("p.dump", unchecked(honest).replace("registers 0x0 0x1", "registers 0x0 0x5"))
     scene()
   })
 }
@@ -848,6 +852,19 @@ test "a dump that has lost a branch or a row of memory is refused" with scenario
   text = crash.dump.encode()
   with_dump_of(crash, () => {
     expect_damaged(text.lines().filter(line => not line.starts_with(lost)).join("\n"))
+  })
+}
+
+test "run ends a dump with its checksum" with scenarios {
+  with_dump_of(samples.crash(skip_source, [5]), () => {
+    expect run_command("run a.asm --input a.in").stdout.ends_with("branch 1 3\nend 0xfee2a5ab\n")
+  })
+}
+
+test "damage is found before the fingerprint is compared or the input is read" with scenarios {
+  crash = samples.crash(skip_source, [5])
+  with_dump_of(crash, () => {
+    expect_damaged(crash.dump.encode().replace("0x2d8598e9", "0x2d8598e8"), "--input gone.in")
   })
 }
 

@@ -1,4 +1,5 @@
 // The words and lines that programs, dumps and commands have in common.
+import crc
 import ./machine { Register }
 
 pub data InvalidLine { line_number: Int, problem: Text }
@@ -16,6 +17,11 @@ pub fn each_line(text: Str, handle: fn(Int, Str) fails Mistake) {
     }
   }
 }
+
+pub fn single_spaced(text: Str) -> Text { text.words().list().join(" ") }
+
+// Adds a line from `each_line` to the checksum of those before it, which starts at 0.
+pub fn add_to_checksum(edit sum: u32, line: Str) { sum = crc.crc32(sum, "{single_spaced(line)}\n") }
 
 pub fn expected(what: Str, found: Str) -> Mistake {
   Mistake { problem: "expected {what}, but found '{found}'" }

@@ -31,7 +31,7 @@ echo 'last r1' > commands
 expect_exit 0 "$PROGRAM" step divide.asm dump < commands
 expect_text out 'in r1'
 
-sed 's/^registers 0x0 0x0/registers 0x0 0x5/' dump > false_dump
+sed 's/^registers 0x0 0x0/registers 0x0 0x5/; s/^end .*/end/' dump > false_dump
 expect_exit 1 "$PROGRAM" history divide.asm false_dump
 expect_text err 'contradiction at step 1'
 
