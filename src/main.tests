@@ -913,3 +913,14 @@ test "comments and spacing don't damage a dump" (seed: Int, kind: Kind) with sce
     expect shown.exit_code == 0 and run_command("history a.asm b.dump") == shown
   })
 }
+
+test "an input file has no comments" with scenarios {
+  (input, line, found) = each(("1;9\n2;9\n3;9\n", 1, "1;9"), ("5\n7 ; 9\n", 2, ";"))
+  with_wiped_sum(() => {
+    write_file("p.in", input)
+    for command in ["run a.asm", "history a.asm a.dump", "step a.asm a.dump"] {
+      expect run_command("{command} --input p.in")
+        == failure(2, "p.in:{line}: expected a number, but found '{found}'")
+    }
+  })
+}
