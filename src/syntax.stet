@@ -102,6 +102,19 @@ test "a word has to fit" {
   expect word(each("", "-", "0x", "1x", "--1", "4294967296", "-2147483649")) fails Mistake { .. }
 }
 
+test "all of an input is read, or else its line is refused" (rows: List<List<u32>>, place: Size) {
+  text = rows.map(row => row.map(number => "{number}").join(" ")).join("\n")
+  expect words(text) == rows.flat_map(row => row)
+
+  at = place % (text.size + 1)
+  for stray in u8(0)..128 {
+    if stray.is_digit() or stray.is_space() or stray is '-' | 'x' { continue }
+    var refused: Int? = none
+    _ = words("{text[..at]}{Char(stray)}{text[at..]}") catch e { refused = e.line_number }
+    expect refused == 1 + text[..at].count("\n")
+  }
+}
+
 test "rows stay inside mapped memory, and don't overlap" {
   var rows = MemoryRows()
   rows.add("0x10 1 2")
