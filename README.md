@@ -33,8 +33,8 @@ spelled as its four bits, as in `0000002[01__]`.
 
 ## Commands
 - `run PROGRAM [--input FILE] [--branches N] [--max-steps N]` runs a program until it crashes, and
-  prints the dump. The input is numbers, separated by white space. The log keeps 4,096 branches by
-  default.
+  prints the dump. The input is numbers, separated by white space. It has no comments, so a `;` is
+  refused. The log keeps 4,096 branches by default.
 - `history PROGRAM DUMP [--input FILE] [--last N] [--search N]` lists the steps.
 - `step PROGRAM DUMP [--input FILE] [--search N]` starts at the crash and reads commands: `back [N]`,
   `next [N]`, `goto STEP`, `regs`, `mem ADDR [N]`, `where`, `help` and `quit`. `last r3` or

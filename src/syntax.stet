@@ -9,10 +9,15 @@ pub data Mistake { problem: Text }
 
 // Passes on each line that isn't blank, with its number, and without its comment.
 pub fn each_line(text: Str, handle: fn(Int, Str) fails Mistake) {
-  for index, line in text.lines() {
+  each_whole_line(text, (line_number, line) => {
     content = line.cut(';').0.trim()
-    if content.is_empty() { continue }
-    handle(index + 1, content) catch e {
+    if not content.is_empty() { handle(line_number, content) }
+  })
+}
+
+fn each_whole_line(text: Str, handle: fn(Int, Str) fails Mistake) {
+  for index, line in text.lines() {
+    handle(index + 1, line) catch e {
       fail InvalidLine { line_number: index + 1, problem: e.problem }
     }
   }
@@ -45,10 +50,10 @@ pub fn word(text: Str) -> u32 {
   u32.wrap(number)
 }
 
-// Reads a file of words, such as a program's input.
+// Reads a file of words, such as a program's input. It has no comments.
 pub fn words(text: Str) -> List<u32> {
   var found = List<u32>()
-  each_line(text, (_, line) => for field in line.words() { found.push(word(field)) })
+  each_whole_line(text, (_, line) => for field in line.words() { found.push(word(field)) })
   found
 }
 
