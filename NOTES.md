@@ -1,11 +1,7 @@
 # Notes
 
 ## Open questions about the spec
-- What should `--input` do when the log has dropped branches? The ticket doesn't say, and the first
-  `in` that's shown needn't have read the file's first number, nor the last `in` its last. For now,
-  the program is run again on the file, past as many branches as were dropped, and recovery starts
-  from the registers, memory and unread numbers that this leaves. That takes as long as `run` did,
-  and has no limit but the dump's `dropped` count.
+None.
 
 ## Rules that must always hold
 1. Every bit that I'm shown as known is what the machine really held.
@@ -31,6 +27,9 @@
     hold with the file that `run` was given, however many branches were dropped.
 13. I'm never shown a history from a dump whose checksum doesn't match, and a dump as `run` printed
     it is never called damaged.
+14. With `--input`, the program is run again on the file as far as step 0, and recovery starts from
+    the registers, memory and unread numbers that this leaves. Only the dump's `dropped` count limits
+    that run.
 
 ## Other rules
 - Step 0 is the oldest branch in the log, or the run's first instruction if none was dropped. The
