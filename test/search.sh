@@ -79,3 +79,27 @@ seq 16 18015 > input
 "$PROGRAM" history wild.asm dump > expected
 timeout 10 "$PROGRAM" history wild.asm dump --search 30000 > history
 diff expected history
+
+# Each of twenty jobs is found by its tag, and has the given words stored beside that in turn.
+search_jobs() {
+  echo "storing $*"
+  {
+    seq 20 | awk '{ print "data", $1 * 3001, "0xcafe" }'
+    printf 'again: in r1\nload r2, [r1]\nbne r2, 0xcafe, bad\n'
+    printf 'store [r1 + 1], %s\n' "$@"
+    printf 'jump again\nbad: trap\n'
+  } > jobs.asm
+  { seq 0 4999 | awk '{ print ($1 % 20 + 1) * 3001 }'; echo 99; } > input
+  "$PROGRAM" run jobs.asm --input input > dump
+  timeout 5 "$PROGRAM" history jobs.asm dump --search 100 > history
+
+  # These are the last load that found a tag, and the first.
+  seq 16 | awk 'BEGIN { print "  candidates: 20" } { printf "  @%08x = 0000cafe\n", $1 * 3001 }' \
+    > expected
+  printf 'back %d\nwhere\n' $(($# + 6)) | timeout 1 "$PROGRAM" step jobs.asm dump > shown
+  tail -n 17 shown | diff expected -
+  printf 'goto 2\nwhere\n' | timeout 5 "$PROGRAM" step jobs.asm dump > shown
+  tail -n 17 shown | diff expected -
+}
+
+search_jobs 1 2
