@@ -81,3 +81,32 @@ test "a search skips the stores to a record's other fields, and to other tables"
 
   expect found is none and looks <= steps / 32
 }
+
+test "a search skips the stores whose words don't fit, whatever those are" (seed: Int) {
+  var rng = random.new(seed), stores = List<Doubt>()
+  (real, blank) = (u32.wrap(rng.next()), u32.wrap(rng.next() & rng.next()))
+  seen = bits.partly(real, ~each(u32(0), blank & 0x7fff_fffe))
+  count = each(2, 3, 10, 1000)
+  while stores.size < count {
+    // Each differs from what was seen in one bit or many, and may be only partly known.
+    flipped = if rng.chance(0.5) { u32(1) << rng.below(32) } else { u32.wrap(rng.next()) }
+    known = if rng.chance(0.5) { bits.all_bits } else { u32.wrap(rng.next()) }
+    word = bits.partly(real ^ flipped, known)
+    if not word.can_equal(seen) {
+      stores.push(Doubt { ..store_to_table(0x8000, 0x8000), word })
+    }
+  }
+
+  // This one's word fits, but its address doesn't.
+  if rng.chance(0.5) { stores.push(store_to_table(0x100, 0x10)) }
+
+  (steps, address) = (2048, u32(rng.between(0x8000, 0xffff)))
+  var doubts = Doubts(steps), looks = 0
+  for step in 0..steps { _ = doubts.set(step, rng.choice(stores)) }
+  found = doubts.latest(address, 0, steps, doubt => {
+    looks += 1
+    doubt.could_put(seen, address)
+  })
+
+  expect found is none and looks <= steps / 32
+}

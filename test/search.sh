@@ -103,3 +103,6 @@ search_jobs() {
 }
 
 search_jobs 1 2
+search_jobs 0x7fffffff 0x80000000
+search_jobs 0xca00 0xfe
+search_jobs 1 0x100 0x10000 0x1000000
