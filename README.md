@@ -133,6 +133,9 @@ are slow, so begin with a small N:
   takes about 10 s for 4,095 nodes.
 - Where a supposition has consequences all along the history, which it then costs as much to follow
   as a whole recovery.
+- Where a load could be from anywhere, and so could many later stores that only their words rule out.
+  Each such load takes up to half a second of a default log, the further back it is. In a loop that
+  stores 1 and then 2 through a pointer, the last 100 steps take 0.3 s, and the last 1,000 take 4 s.
 
 ## The machine
 It has 32-bit registers `r0` to `r15`, and a 32-bit word at each address from 0x10 to 0xffff. They
@@ -199,16 +202,16 @@ its whole address is known. So a subtler false dump may pass, and a store casts 
 that the known bits of its base and its offset could add up to.
 
 Time goes by steps, so a long loop costs more for each branch. A log of 4,096 branches (40,000 steps)
-typically takes 0.03 s, and one of 900,000 steps about 0.3 s and 155 MB. A read skips the stores to
-other tables, and to the other fields of a table of records (`sieve`). Reading one field of 8,192
-records while others are written takes 0.2 s for 240,000 steps, and 1.2 s for 1,450,000.
+typically takes 0.03 s, and one of 900,000 steps about 0.3 s and 175 MB. A read skips the stores to
+other tables, to the other fields of a table of records, and of words that it didn't see (`sieve`).
+Reading one field of 8,192 records while others are written takes 0.2 s for 240,000 steps, and 1.2 s
+for 1,450,000. Reading a 1 from 8,192 addresses, where 0 and 3 may have been stored by turns, takes
+0.7 s for 260,000 steps.
 
-Without a search, two slow cases are known. In both, each address that's read is compared with every
-store in doubt.
-- The stores can reach the address, and only their words rule them out, as when 0 and 3 are stored
-  by turns and a 1 is read. With 8,192 such addresses, 260,000 steps take 4.5 s.
-- The address is just outside a table that isn't aligned, in the same 1,024-word page as its start
-  or its end, and other tables are written too. With 1,024 such addresses, 300,000 steps take 2 s.
+Without a search, one slow case is known, in which each address that's read is compared with every
+store in doubt. The address is just outside a table that isn't aligned, in the same 1,024-word page as
+its start or its end, and other tables are written too. With 1,024 such addresses, 300,000 steps take
+2 s.
 
 ## What's proved and what's tested
 A dump is *honest* if a run of the machine really left it. src/runs.stet defines such a run, and a

@@ -96,6 +96,11 @@ pub fn Bits.can_equal(self, other: Bits) -> Bool {
   @both(other).is_possible()
 }
 
+// Whether some bit is known to be 0 in one, and 1 in the other.
+pub spec fn Bits.conflicts_with(self, other: Bits) -> Bool {
+  (@zeros & other.ones) != 0 or (@ones & other.zeros) != 0
+}
+
 pub proof fn limits_hold(value: Bits, word: u32) {
   require value.allows(word)
   claim value.smallest() <= word <= value.largest() by bits

@@ -118,10 +118,14 @@ pub fn Doubt.could_put(self, word: Bits, address: u32) -> Bool {
   // Nor is it suspected of an address or a word that its known bits rule out.
   spec shared = @word.ones | word.ones
   claim if result {
-    @reach.has(address) and @word.allows(shared) and word.allows(shared)
+    @fits(word, address) and @word.allows(shared) and word.allows(shared)
   }
 
   @word.can_equal(word) and @reach.has(address)
+}
+
+pub spec fn Doubt.fits(self, word: Bits, address: u32) -> Bool {
+  @reach.has(address) and not @word.conflicts_with(word)
 }
 
 // Whether this is at least as vague as the other.
@@ -139,6 +143,11 @@ pub type Doubts { levels: List<List<Doubt>>, sieve: Sieve, trail: Trail<Doubt> =
   claim every step, doubt in @entries() {
     every address: u32 {
       if doubt.reach.has(address) { @sieve.has(step, address) }
+    }
+  }
+  claim every step, doubt in @entries() {
+    every word: Bits {
+      if not doubt.word.conflicts_with(word) { @sieve.fits(step, word) }
     }
   }
 
@@ -176,7 +185,7 @@ pub fn Doubts.set(edit self, step: Step, doubt: Doubt?) -> Bool {
   var at = step, entry = doubt else no_doubt
   if entry == @of(step) { return false }
   @trail.note(step, @of(step))
-  @sieve.set(step, entry.reach.base, entry.reach.offset, entry.reach.address)
+  @sieve.set(step, entry.reach.base, entry.reach.offset, entry.reach.address, entry.word)
   for height in 0..@levels.size {
     // Only the entry at `at`, on this level, is out of date.
     invariant @levels.size == old @levels.size and at >= 0
@@ -253,10 +262,11 @@ pub fn Doubts.reach_from(self, at: Size, height: Size = 0) -> Reach {
 }
 
 // Finds the last store in `from..to` that matters. If `matters` is true of a store, the store has
-// to reach the address, and it has to be true of anything vaguer.
+// to fit the address and the word, and it has to be true of anything vaguer.
 pub inline fn Doubts.latest(
   self,
   address: u32,
+  word: Bits,
   from: Step,
   to: Step,
   matters: fn(Doubt) -> Bool,
@@ -274,7 +284,7 @@ pub inline fn Doubts.latest(
   // No store is missed.
   claim if is_monotonic {
     every step, doubt in @entries() {
-      if from <= step < to and doubt.reach.has(address) and matters(doubt) {
+      if from <= step < to and doubt.fits(word, address) and matters(doubt) {
         result is some(found) and step <= found
       }
     }
@@ -285,11 +295,11 @@ pub inline fn Doubts.latest(
     invariant height >= 0 and end >= 0 and end << height <= to
     invariant if is_monotonic {
       every step, doubt in @entries() {
-        if end << height <= step < to and doubt.reach.has(address) { not matters(doubt) }
+        if end << height <= step < to and doubt.fits(word, address) { not matters(doubt) }
       }
     }
 
-    if matters(@levels[height][end - 1]) and @passes_sieve(address, height, end - 1) {
+    if matters(@levels[height][end - 1]) and @passes_sieve(address, word, height, end - 1) {
       if height == 0 { return end - 1 }
       height -= 1
       end *= 2
@@ -307,11 +317,11 @@ pub inline fn Doubts.latest(
   none
 }
 
-fn Doubts.passes_sieve(self, address: u32, height: Size, at: Size) -> Bool {
+fn Doubts.passes_sieve(self, address: u32, word: Bits, height: Size, at: Size) -> Bool {
   claim every step, doubt in @entries() {
-    if at << height <= step < (at + 1) << height and doubt.reach.has(address) { result }
+    if at << height <= step < (at + 1) << height and doubt.fits(word, address) { result }
   }
 
   // Lower entries have too few steps to be worth sifting, and higher ones too many.
-  height is not 5..=10 or @sieve.passes(address, at << height, (at + 1) << height)
+  height is not 5..=10 or @sieve.passes(address, word, at << height, (at + 1) << height)
 }

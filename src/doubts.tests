@@ -23,7 +23,7 @@ test "a search finds what a scan of every step does" (seed: Int) {
     from = rng.below(to + 1)
     (word, address) = (vague_digit(edit rng), u32(rng.below(8)))
     found = plain[from..to].find_last_where(entry => entry?.could_put(word, address) == true)
-    expect doubts.latest(address, from, to, entry => entry.could_put(word, address))
+    expect doubts.latest(address, word, from, to, entry => entry.could_put(word, address))
       == found.map(index => from + index)
   }
 }
@@ -49,7 +49,7 @@ test "a search skips the stores to distant tables, however they're mixed" (seed:
   steps = rng.between(1, 500)
   var doubts = Doubts(steps), looks = 0
   for step in 0..steps { _ = doubts.set(step, rng.choice(stores)) }
-  found = doubts.latest(address, 0, steps, doubt => {
+  found = doubts.latest(address, bits.unknown, 0, steps, doubt => {
     looks += 1
     doubt.could_put(bits.unknown, address)
   })
@@ -74,7 +74,7 @@ test "a search skips the stores to a record's other fields, and to other tables"
   steps = 2048
   var doubts = Doubts(steps), looks = 0
   for step in 0..steps { _ = doubts.set(step, rng.choice(stores)) }
-  found = doubts.latest(address, 0, steps, doubt => {
+  found = doubts.latest(address, bits.unknown, 0, steps, doubt => {
     looks += 1
     doubt.could_put(bits.unknown, address)
   })
@@ -103,7 +103,7 @@ test "a search skips the stores whose words don't fit, whatever those are" (seed
   (steps, address) = (2048, u32(rng.between(0x8000, 0xffff)))
   var doubts = Doubts(steps), looks = 0
   for step in 0..steps { _ = doubts.set(step, rng.choice(stores)) }
-  found = doubts.latest(address, 0, steps, doubt => {
+  found = doubts.latest(address, seen, 0, steps, doubt => {
     looks += 1
     doubt.could_put(seen, address)
   })

@@ -318,7 +318,8 @@ fn Memory.has_trace(self, store: Step, edit touched: BitSet) -> Bool {
     }
 
     if doubt.word.allows(@final[address]) or not touched.add(address) { return true }
-    overwrite = @doubts.latest(address, store + 1, @steps, later => later.reach.has(address))
+    overwrite =
+      @doubts.latest(address, bits.unknown, store + 1, @steps, later => later.reach.has(address))
     if overwrite is not none { return true }
     start = address + 1
   }
@@ -352,7 +353,8 @@ pub fn Memory.last_possible_store(
   }
 
   placed = @last_placed_store(address, before, relations)
-  @doubts.latest(address, placed else 0, before, doubt => doubt.reach.has(address)) else placed
+  @doubts.latest(address, bits.unknown, placed else 0, before, doubt => doubt.reach.has(address))
+    else placed
 }
 
 fn Memory.last_placed_store(self, address: u32, before: Step, relations: [Relation]) -> Step? {
@@ -379,12 +381,21 @@ fn Memory.last_placed_store(self, address: u32, before: Step, relations: [Relati
   none
 }
 
-// What the address held as the step began. No read may be left to settle.
-pub fn Memory.word(self, address: u32, step: Step, relations: [Relation], values: Values) -> Bits {
+// What the address held as the step began. No read may be left to settle. It stops looking once it
+// has a bit that conflicts with `wanted`.
+pub fn Memory.word(
+  self,
+  address: u32,
+  step: Step,
+  wanted: Bits,
+  relations: [Relation],
+  values: Values,
+) -> Bits {
   spec is_true = @is_ready(values) and relations == @facts.relations and step <= relations.size
   claim if is_true { result.allows(@facts.word(address, step)) }
 
   seen = @seen_later(address, step, relations, values)
+  if not seen.can_equal(wanted) { return seen }
   previous = @last_access(address, step)
   found = @explain(address, previous, step, seen, values, _ => {})
   proof if is_true {
@@ -418,7 +429,7 @@ fn Memory.seen_later(
     }
   }
 
-  overwrite = @doubts.latest(address, step, read_at, doubt => doubt.could_put(seen, address))
+  overwrite = @doubts.latest(address, seen, step, read_at, doubt => doubt.could_put(seen, address))
   proof if is_true {
     reads_are_true(self, read_at)
     unplaced_stores_are_in_doubt(self, address, step, read_at, seen, values)
@@ -512,7 +523,7 @@ fn Memory.explain(
       vaguer_doubts_matter(found, vague, doubt, address, seen)
     }
 
-    store = @doubts.latest(address, previous?.step else 0, found.suspect else step, doubt => {
+    store = @doubts.latest(address, seen, previous?.step else 0, found.suspect else step, doubt => {
       found.would_change(doubt, address, seen)
     }) else return found
 

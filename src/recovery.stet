@@ -179,11 +179,12 @@ pub fn History.operand(self, operand: Operand, step: Step) -> Bits {
   }
 }
 
-// What the address held as the step began.
-pub fn History.word(self, address: u32, step: Step) -> Bits {
+// What the address held as the step began. If that conflicts with `wanted`, so does the result, but
+// it may lack other bits.
+pub fn History.word(self, address: u32, step: Step, wanted: Bits = bits.unknown) -> Bits {
   claim if @is_true() and step < @visits.size { result.allows(@run().state(step).word(address)) }
 
-  @memory.word(address, step, @flow.relations, @values)
+  @memory.word(address, step, wanted, @flow.relations, @values)
 }
 
 // What the dump has at the address.

@@ -215,7 +215,12 @@ fn first_candidate(
     may_change = later.may_touch(address)
     if not (fits_dump or may_change) or not transfer.reach.has(address) { continue }
     if transfer.is_load {
-      word = if may_change { history.word(address, step) } else { bits.exactly(final) }
+      word = if may_change {
+        history.word(address, step, transfer.word)
+      } else {
+        bits.exactly(final)
+      }
+
       if transfer.word.can_equal(word) { return Candidate { address, word } }
     } else if fits_dump or is_stored_after(history, step, address) {
       return Candidate { address, word: bits.unknown }
