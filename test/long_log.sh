@@ -87,3 +87,23 @@ seq 40000 > input
 "$PROGRAM" run records.asm --input input > dump
 timeout 5 "$PROGRAM" history records.asm dump > history
 [ "$(grep -c 'load.*r2 = 00000000 from' history)" -eq 32768 ]
+
+# Makes a list of the nodes in the file input, and expects each to be recovered.
+recover_list() {
+  echo "$1, $2"
+  echo 0 >> input
+  "$PROGRAM" run "$1" --input input --branches 1000000 > dump
+  timeout 5 "$PROGRAM" history "$1" dump > history
+  sed -n 's/.*in r1  *r1 = //p' history > nodes
+  awk '{ printf "%08x\n", $1 }' input | diff - nodes
+}
+
+# Each store is placed by the one after it, and until then could explain any word of the dump.
+printf 'again: in r1\nstore [r1], r2\nmov r2, r1\njump again\n' > single.asm
+seq 30000 | awk '{ print 256 + $1 * 40503 % 65279 }' > input
+recover_list single.asm scattered
+
+printf 'mov r2, 0x20\nagain: in r1\nstore [r2], r1\nstore [r1 + 1], r2\n' > double.asm
+printf 'mov r2, r1\njump again\n' >> double.asm
+seq 16000 | awk '{ print 256 + 2 * ($1 * 20251 % 32633) }' > input
+recover_list double.asm scattered
