@@ -107,3 +107,34 @@ printf 'mov r2, 0x20\nagain: in r1\nstore [r2], r1\nstore [r1 + 1], r2\n' > doub
 printf 'mov r2, r1\njump again\n' >> double.asm
 seq 16000 | awk '{ print 256 + 2 * ($1 * 20251 % 32633) }' > input
 recover_list double.asm scattered
+
+# The time mustn't depend on the order of the nodes, or on where in the log a list is made.
+shuffled() {
+  awk '{ seed = (seed * 69069 + 1) % 2147483647; printf "%d %d\n", seed, $1 }' |
+    sort -n | cut -d ' ' -f 2
+}
+
+for order in cat tac shuffled; do
+  seq 16 65535 | $order > input
+  recover_list single.asm $order
+  seq 256 2 65534 | $order > input
+  recover_list double.asm $order
+done
+
+# Prints a loop with the label $1, which pushes nodes on a list in the register $2 until it reads 0.
+push_nodes() {
+  printf '%s\n' "$1: in r1" "beq r1, 0, $1_end" "store [r1], $2" "mov $2, r1" "jump $1" "$1_end:"
+}
+
+{ push_nodes first r2; push_nodes second r3; echo trap; } > two.asm
+{ seq 256 20255 | shuffled; echo 0; seq 30000 49999 | shuffled; } > input
+recover_list two.asm shuffled
+
+# Each word of this table is in doubt until the list's last store has been placed.
+{
+  printf 'fill: store [0xc000 + r3], 77\nadd r3, r3, 1\nbltu r3, 0x4000, fill\n'
+  push_nodes push r2
+  printf 'wait: add r9, r9, 1\nbltu r9, 100000, wait\ntrap\n'
+} > middle.asm
+seq 256 30255 | shuffled > input
+recover_list middle.asm shuffled
