@@ -208,6 +208,10 @@ Reading one field of 8,192 records while others are written takes 0.2 s for 240,
 for 1,450,000. Reading a 1 from 8,192 addresses, where 0 and 3 may have been stored by turns, takes
 0.7 s for 260,000 steps.
 
+A read that several stores could explain waits on just a few of them. Those are picked at random if
+reads keep being woken for nothing (`watchers`). A linked list of 30,000 nodes takes about 0.4 s,
+wherever its nodes are.
+
 Without a search, one slow case is known, in which each address that's read is compared with every
 store in doubt. The address is just outside a table that isn't aligned, in the same 1,024-word page as
 its start or its end, and other tables are written too. With 1,024 such addresses, 300,000 steps take

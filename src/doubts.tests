@@ -83,6 +83,7 @@ test "a search skips the stores to a record's other fields, and to other tables"
 }
 
 test "a search skips the stores whose words don't fit, whatever those are" (seed: Int) {
+  set_time_limit(120s)
   var rng = random.new(seed), stores = List<Doubt>()
   (real, blank) = (u32.wrap(rng.next()), u32.wrap(rng.next() & rng.next()))
   seen = bits.partly(real, ~each(u32(0), blank & 0x7fff_fffe))

@@ -8,6 +8,7 @@
 part memory_proofs
 
 import bitset { BitSet }
+import random { Rng }
 import sorted { SortedMap }
 import ./bits { Bits, exactly }
 import ./doubts { Doubt, Doubts, Reach }
@@ -16,6 +17,7 @@ import ./machine { first_address, memory_size }
 import ./path { Step }
 import ./runs { Run }
 import ./values { Truth, Value, Values }
+import ./watchers { Watchers }
 import ./worklist { Worklist }
 
 pub type Memory {
@@ -31,14 +33,12 @@ pub type Memory {
 
   // Here a load is numbered by its step, and the dump's words follow the last step.
   pending_reads: Worklist,
+  watchers: Watchers,
+  rng: Rng = random.new(0),  // This only picks witnesses.
 
-  // For each unplaced store, the reads whose conclusions it held back.
-  watchers: Map<Step, List<Size>> = Map(),
-
-  // While there's a mark, these have the keys that were placed since, and the watchers from before.
+  // While there's a mark, the keys that are placed are noted.
   is_marked: Bool = false,
   newly_placed: List<u64> = [],
-  older_watchers: Map<Step, List<Size>> = Map(),
 
   pub readonly facts: ProofOnly<Facts>,
 }
@@ -119,7 +119,8 @@ pub fn Memory.new(
     }
   }
 
-  Memory { steps, initial, final, doubts: Doubts(steps), pending_reads, facts }
+  watchers = Watchers(steps + memory_size)
+  Memory { steps, initial, final, doubts: Doubts(steps), pending_reads, watchers, facts }
 }
 
 // Takes note of what's now known of a step, and queues the reads that it affects.
@@ -151,7 +152,7 @@ pub fn Memory.update(edit self, step: Step, relation: Relation, values: Values) 
       Doubt { reach: Reach.of(place, values), word: values.of(word) }
     }
 
-    if @doubts.set(step, doubt) { @wake_watchers(step) }
+    if @doubts.set(step, doubt) { @watchers.wake(step, edit @pending_reads) }
   }
 
   exact = address.word() else return
@@ -169,18 +170,6 @@ pub fn Memory.update(edit self, step: Step, relation: Relation, values: Values) 
   @pending_reads.add(@first_access(exact, step + 1)?.step else (@steps + exact))
 }
 
-fn Memory.wake_watchers(edit self, store: Step) {
-  claim identical(self, Memory { ..old self, pending_reads: @pending_reads, watchers: @watchers })
-
-  if @watchers.swap_remove(store) is some(reads) {
-    for read in reads { @pending_reads.add(read) }
-  }
-
-  if @older_watchers.get(store) is some(reads) {
-    for read in reads { @pending_reads.add(read) }
-  }
-}
-
 pub fn Memory.settle_oldest_first(edit self) {
   claim @facts == old @facts and if (old self).is_sound() { @is_sound() }
 
@@ -194,7 +183,7 @@ pub fn Memory.mark(edit self) {
 
   @is_marked = true
   @newly_placed.clear()
-  @older_watchers = replace(edit @watchers, Map())
+  @watchers.mark()
   @doubts.mark()
   @pending_reads.reset()
 }
@@ -223,7 +212,7 @@ pub fn Memory.take_back(edit self) {
   }
 
   @is_marked = false
-  @watchers = replace(edit @older_watchers, Map())
+  @watchers.take_back()
   @doubts.take_back()
   @pending_reads.reset()
 }
@@ -238,6 +227,7 @@ pub fn Memory.settle_next(edit self, relations: [Relation], edit values: Values)
   claim if is_true { succeeds and @is_ready(values) }
 
   next = @pending_reads.next()
+  if next is none { @watchers.calm() }
   proof queues_are_no_evidence(old self, self)
   read = next else return false
   proof if is_true { reads_are_true(self, read) }
@@ -397,7 +387,7 @@ pub fn Memory.word(
   seen = @seen_later(address, step, relations, values)
   if not seen.can_equal(wanted) { return seen }
   previous = @last_access(address, step)
-  found = @explain(address, previous, step, seen, values, _ => {})
+  found = @explain(address, previous, step, step, seen, values, _ => {})
   proof if is_true {
     real_source_is_counted(self, found, address, previous, step, seen, values)
   }
@@ -456,14 +446,24 @@ fn Memory.settle(
 
   step = min(read, @steps)
   previous = @last_access(address, step)
+
+  // Random witnesses seldom wake a read, in whatever order the stores are placed. Putting off the
+  // woken reads would be as quick, but what's recovered can depend on the order of the reads.
+  split = if @watchers.is_stampede() {
+    @doubts.random_split(address, seen, previous?.step else 0, step, edit @rng)
+  } else {
+    step
+  }
+
+  proof queues_are_no_evidence(old self, self)
   var witnesses = List<Step>()
-  found = @explain(address, previous, step, seen, values, store => witnesses.push(store))
+  found = @explain(address, previous, split, step, seen, values, store => witnesses.push(store))
   proof if is_true {
     reads_are_true(self, step)
     real_source_is_counted(self, found, address, previous, step, seen, values)
   }
 
-  for store in witnesses { @watchers.get_or_insert(store, []).push(read) }
+  @watchers.watch(read, witnesses)
   proof queues_are_no_evidence(old self, self)
 
   if found.sources == 0 { fail @unexplained(address, previous, step, seen, values) }
@@ -480,38 +480,51 @@ fn Memory.settle(
 }
 
 // Finds how the address could have held `seen` as the step began. Only the stores that are passed
-// to `witness` shape the result, so learning more about any other can't improve it.
+// to `witness` shape the result, so learning more about any other can't improve it. They're taken
+// from just before `split` if they can be, and any split gives the same word and sole source.
 fn Memory.explain(
   self,
   address: u32,
   previous: Access?,
+  split: Step,
   step: Step,
   seen: Bits,
   values: Values,
   witness: fn(Step),
 ) -> Explanation {
+  require (previous?.step else 0) <= split <= step
+
   spec from = previous?.step else 0
   spec kept = seen.both(@held_after(previous, address, values))
 
   // Every store that could have put the word there casts doubt on it, and no other store does.
   claim result.counts(kept, none) and @has_counted(result, address, seen, from, step)
-  claim if every store, doubt in @doubts.entries() {
-    not (from <= store < step and doubt.could_put(seen, address))
-  } {
-    result.word == kept
-  }
+  claim if @has_no_source(address, seen, from, step) { result.word == kept }
 
   held = seen.both(@held_after(previous, address, values))
-  var found = Explanation { word: held, sources: Int(held.is_possible()) }
   proof bits.covering_is_reflexive(held)
+  alone = Explanation { word: held, sources: Int(held.is_possible()) }
+  earlier = @add_sources(alone, address, seen, previous?.step else 0, split, witness)
+  @add_sources(earlier, address, seen, split, step, witness)
+}
+
+// Counts the stores in `from..to` among the sources.
+fn Memory.add_sources(
+  self,
+  before: Explanation,
+  address: u32,
+  seen: Bits,
+  from: Step,
+  to: Step,
+  witness: fn(Step),
+) -> Explanation {
+  claim result.keeps(before) and @has_counted(result, address, seen, from, to)
+  claim if @has_no_source(address, seen, from, to) { result == before }
+
+  var found = before, end = to
   loop {
-    invariant found.counts(held, none)
-      and @has_counted(found, address, seen, found.suspect else step, step)
-    invariant match found.suspect {
-      none => found.word == held
-      some(store) => from <= store < min(step, @doubts.entries().size)
-        and @doubts.entries()[store].could_put(seen, address)
-    }
+    invariant end <= to and found.keeps(before) and @has_counted(found, address, seen, end, to)
+    invariant if @has_no_source(address, seen, from, to) { found == before }
 
     prove every vague: Doubt {
       every doubt: Doubt {
@@ -523,13 +536,14 @@ fn Memory.explain(
       vaguer_doubts_matter(found, vague, doubt, address, seen)
     }
 
-    store = @doubts.latest(address, seen, previous?.step else 0, found.suspect else step, doubt => {
+    store = @doubts.latest(address, seen, from, end, doubt => {
       found.would_change(doubt, address, seen)
     }) else return found
 
     witness(store)
     word = found.word.either(seen.both(@doubts.of(store).word))
     found = Explanation { word, sources: found.sources + 1, suspect: store }
+    end = store
   }
 }
 

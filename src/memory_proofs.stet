@@ -143,6 +143,7 @@ proof fn queues_are_no_evidence(before: Memory, after: Memory) {
     ..before,
     pending_reads: after.pending_reads,
     watchers: after.watchers,
+    rng: after.rng,
   })
 
   claim if before.is_complete() { after.is_complete() }
@@ -223,6 +224,16 @@ proof fn real_source_is_counted(
 spec fn Explanation.counts(self, word: Bits, store: Step?) -> Bool {
   not word.is_possible()
     or (@word.covers(word) and (@sources > 1 or (@sources == 1 and @suspect == store)))
+}
+
+spec fn Explanation.keeps(self, earlier: Explanation) -> Bool {
+  @word.covers(earlier.word) and (@sources > earlier.sources or self == earlier)
+}
+
+spec fn Memory.has_no_source(self, address: u32, seen: Bits, from: Int, to: Int) -> Bool {
+  every store, doubt in @doubts.entries() {
+    not (from <= store < to and doubt.could_put(seen, address))
+  }
 }
 
 spec fn Memory.has_counted(

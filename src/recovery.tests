@@ -260,7 +260,21 @@ fn expect_settled_read(history: History, dump: Dump, address: u32, step: Step, s
 }
 
 test "a plain sweep of every step finds nothing that the worklist missed" (seed: Int) {
-  crash = each(samples.Kind.all).crash(seed)
+  expect_nothing_missed(each(samples.Kind.all).crash(seed))
+}
+
+// The list's stores cast doubt on the sample's words until the last of them has been placed.
+test "a stampede leaves nothing for a plain sweep to find" (seed: Int, kind: samples.Kind) {
+  set_time_limit(120s)
+  var rng = random.new(seed)
+  sample = kind.crash(seed)
+  nodes = rng.sample(List.filled_by(1000, at => u32(0x1000 + at)), 400)
+  list = "in r9\nstore [r9], r10\nmov r10, r9\n".repeat(nodes.size)
+  input = sample.input[..numbers_read(sample)] + nodes
+  expect_nothing_missed(samples.crash(sample.source.replace("trap", "{list}trap"), input))
+}
+
+fn expect_nothing_missed(crash: samples.Crash) {
   history = recover(crash.program, crash.dump)
   var swept = copy history.values
   for step, relation in history.flow.relations {

@@ -138,3 +138,11 @@ recover_list two.asm shuffled
 } > middle.asm
 seq 256 30255 | shuffled > input
 recover_list middle.asm shuffled
+
+# Each load of this table waits on two stores at once, since a link and a tag blank different bits.
+{
+  push_nodes push r2 | sed 's/^store.*/&\nstore [r1 + 1], 0x10000/'
+  printf 'scan: load r5, [0xc000 + r9]\nadd r9, r9, 1\nbltu r9, 0x4000, scan\ntrap\n'
+} > tagged.asm
+seq 256 2 40255 | shuffled > input
+recover_list tagged.asm shuffled
