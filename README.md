@@ -78,7 +78,8 @@ program doesn't get to step 0, that's a contradiction at step 0.
 
 **Speed.** A log of 900,000 steps takes about 0.3 s. The part of the run that the log has lost takes
 as long as it does in `run`. Only the dump's `dropped` count limits that, so leave the option out for
-a run that's too long to repeat.
+a run that's too long to repeat. Nothing is printed meanwhile, so in a dump with a bare `end`, a
+damaged count can look like a hang: a billion branches take about 11 s.
 
 ## Searching for addresses
 Ordinary recovery stops at a pointer or an index. `--search N` goes on to try the addresses of the
@@ -125,8 +126,9 @@ nothing. It counts the candidates, and shows the lowest sixteen.
   overwritten. Only addresses are supposed.
 
 **Speed.** With the default log, the last 1,000 steps of a ring of ten slots take 0.1 s, and all
-57,000 take 1.3 s. A walk over 4,095 nodes takes 0.7 s, and one over 30,000 takes 8 s. These searches
-are slow, so begin with a small N:
+57,000 take 1.3 s. A walk over 4,095 nodes takes 0.7 s, and one over 30,000 takes 8 s. All of a default
+log of examples/meter.asm takes 26 s, and a search shows no sign of progress. These searches are slow
+too, so begin with a small N:
 - In a very long log with many stores in doubt, since each supposition that survives ends by checking
   every store. With 100,000 of them in 900,000 steps, `--search 1000` takes 12 s.
 - A walk that also writes to its nodes, or whose nodes each have several pointers to them. Either
@@ -198,15 +200,16 @@ changed (`trail`). It skips the candidates that couldn't change what the others 
 
 Without `--input`, some values that the evidence settles stay blank. Only single bits are tracked, and
 not ranges or relations such as x = y + 1, and without a search, a load learns from memory only once
-its whole address is known. So a subtler false dump may pass, and a store casts doubt on every address
-that the known bits of its base and its offset could add up to.
+its whole address is known. So a subtler false dump may pass: only a search reports a 7 that was
+loaded from somewhere in a table of zeros. And a store casts doubt on every address that the known
+bits of its base and its offset could add up to.
 
 Time goes by steps, so a long loop costs more for each branch. A log of 4,096 branches (40,000 steps)
 typically takes 0.03 s, and one of 900,000 steps about 0.3 s and 175 MB. A read skips the stores to
 other tables, to the other fields of a table of records, and of words that it didn't see (`sieve`).
 Reading one field of 8,192 records while others are written takes 0.2 s for 240,000 steps, and 1.2 s
 for 1,450,000. Reading a 1 from 8,192 addresses, where 0 and 3 may have been stored by turns, takes
-0.7 s for 260,000 steps.
+0.7 s for 260,000 steps, and `mem` takes about as long for all of memory after 20,000 such stores.
 
 A read that several stores could explain waits on just a few of them. Those are picked at random if
 reads keep being woken for nothing (`watchers`). A linked list of 30,000 nodes takes about 0.4 s,

@@ -1,4 +1,6 @@
 # Reviews
+Both bugs below have since been fixed, as have points 4, 5 and 8. README.md gives the other points as
+limits.
 
 ## 2027-01-08, at 7b7255e
 One bug, of speed. No false bit, panic or false contradiction was seen.
