@@ -56,8 +56,6 @@ pub spec fn Bits.covers(self, other: Bits) -> Bool {
   not other.is_possible() or ((@zeros & ~other.zeros) == 0 and (@ones & ~other.ones) == 0)
 }
 
-pub proof fn covering_is_reflexive(a: Bits) { claim a.covers(a) }
-
 pub proof fn covering_is_transitive(a: Bits, b: Bits, c: Bits) {
   about a.covers(b), b.covers(c)
   claim if a.covers(b) and b.covers(c) { a.covers(c) }

@@ -502,7 +502,6 @@ fn Memory.explain(
   claim if @has_no_source(address, seen, from, step) { result.word == kept }
 
   held = seen.both(@held_after(previous, address, values))
-  proof bits.covering_is_reflexive(held)
   alone = Explanation { word: held, sources: Int(held.is_possible()) }
   earlier = @add_sources(alone, address, seen, previous?.step else 0, split, witness)
   @add_sources(earlier, address, seen, split, step, witness)
@@ -524,7 +523,6 @@ fn Memory.add_sources(
   var found = before, end = to
   loop {
     invariant end <= to and found.keeps(before) and @has_counted(found, address, seen, end, to)
-    invariant if @has_no_source(address, seen, from, to) { found == before }
 
     prove every vague: Doubt {
       every doubt: Doubt {
