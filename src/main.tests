@@ -924,3 +924,143 @@ test "an input file has no comments" with scenarios {
     }
   })
 }
+
+const call_source = "in r1\ncall r14, save\nret r1\nsave: store [0x23], r1\nret r14\n"
+
+// The dump of `call_source`, up to its log.
+const call_crash = """
+  program 0xefc7c8ce
+  crash bad_jump at 2
+  registers 0x0 0x63 0x0 0x0 0x0 0x0 0x0 0x0 0x0 0x0 0x0 0x0 0x0 0x0 0x2 0x0
+  memory 0x0020 0x0 0x0 0x0 0x63 0x0 0x0 0x0 0x0
+
+  """
+
+fn with_files(source: Str, dump_text: Str, scene: fn()) {
+  with_tool(() => {
+    write_file("p.asm", source)
+    write_file("p.dump", dump_text)
+    scene()
+  })
+}
+
+test "run logs a return, and counts the call that the log has no room for" with scenarios {
+  with_tool(() => {
+    write_file("p.asm", call_source)
+    write_file("p.in", "99\n")
+    expect run_command("run p.asm --input p.in --branches 1")
+      == CommandResult { stdout: "{call_crash}dropped 1\nbranch 4 2\nend 0xcf8bd23c\n" }
+  })
+}
+
+test "history follows a call and its return" with scenarios {
+  expected = """
+       step  line  instruction               effect
+          0     1  in r1                     r1 = 00000063
+          1     2  call r14, save            r14 = 00000002
+          2     4  store [0x23], r1          @00000023 = 00000063
+          3     5  ret r14
+          4     3  ret r1                    crash: bad_jump
+
+    """
+  with_files(call_source, "{call_crash}dropped 0\nbranch 1 3\nbranch 4 2\nend 0x9b45c363\n", () => {
+    expect run_command("history p.asm p.dump") == CommandResult { stdout: expected }
+  })
+}
+
+test "a call that went to the wrong place is a contradiction" with scenarios {
+  report = "contradiction at step 1 (line 2: call r14, save): "
+    + "the log says that this went to position 4, but it can't"
+  with_files(call_source, "{call_crash}dropped 0\nbranch 1 4\nbranch 4 2\nend\n", () => {
+    expect run_command("history p.asm p.dump") == failure(1, report)
+  })
+}
+
+test "a dump that has lost its end is refused" with scenarios {
+  with_files(call_source, "{call_crash}dropped 0\nbranch 1 3\nbranch 4 2\n", () => {
+    expect run_command("history p.asm p.dump") == failure(2, "p.dump:7: the dump has no 'end' line")
+  })
+}
+
+// The shift loses the second number's top eight bits, and the branch gives one of them back.
+fn with_partly_known_input(scene: fn()) {
+  source = "in r1\nin r2\nmul r3, r1, 7\nshl r4, r2, 8\nblt r2, 0, end\nhalt\nend: mov r1, 0\nmov r2, 0\ntrap\n"
+  dump_text = """
+    program 0x46128018
+    crash trap at 8
+    registers 0x0 0x0 0x0 0x2a 0xabcdef00 0x0 0x0 0x0 0x0 0x0 0x0 0x0 0x0 0x0 0x0 0x0
+    dropped 0
+    branch 4 6
+    end 0x63b02752
+
+    """
+  with_files(source, dump_text, scene)
+}
+
+test "history undoes a product, and spells out a digit that's partly known" with scenarios {
+  expected = """
+       step  line  instruction               effect
+          0     1  in r1                     r1 = 00000006
+          1     2  in r2                     r2 = [1___]_abcdef
+          2     3  mul r3, r1, 7             r3 = 0000002a
+          3     4  shl r4, r2, 8             r4 = abcdef00
+          4     5  blt r2, 0, end            [1___]_abcdef, 00000000: taken
+          5     7  mov r1, 0                 r1 = 00000000
+          6     8  mov r2, 0                 r2 = 00000000
+          7     9  trap                      crash: trap
+
+    """
+  with_partly_known_input(() => {
+    expect run_command("history p.asm p.dump") == CommandResult { stdout: expected }
+  })
+}
+
+test "step shows a partly known register, and stops a script that moves too far" with scenarios {
+  stdout = """
+       step  line  instruction               effect
+          7     9  trap                      crash: trap
+          6     8  mov r2, 0                 r2 = 00000000
+       r0 = 00000000   r1 = 00000000   r2 = [1___]_abcdef   r3 = 0000002a
+       r4 = abcdef00   r5 = 00000000   r6 = 00000000   r7 = 00000000
+       r8 = 00000000   r9 = 00000000  r10 = 00000000  r11 = 00000000
+      r12 = 00000000  r13 = 00000000  r14 = 00000000  r15 = 00000000
+          4     5  blt r2, 0, end            [1___]_abcdef, 00000000: taken
+
+    """
+  with_partly_known_input(() => {
+    expect run_command("step p.asm p.dump", input: "last r2\nregs\nback 2\nnext 4\nregs\n")
+      == CommandResult { ..failure(2, "the history only has steps 0 to 7"), stdout }
+  })
+}
+
+// This adds up its input until the sum reaches 10, and then wipes both.
+const sum_source = "again: in r1\nadd r2, r2, r1\nbltu r2, 10, again\nmov r1, 0\nmov r2, 0\ntrap\n"
+
+test "--input gives what was added up before step 0" with scenarios {
+  dump_text = "program 0xbc286165\ncrash trap at 5\nregisters{" 0x0".repeat(16)}\n"
+    + "dropped 2\nbranch 2 0\nend 0x7679a63f\n"
+  expected = """
+       step  line  instruction               effect
+          0     3  bltu r2, 10, again        00000009, 0000000a: taken
+          1     1  in r1                     r1 = 00000005
+          2     2  add r2, r2, r1            r2 = 0000000e
+          3     3  bltu r2, 10, again        0000000e, 0000000a: not taken
+          4     4  mov r1, 0                 r1 = 00000000
+          5     5  mov r2, 0                 r2 = 00000000
+          6     6  trap                      crash: trap
+
+    """
+  with_files(sum_source, dump_text, () => {
+    write_file("p.in", "3 4 2 5 8\n")
+    expect run_command("history p.asm p.dump --input p.in") == CommandResult { stdout: expected }
+  })
+}
+
+test "run gives up in the middle of a loop at --max-steps" with scenarios {
+  with_tool(() => {
+    write_file("p.asm", sum_source)
+    write_file("p.in", "3 4 2 5 8\n")
+    expect run_command("run p.asm --input p.in --max-steps 5")
+      == failure(1, "the program reached --max-steps")
+  })
+}
