@@ -9,7 +9,7 @@ import ./flow { Place }
 import ./machine { memory_size }
 import ./path { Step }
 import ./sieve { Sieve, page_shift }
-import ./trail { Trail }
+import ./trail { Change, Trail }
 import ./values { Values }
 
 // Where a store could have gone, or any of several. Stores to different tables have few known bits
@@ -135,7 +135,7 @@ pub spec fn Doubt.covers(self, other: Doubt) -> Bool {
 }
 
 // Level 0 has an entry for each step, and each level above it has one for each pair below.
-pub type Doubts { levels: List<List<Doubt>>, sieve: Sieve, trail: Trail<Doubt> = Trail {} }
+pub type Doubts { levels: List<List<Doubt>>, sieve: Sieve, trail: Trail<Change<Doubt>> = Trail {} }
   claim @levels.size == 0 or @levels[@levels.size - 1].size == 1
   claim every height in 1..@levels.size { @levels[height].size == @levels[height - 1].size / 2 }
   claim every height in 1..@levels.size {
@@ -185,7 +185,7 @@ pub fn Doubts.set(edit self, step: Step, doubt: Doubt?) -> Bool {
 
   var at = step, entry = doubt else no_doubt
   if entry == @of(step) { return false }
-  @trail.note(step, @of(step))
+  @trail.note(Change { at: step, was: @of(step) })
   @sieve.set(step, entry.reach.base, entry.reach.offset, entry.reach.address, entry.word)
   for height in 0..@levels.size {
     // Only the entry at `at`, on this level, is out of date.
@@ -222,7 +222,7 @@ pub fn Doubts.set(edit self, step: Step, doubt: Doubt?) -> Bool {
 pub fn Doubts.mark(edit self) {
   claim @entries() == (old self).entries() and @marked() == @entries()
 
-  @trail = Trail { is_open: true }
+  @trail.open()
 }
 
 // Undoes every `set` since the mark.
@@ -230,7 +230,7 @@ pub fn Doubts.take_back(edit self) {
   claim @entries().size == (old self).entries().size
   claim if (old self).marked() is some(marked) { @entries() == marked }
 
-  var changes = replace(edit @trail, Trail {}).changes
+  var changes = @trail.close()
   while changes.pop() is some(change) {
     invariant trail.rewound(@entries(), changes)
       == trail.rewound((old self).entries(), old @trail.changes)

@@ -1,7 +1,7 @@
 // What's known of every value on the path. Unless it's taken back, knowledge only ever grows, so a
 // value changes at most 32 times, and recovery has to end.
 import ./bits { Bits }
-import ./trail { Trail }
+import ./trail { Change, Trail }
 
 // One word that the machine held, such as the answer of one run of one instruction.
 pub type Value = distinct u32
@@ -9,7 +9,7 @@ pub type Value = distinct u32
 pub type Values {
   known: List<Bits>,
   changed: List<Value>,
-  trail: Trail<Bits> = Trail {},
+  trail: Trail<Change<Bits>> = Trail {},
   pub readonly truth: ProofOnly<Truth>,
 }
   claim every each in @known { each.is_possible() }
@@ -96,7 +96,7 @@ pub fn Values.learn(edit self, value: Value, learned: Bits) {
   combined = known.both(learned)
   if combined == known { return }
   if not combined.is_possible() { fail Clash {} }
-  @trail.note(u32(value), known)
+  @trail.note(Change { at: u32(value), was: known })
   known = combined
   @changed.push(value)
 }
@@ -118,7 +118,7 @@ pub fn Values.next_changed(edit self) -> Value? {
 pub fn Values.mark(edit self) {
   claim @truth == old @truth and @all() == (old self).all() and @marked() == @all()
 
-  @trail = Trail { is_open: true }
+  @trail.open()
 }
 
 // Forgets all that was learned since the mark.
@@ -126,13 +126,13 @@ pub fn Values.take_back(edit self) {
   claim @truth == old @truth
   claim if (old self).marked() is some(marked) { @all() == marked }
 
-  while @trail.changes.pop() is some(change) {
-    invariant trail.rewound(@known, @trail.changes) == trail.rewound(old @known, old @trail.changes)
+  var changes = @trail.close()
+  while changes.pop() is some(change) {
+    invariant trail.rewound(@known, changes) == trail.rewound(old @known, old @trail.changes)
 
     @known[change.at] = change.was
   }
 
-  @trail.is_open = false
   @changed.clear()
 }
 
