@@ -1,4 +1,4 @@
-// The stores whose addresses aren't fully known, indexed so that a search skips the stretches of
+// The stores whose addresses aren't fully known, indexed so that a lookup skips the stretches of
 // the path where none could matter.
 part doubts_proofs
 
@@ -13,7 +13,7 @@ import ./trail { Change, Trail }
 import ./values { Values }
 
 // Where a store could have gone, or any of several. Stores to different tables have few known bits
-// in common, so it's `pages` that lets a search skip them.
+// in common, so it's `pages` that lets a lookup skip them.
 pub type Reach { base: Bits, offset: Bits, address: Bits, pages: u64 }
 
 const nowhere = Reach { base: impossible, offset: impossible, address: impossible, pages: 0 }
@@ -129,6 +129,9 @@ pub spec fn Doubt.fits(self, word: Bits, address: u32) -> Bool {
   @reach.has(address) and not @word.conflicts_with(word)
 }
 
+// Whether it has a word, if it could have gone anywhere.
+pub spec fn Doubt.is_valid(self) -> Bool { @word.is_possible() or self == no_doubt }
+
 // Whether this is at least as vague as the other.
 pub spec fn Doubt.covers(self, other: Doubt) -> Bool {
   @reach.covers(other.reach) and @word.covers(other.word)
@@ -141,6 +144,8 @@ pub type Doubts { levels: List<List<Doubt>>, sieve: Sieve, trail: Trail<Change<D
   claim every height in 1..@levels.size {
     every at, entry in @levels[height] { covers_pair(entry, @levels[height - 1], at) }
   }
+  claim every doubt in @entries() { doubt.is_valid() }
+  claim every change in @trail.changes { change.was.is_valid() }
   claim every step, doubt in @entries() {
     every address: u32 {
       if doubt.reach.has(address) { @sieve.has(step, address) }
@@ -180,6 +185,7 @@ pub fn Doubts.of(self, step: Step) -> Doubt {
 
 // Returns whether that changed anything.
 pub fn Doubts.set(edit self, step: Step, doubt: Doubt?) -> Bool {
+  proved require (doubt else no_doubt).is_valid()
   claim step < (old self).entries().size and @marked() == (old self).marked()
   claim @entries() == (old self).entries().with_item_at(step, doubt else no_doubt)
 
@@ -262,45 +268,66 @@ pub fn Doubts.reach_from(self, at: Size, height: Size = 0) -> Reach {
   ends.either(@reach_from((at + 1) / 2, height + 1))
 }
 
-// Finds the last store in `from..to` that matters. If `matters` is true of a store, the store has
-// to fit the address and the word, and it has to be true of anything vaguer.
-pub inline fn Doubts.latest(
+// Finds the last store in `from..to` that could have put the word at the address.
+pub inline fn Doubts.latest(self, address: u32, word: Bits, from: Step, to: Step) -> Step? {
+  claim if result is some(step) {
+    from <= step < min(to, @entries().size) and @entries()[step].could_put(word, address)
+  }
+
+  // No store is missed.
+  claim every step, doubt in @entries() {
+    if from <= step < to and doubt.could_put(word, address) {
+      result is some(found) and step <= found
+    }
+  }
+
+  @latest_where(address, word, from, to, _ => true)
+}
+
+// As `latest`, but the word that was stored has to matter too. If a word matters, so must any
+// that's vaguer. `matters` is called once for each entry that's looked at.
+pub inline fn Doubts.latest_where(
   self,
   address: u32,
   word: Bits,
   from: Step,
   to: Step,
-  matters: fn(Doubt) -> Bool,
+  matters: fn(Bits) -> Bool,
 ) -> Step? {
-  spec is_monotonic = every vague: Doubt {
-    every doubt: Doubt {
-      if vague.covers(doubt) and matters(doubt) { matters(vague) }
+  spec is_monotonic = every vague: Bits {
+    every stored: Bits {
+      if vague.covers(stored) and stored.can_equal(word) and matters(stored) { matters(vague) }
     }
   }
 
   claim if result is some(step) {
-    from <= step < min(to, @entries().size) and matters(@entries()[step])
+    from <= step < min(to, @entries().size)
+      and @entries()[step].could_put(word, address)
+      and matters(@entries()[step].word)
   }
 
   // No store is missed.
   claim if is_monotonic {
     every step, doubt in @entries() {
-      if from <= step < to and doubt.fits(word, address) and matters(doubt) {
+      if from <= step < to and doubt.could_put(word, address) and matters(doubt.word) {
         result is some(found) and step <= found
       }
     }
   }
 
-  var height = 0, end = to  // The entries before `end`, at this height, are left to search.
+  var height = 0, end = to  // The entries before `end`, at this height, are left to look at.
   while (end << height) > from {
     invariant height >= 0 and end >= 0 and end << height <= to
     invariant if is_monotonic {
       every step, doubt in @entries() {
-        if end << height <= step < to and doubt.fits(word, address) { not matters(doubt) }
+        if end << height <= step < to and doubt.could_put(word, address) { not matters(doubt.word) }
       }
     }
 
-    if matters(@levels[height][end - 1]) and @passes_sieve(address, word, height, end - 1) {
+    entry = @levels[height][end - 1]
+    if matters(entry.word)
+        and entry.could_put(word, address)
+        and @passes_sieve(address, word, height, end - 1) {
       if height == 0 { return end - 1 }
       height -= 1
       end *= 2
@@ -328,11 +355,11 @@ pub fn Doubts.random_split(
   to: Step,
   edit rng: Rng,
 ) -> Step {
-  last = @latest(address, word, from, to, doubt => doubt.could_put(word, address)) else return to
+  last = @latest(address, word, from, to) else return to
   var start = from
   loop {
     end = rng.between(start, last) + 1
-    found = @latest(address, word, start, end, doubt => doubt.could_put(word, address))
+    found = @latest(address, word, start, end)
     if found is some(store) { return store + 1 }
     start = end
   }

@@ -3,7 +3,7 @@ import ./arithmetic { Equation }
 
 fn vague_digit(edit rng: Rng) -> Bits { bits.partly(u32(rng.below(8)), ~u32(rng.below(8))) }
 
-test "a search finds what a scan of every step does" (seed: Int) {
+test "a lookup finds what a scan of every step does" (seed: Int) {
   var rng = random.new(seed)
   steps = rng.between(1, 70)
   var doubts = Doubts(steps), plain = List<Doubt?>.filled(steps, none)
@@ -23,8 +23,7 @@ test "a search finds what a scan of every step does" (seed: Int) {
     from = rng.below(to + 1)
     (word, address) = (vague_digit(edit rng), u32(rng.below(8)))
     found = plain[from..to].find_last_where(entry => entry?.could_put(word, address) == true)
-    expect doubts.latest(address, word, from, to, entry => entry.could_put(word, address))
-      == found.map(index => from + index)
+    expect doubts.latest(address, word, from, to) == found.map(index => from + index)
   }
 }
 
@@ -36,7 +35,21 @@ fn store_by_mask(start: u32, mask: u32) -> Doubt {
   Doubt { reach: Reach(sum.left, sum.right, sum.answer), word: bits.unknown }
 }
 
-test "a search skips the stores to distant tables, however they're mixed" (seed: Int) {
+// Gives each step one of the stores, none of which could have put the word at the address. Returns
+// how many entries a lookup needs to see that.
+fn looks_to_rule_out(stores: [Doubt], steps: Size, address: u32, word: Bits, edit rng: Rng) -> Int {
+  var doubts = Doubts(steps), looks = 0
+  for step in 0..steps { _ = doubts.set(step, rng.choice(stores)) }
+  found = doubts.latest_where(address, word, 0, steps, _ => {
+    looks += 1
+    true
+  })
+
+  expect found is none
+  looks
+}
+
+test "a lookup skips the stores to distant tables, however they're mixed" (seed: Int) {
   var rng = random.new(seed), stores = List<Doubt>()
   address = u32(rng.below(0x1_0000))
   for _ in 0..8 {
@@ -47,17 +60,10 @@ test "a search skips the stores to distant tables, however they're mixed" (seed:
   }
 
   steps = rng.between(1, 500)
-  var doubts = Doubts(steps), looks = 0
-  for step in 0..steps { _ = doubts.set(step, rng.choice(stores)) }
-  found = doubts.latest(address, bits.unknown, 0, steps, doubt => {
-    looks += 1
-    doubt.could_put(bits.unknown, address)
-  })
-
-  expect found is none and looks <= steps.bit_width()
+  expect looks_to_rule_out(stores, steps, address, bits.unknown, edit rng) <= steps.bit_width()
 }
 
-test "a search skips the stores to a record's other fields, and to other tables" (seed: Int) {
+test "a lookup skips the stores to a record's other fields, and to other tables" (seed: Int) {
   var rng = random.new(seed), stores = List<Doubt>()
   (start, size) = (u32(rng.between(0x4000, 0x8000)), u32(4) << rng.below(8))
   records = 0x3fff & ~(size - 1)
@@ -72,17 +78,10 @@ test "a search skips the stores to a record's other fields, and to other tables"
   if rng.chance(0.5) { stores.push(store_to_table(0x100, 0x1000)) }
 
   steps = 2048
-  var doubts = Doubts(steps), looks = 0
-  for step in 0..steps { _ = doubts.set(step, rng.choice(stores)) }
-  found = doubts.latest(address, bits.unknown, 0, steps, doubt => {
-    looks += 1
-    doubt.could_put(bits.unknown, address)
-  })
-
-  expect found is none and looks <= steps / 32
+  expect looks_to_rule_out(stores, steps, address, bits.unknown, edit rng) <= steps / 32
 }
 
-test "a search skips the stores whose words don't fit, whatever those are" (seed: Int) {
+test "a lookup skips the stores whose words don't fit, whatever those are" (seed: Int) {
   set_time_limit(120s)
   var rng = random.new(seed), stores = List<Doubt>()
   (real, blank) = (u32.wrap(rng.next()), u32.wrap(rng.next() & rng.next()))
@@ -102,12 +101,5 @@ test "a search skips the stores whose words don't fit, whatever those are" (seed
   if rng.chance(0.5) { stores.push(store_to_table(0x100, 0x10)) }
 
   (steps, address) = (2048, u32(rng.between(0x8000, 0xffff)))
-  var doubts = Doubts(steps), looks = 0
-  for step in 0..steps { _ = doubts.set(step, rng.choice(stores)) }
-  found = doubts.latest(address, seen, 0, steps, doubt => {
-    looks += 1
-    doubt.could_put(seen, address)
-  })
-
-  expect found is none and looks <= steps / 32
+  expect looks_to_rule_out(stores, steps, address, seen, edit rng) <= steps / 32
 }

@@ -1,4 +1,4 @@
-// Why a search may skip the steps below an entry that doesn't matter.
+// Why a lookup may skip the steps below an entry that doesn't matter.
 part of doubts
 
 spec fn covers_pair(entry: Doubt, below: [Doubt], at: Int) -> Bool {

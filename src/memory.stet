@@ -279,7 +279,7 @@ pub fn Memory.lost_store(self, relations: [Relation], values: Values) -> Step? {
 
 // Whether the store could have gone where the dump fits its word, or where a later store hid it.
 // `touched` has the addresses of the later placed stores, and gains each one that's tried here. So
-// the stores in doubt are searched at most once for each address.
+// the stores in doubt are looked up at most once for each address.
 fn Memory.has_trace(self, store: Step, edit touched: BitSet) -> Bool {
   spec is_true = @doubts.entries().size == @steps and @tracks_stores(old touched, store + 1)
   claim if is_true { result == not @leaves_no_trace(store) }
@@ -308,9 +308,7 @@ fn Memory.has_trace(self, store: Step, edit touched: BitSet) -> Bool {
     }
 
     if doubt.word.allows(@final[address]) or not touched.add(address) { return true }
-    overwrite =
-      @doubts.latest(address, bits.unknown, store + 1, @steps, later => later.reach.has(address))
-    if overwrite is not none { return true }
+    if @doubts.latest(address, bits.unknown, store + 1, @steps) is not none { return true }
     start = address + 1
   }
 
@@ -343,8 +341,7 @@ pub fn Memory.last_possible_store(
   }
 
   placed = @last_placed_store(address, before, relations)
-  @doubts.latest(address, bits.unknown, placed else 0, before, doubt => doubt.reach.has(address))
-    else placed
+  @doubts.latest(address, bits.unknown, placed else 0, before) else placed
 }
 
 fn Memory.last_placed_store(self, address: u32, before: Step, relations: [Relation]) -> Step? {
@@ -413,13 +410,7 @@ fn Memory.seen_later(
     some(_) => return bits.unknown
   }
 
-  prove every vague: Doubt {
-    every doubt: Doubt {
-      if vague.covers(doubt) and doubt.could_put(seen, address) { vague.could_put(seen, address) }
-    }
-  }
-
-  overwrite = @doubts.latest(address, seen, step, read_at, doubt => doubt.could_put(seen, address))
+  overwrite = @doubts.latest(address, seen, step, read_at)
   proof if is_true {
     reads_are_true(self, read_at)
     unplaced_stores_are_in_doubt(self, address, step, read_at, seen, values)
@@ -524,30 +515,29 @@ fn Memory.add_sources(
   loop {
     invariant end <= to and found.keeps(before) and @has_counted(found, address, seen, end, to)
 
-    prove every vague: Doubt {
-      every doubt: Doubt {
-        if vague.covers(doubt) and found.would_change(doubt, address, seen) {
-          found.would_change(vague, address, seen)
+    prove every vague: Bits {
+      every stored: Bits {
+        if vague.covers(stored) and stored.can_equal(seen) and found.would_change(stored, seen) {
+          found.would_change(vague, seen)
         }
       }
     } by {
-      vaguer_doubts_matter(found, vague, doubt, address, seen)
+      vaguer_words_matter(found, vague, stored, seen)
     }
 
-    store = @doubts.latest(address, seen, from, end, doubt => {
-      found.would_change(doubt, address, seen)
-    }) else return found
+    store = @doubts.latest_where(address, seen, from, end, word => found.would_change(word, seen))
+      else return found
 
     witness(store)
-    word = found.word.either(seen.both(@doubts.of(store).word))
-    found = Explanation { word, sources: found.sources + 1, suspect: store }
+    wider = found.word.either(seen.both(@doubts.of(store).word))
+    found = Explanation { word: wider, sources: found.sources + 1, suspect: store }
     end = store
   }
 }
 
 // Once there are two sources, another only matters if it makes the word vaguer.
-fn Explanation.would_change(self, doubt: Doubt, address: u32, seen: Bits) -> Bool {
-  doubt.could_put(seen, address) and (@sources < 2 or @word.either(seen.both(doubt.word)) != @word)
+fn Explanation.would_change(self, stored: Bits, seen: Bits) -> Bool {
+  @sources < 2 or @word.either(seen.both(stored)) != @word
 }
 
 fn Memory.held_after(self, previous: Access?, address: u32, values: Values) -> Bits {

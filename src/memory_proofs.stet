@@ -251,21 +251,15 @@ spec fn Memory.has_counted(
   }
 }
 
-// This is what lets a search of the doubts skip a stretch of them.
-proof fn vaguer_doubts_matter(
-  found: Explanation,
-  vague: Doubt,
-  doubt: Doubt,
-  address: u32,
-  seen: Bits,
-) {
-  claim if vague.covers(doubt) and found.would_change(doubt, address, seen) {
-    found.would_change(vague, address, seen)
+// This is what lets a lookup skip a stretch of the doubts.
+proof fn vaguer_words_matter(found: Explanation, vague: Bits, stored: Bits, seen: Bits) {
+  claim if vague.covers(stored) and stored.can_equal(seen) and found.would_change(stored, seen) {
+    found.would_change(vague, seen)
   }
 
-  if not vague.covers(doubt) or not doubt.could_put(seen, address) { return }
-  prove if found.word.either(seen.both(vague.word)) == found.word {
-    found.word.either(seen.both(doubt.word)) == found.word
+  if not vague.covers(stored) or not stored.can_equal(seen) { return }
+  prove if found.word.either(seen.both(vague)) == found.word {
+    found.word.either(seen.both(stored)) == found.word
   } by bits
 }
 

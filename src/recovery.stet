@@ -143,7 +143,8 @@ pub fn recover(
     history.learn_first_registers(rerun)
     history.learn_input(rerun)
 
-    // Each load now follows from the steps before it, so no read has to search the stores in doubt.
+    // Each load now follows from the steps before it, so no read has to look at the stores in
+    // doubt.
     history.memory.settle_oldest_first()
   }
 

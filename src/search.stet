@@ -62,7 +62,7 @@ pub fn candidates(edit history: History, step: Step) -> List<u32> {
   }
 
   transfer = history.transfer(step) else panic("only a load or a store has candidates")
-  var left = sift(history, step, transfer, memory_size).map(candidate => candidate.address)
+  var left = shortlist(history, step, transfer, memory_size).map(candidate => candidate.address)
   if left.size <= max_suppositions { left = suppose_each(edit history, step, left) }
   if left.is_empty() { fail no_candidate(history, step, transfer) }
   left
@@ -94,7 +94,7 @@ fn agreement(edit history: History, step: Step, transfer: Transfer) -> Agreement
     succeeds and history.is_true() and result.is_true_of(history, step)
   }
 
-  left = sift(history, step, transfer, max_suppositions + 1)
+  left = shortlist(history, step, transfer, max_suppositions + 1)
   if left.size > max_suppositions { return agreement_of_many(history, step, transfer) }
   var agreed = Agreement {}
   for at, candidate in left {
@@ -166,7 +166,7 @@ fn new_bits(agreed: Bits, shown: Bits) -> u32 {
 }
 
 // The lowest addresses that pass the first two tests, up to `limit` of them.
-fn sift(history: History, step: Step, transfer: Transfer, limit: Size) -> List<Candidate> {
+fn shortlist(history: History, step: Step, transfer: Transfer, limit: Size) -> List<Candidate> {
   spec is_true = history.is_true() and transfer.is_true_of(history, step)
   claim if is_true and (result.size < limit or limit >= memory_size) {
     any candidate in result { candidate.is_true_of(history, step) }
