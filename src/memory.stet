@@ -9,7 +9,7 @@ part memory_proofs
 
 import bitset { BitSet }
 import random { Rng }
-import sorted { SortedMap }
+import ./accesses { Access, Accesses, Placement }
 import ./bits { Bits, exactly }
 import ./doubts { Doubt, Doubts, Reach }
 import ./flow { Relation }
@@ -24,44 +24,26 @@ pub type Memory {
   steps: Size,
   initial: List<u32>?,  // This is only known if the path reaches the start of the run.
   pub readonly final: List<u32>,
-  placed: SortedMap<u64, Value> = SortedMap(),  // Each placed access's word, by `key`.
-  placed_steps: BitSet = BitSet(),
+  accesses: Accesses,
   doubts: Doubts,
-
-  // For each address, a step that all its placed stores come before. A supposition may raise it.
-  stored_until: List<u32> = List.filled(memory_size, u32(0)),
 
   // Here a load is numbered by its step, and the dump's words follow the last step.
   pending_reads: Worklist,
   watchers: Watchers,
   rng: Rng = random.new(0),  // This only picks witnesses.
 
-  // While there's a mark, the keys that are placed are noted.
-  is_marked: Bool = false,
-  newly_placed: List<u64> = [],
-
   pub readonly facts: ProofOnly<Facts>,
 }
-  claim @placed.is_valid()
 
 // What really happened, for claims.
 pub spec data Facts { run: Run, relations: List<Relation>, truth: Truth }
 
 // Whether all that's noted here is true. Some stores may not have been noted yet.
-pub spec fn Memory.is_sound(self) -> Bool {
-  opaque
-  @fits_run() and @has_true_places([])
-}
+pub spec fn Memory.is_sound(self) -> Bool { @fits_run() and @facts.agree_with(@accesses.placed) }
 
 // Whether the step, if it's a store, is either placed or else in doubt wherever it could have gone.
 pub spec fn Memory.has_noted(self, step: Int) -> Bool {
-  opaque
-  some(:store(place, word)) = @facts.relations.get(step) else return true
-  address = @facts.truth.of(place.address)
-  @is_placed(address, step)
-    or (@doubts.entries().get(step) is some(doubt)
-      and doubt.reach.has(address)
-      and doubt.word.allows(@facts.truth.of(word)))
+  @facts.is_noted(step, @accesses.placed, @doubts.entries())
 }
 
 // Whether reads can be settled from these values.
@@ -75,8 +57,11 @@ pub spec fn Memory.is_complete(self) -> Bool {
 
 // Whether it would be complete if all since the mark were taken back.
 pub spec fn Memory.was_ready(self) -> Bool {
-  opaque
-  @is_marked and @fits_run() and @has_true_places(@newly_placed) and @had_noted_stores()
+  @fits_run()
+    and @accesses.marked() is some(placed)
+    and @doubts.marked() is some(doubts)
+    and @facts.agree_with(placed)
+    and every step in 0..@facts.relations.size { @facts.is_noted(step, placed, doubts) }
 }
 
 // Nothing could have put there what a read saw.
@@ -84,20 +69,18 @@ pub data Unexplained { step: Step, reason: Text }
 
 // A rough outline of the stores from some step on. An unknown pointer has all of memory as its
 // candidates, and this lets most of them be judged by the dump alone.
-pub type LaterStores { from: Step, stored_until: [u32], in_doubt: Reach }
+pub type LaterStores { from: Step, placed: read Accesses, in_doubt: Reach }
 
 pub spec fn LaterStores.all_miss(self, address: u32) -> Bool {
-  (@stored_until.get(address) else 0) <= @from and not @in_doubt.has(address)
+  @placed.is_quiet_from(address, @from) and not @in_doubt.has(address)
 }
 
 // If this is false, none of them could have touched the address.
 pub fn LaterStores.may_touch(self, address: u32) -> Bool {
   claim result == not @all_miss(address)
 
-  @stored_until[address] > @from or @in_doubt.has(address)
+  @placed.may_store_from(address, @from) or @in_doubt.has(address)
 }
-
-type Access { step: Step, word: Value }
 
 // What a read could have seen. `suspect` is an unplaced store that's among its sources. `sources`
 // is exact up to 2.
@@ -120,7 +103,16 @@ pub fn Memory.new(
   }
 
   watchers = Watchers(steps + memory_size)
-  Memory { steps, initial, final, doubts: Doubts(steps), pending_reads, watchers, facts }
+  Memory {
+    steps,
+    initial,
+    final,
+    accesses: Accesses(steps),
+    doubts: Doubts(steps),
+    pending_reads,
+    watchers,
+    facts,
+  }
 }
 
 // Takes note of what's now known of a step, and queues the reads that it affects.
@@ -156,18 +148,9 @@ pub fn Memory.update(edit self, step: Step, relation: Relation, values: Values) 
   }
 
   exact = address.word() else return
-  if @placed_steps.add(step) {
-    _ = @placed.put(key(exact, step), word)
-    if @is_marked { @newly_placed.push(key(exact, step)) }
-  }
-
-  if relation is :load(_, _) {
-    @pending_reads.add(step)
-  } else {
-    @stored_until[exact] = max(@stored_until[exact], u32(step + 1))
-  }
-
-  @pending_reads.add(@first_access(exact, step + 1)?.step else (@steps + exact))
+  @accesses.add(step, Placement { address: exact, word, is_store: relation is :store(_, _) })
+  if relation is :load(_, _) { @pending_reads.add(step) }
+  @pending_reads.add(@accesses.first_from(exact, step + 1)?.step else (@steps + exact))
 }
 
 pub fn Memory.settle_oldest_first(edit self) {
@@ -181,8 +164,7 @@ pub fn Memory.mark(edit self) {
   claim @facts == old @facts
   claim if (old self).is_complete() { @is_complete() and @was_ready() }
 
-  @is_marked = true
-  @newly_placed.clear()
+  @accesses.mark()
   @watchers.mark()
   @doubts.mark()
   @pending_reads.reset()
@@ -193,25 +175,7 @@ pub fn Memory.take_back(edit self) {
   claim @facts == old @facts
   claim if (old self).was_ready() { @is_complete() }
 
-  for at, placed in @newly_placed {
-    invariant every entry in @placed.entries() {
-      (old @placed).entries().has(entry) and not @newly_placed[..at].has(entry.key)
-    }
-
-    invariant every other: u64 {
-      if (old @placed).has(other) and not @newly_placed.has(other) { @placed.has(other) }
-    }
-
-    invariant every step: Int {
-      @placed_steps.has(step)
-        == ((old @placed_steps).has(step) and not has_step(@newly_placed[..at], step))
-    }
-
-    _ = @placed.remove(placed)
-    @placed_steps.remove(u32.wrap(placed))
-  }
-
-  @is_marked = false
+  @accesses.take_back()
   @watchers.take_back()
   @doubts.take_back()
   @pending_reads.reset()
@@ -228,7 +192,6 @@ pub fn Memory.settle_next(edit self, relations: [Relation], edit values: Values)
 
   next = @pending_reads.next()
   if next is none { @watchers.calm() }
-  proof queues_are_no_evidence(old self, self)
   read = next else return false
   proof if is_true { reads_are_true(self, read) }
   if read >= @steps {
@@ -267,7 +230,7 @@ pub fn Memory.lost_store(self, relations: [Relation], values: Values) -> Step? {
     }
 
     :store(place, _) = relation else continue
-    if @placed_steps.has(step) {
+    if @accesses.has(step) {
       touched.add(values.of(place.address).word() else panic("a placed store has an address"))
     } else if not @has_trace(step, edit touched) {
       return step
@@ -324,66 +287,30 @@ pub fn Memory.stores_from(self, from: Step) -> LaterStores {
     changes_are_noted(self, address, from, @facts.relations.size)
   }
 
-  LaterStores { from, stored_until: @stored_until, in_doubt: @doubts.reach_from(from) }
+  LaterStores { from, placed: @accesses, in_doubt: @doubts.reach_from(from) }
 }
 
-pub fn Memory.last_possible_store(
-  self,
-  address: u32,
-  before: Step,
-  relations: [Relation],
-) -> Step? {
-  spec is_true = @is_complete() and relations == @facts.relations and before <= relations.size
+pub fn Memory.last_possible_store(self, address: u32, before: Step) -> Step? {
+  spec is_true = @is_complete() and before <= @facts.relations.size
   claim every step in (result else -1) + 1..=before {
     if is_true { @facts.word(address, step) == @facts.word(address, before) }
   } by {
     changes_are_noted(self, address, step, before)
   }
 
-  placed = @last_placed_store(address, before, relations)
+  placed = @accesses.last_store(address, before)
   @doubts.latest(address, bits.unknown, placed else 0, before) else placed
-}
-
-fn Memory.last_placed_store(self, address: u32, before: Step, relations: [Relation]) -> Step? {
-  claim every step in (result else -1) + 1..before {
-    not @is_placed(address, step) or relations.get(step) is not some(:store(_, _))
-  }
-
-  var earlier =
-    @placed.iter().at_least(key(address, 0)).less_than(key(address, before)).descending()
-  while earlier.next() is some(entry) {
-    invariant every each in @placed.entries() {
-      if address << 32 <= each.key < (address << 32) + before
-          and relations.get(each.key % (1 << 32)) is some(:store(_, _)) {
-        earlier.entries().has(each)
-      }
-    }
-
-    invariant every each in earlier.entries() { each.key / (1 << 32) == address }
-
-    step = u32.wrap(entry.key)
-    if relations[step] is :store(_, _) { return step }
-  }
-
-  none
 }
 
 // What the address held as the step began. No read may be left to settle. It stops looking once it
 // has a bit that conflicts with `wanted`.
-pub fn Memory.word(
-  self,
-  address: u32,
-  step: Step,
-  wanted: Bits,
-  relations: [Relation],
-  values: Values,
-) -> Bits {
-  spec is_true = @is_ready(values) and relations == @facts.relations and step <= relations.size
+pub fn Memory.word(self, address: u32, step: Step, wanted: Bits, values: Values) -> Bits {
+  spec is_true = @is_ready(values) and step <= @facts.relations.size
   claim if is_true { result.allows(@facts.word(address, step)) }
 
-  seen = @seen_later(address, step, relations, values)
+  seen = @seen_later(address, step, values)
   if not seen.can_equal(wanted) { return seen }
-  previous = @last_access(address, step)
+  previous = @accesses.last_before(address, step)
   found = @explain(address, previous, step, step, seen, values, _ => {})
   proof if is_true {
     real_source_is_counted(self, found, address, previous, step, seen, values)
@@ -394,19 +321,13 @@ pub fn Memory.word(
 }
 
 // What the next read of the address saw, unless a store could have put that there in the meantime.
-fn Memory.seen_later(
-  self,
-  address: u32,
-  step: Step,
-  relations: [Relation],
-  values: Values,
-) -> Bits {
-  spec is_true = @is_ready(values) and relations == @facts.relations and step <= relations.size
+fn Memory.seen_later(self, address: u32, step: Step, values: Values) -> Bits {
+  spec is_true = @is_ready(values) and step <= @facts.relations.size
   claim if is_true { result.allows(@facts.word(address, step)) }
 
-  (read_at, seen) = match @first_access(address, step) {
+  (read_at, seen) = match @accesses.first_from(address, step) {
     none => (@steps, exactly(@final[address]))
-    some(access) if relations[access.step] is :load(_, _) => (access.step, values.of(access.word))
+    some(access) if not @accesses.is_store(access.step) => (access.step, values.of(access.word))
     some(_) => return bits.unknown
   }
 
@@ -436,7 +357,7 @@ fn Memory.settle(
   claim if is_true { succeeds and @is_ready(values) and result.allows(real) }
 
   step = min(read, @steps)
-  previous = @last_access(address, step)
+  previous = @accesses.last_before(address, step)
 
   // Random witnesses seldom wake a read, in whatever order the stores are placed. Putting off the
   // woken reads would be as quick, but what's recovered can depend on the order of the reads.
@@ -446,7 +367,6 @@ fn Memory.settle(
     step
   }
 
-  proof queues_are_no_evidence(old self, self)
   var witnesses = List<Step>()
   found = @explain(address, previous, split, step, seen, values, store => witnesses.push(store))
   proof if is_true {
@@ -455,7 +375,6 @@ fn Memory.settle(
   }
 
   @watchers.watch(read, witnesses)
-  proof queues_are_no_evidence(old self, self)
 
   if found.sources == 0 { fail @unexplained(address, previous, step, seen, values) }
   if found.sources > 1 { return found.word }
@@ -562,36 +481,4 @@ fn Memory.unexplained(
     step: if is_dump { previous?.step else (@steps - 1) } else { step },
     reason: "{evidence} 0x{address.hex(4)}, which held {held} {moment}, and no store since fits",
   }
-}
-
-// The last placed access to the address before the step.
-fn Memory.last_access(self, address: u32, before: Step) -> Access? {
-  claim if @is_sound() { @is_last_access(result, address, before) }
-
-  var earlier = @placed.iter().less_than(key(address, before)).descending()
-  entry = try earlier.next()
-  access_to(address, entry.key, entry.value)
-}
-
-// The first placed access to the address at or after the step.
-fn Memory.first_access(self, address: u32, from: Step) -> Access? {
-  claim if @is_sound() {
-    @has_no_place(address, from, result?.step else @steps)
-      and if result is some(access) { from <= access.step and @facts.has(access, address) }
-  }
-
-  var later = @placed.iter().at_least(key(address, from))
-  entry = try later.next()
-  access_to(address, entry.key, entry.value)
-}
-
-// Orders accesses by address, and then by step.
-fn key(address: u32, step: Step) -> u64 {
-  claim step < 1 << 32 and result == (address << 32) + step
-
-  (u64(address) << 32) | u64(u32(step))
-}
-
-fn access_to(address: u32, found: u64, word: Value) -> Access? {
-  if (found >> 32) == address { Access { step: u32.wrap(found), word } } else { none }
 }

@@ -18,10 +18,36 @@ pub spec fn Facts.are_tracked(self) -> Bool {
   }
 }
 
-spec fn Facts.has(self, access: Access, address: Int) -> Bool {
-  @relations.get(access.step) is some(:load(place, word) | :store(place, word))
-    and word == access.word
-    and @truth.of(place.address) == address
+// Where the step really loaded or stored, if it did.
+spec fn Facts.placement(self, step: Int) -> Placement? {
+  match @relations.get(step) {
+    some(:load(place, word)) => Placement {
+      address: @truth.of(place.address),
+      word,
+      is_store: false,
+    }
+    some(:store(place, word)) => Placement {
+      address: @truth.of(place.address),
+      word,
+      is_store: true,
+    }
+    else => none
+  }
+}
+
+// Whether these accesses are placed where they really were.
+spec fn Facts.agree_with(self, placed: [Placement?]) -> Bool {
+  placed.size == @relations.size
+    and every step, entry in placed { entry is none or entry == @placement(step) }
+}
+
+spec fn Facts.is_noted(self, step: Int, placed: [Placement?], doubts: [Doubt]) -> Bool {
+  opaque
+  some(:store(place, word)) = @relations.get(step) else return true
+  (step < placed.size and placed[step] is not none)
+    or (doubts.get(step) is some(doubt)
+      and doubt.reach.has(@truth.of(place.address))
+      and doubt.word.allows(@truth.of(word)))
 }
 
 // The word that the step stored at the address, if it did.
@@ -64,52 +90,13 @@ spec fn Memory.fits_run(self) -> Bool {
   @facts.fit(@steps, @initial, @final) and @doubts.entries().size == @steps
 }
 
-// Whether the accesses are placed where they really were, apart from those with these keys.
-spec fn Memory.has_true_places(self, supposed: [u64]) -> Bool {
-  (every entry in @placed.entries() {
-    step = entry.key % (1 << 32)
-    @placed_steps.has(step)
-      and if has_step(supposed, step) {
-        supposed.has(entry.key)
-      } else {
-        @facts.has(Access { step, word: entry.value }, entry.key / (1 << 32))
-      }
-  })
-    and every step, relation in @facts.relations {
-      if @placed_steps.has(step)
-          and not has_step(supposed, step)
-          and relation is :load(place, _) | :store(place, _) {
-        address = @facts.truth.of(place.address)
-        @is_placed(address, step)
-          and (relation is :load(_, _) or step < (@stored_until.get(address) else 0))
-      }
-    }
-}
-
-spec fn has_step(keys: [u64], step: Int) -> Bool {
-  any each in keys { each % (1 << 32) == step }
-}
-
-// Whether each store was placed at the mark, or else in doubt wherever it could have gone.
-spec fn Memory.had_noted_stores(self) -> Bool {
-  @doubts.marked() is some(marked) and every step, relation in @facts.relations {
-    if relation is :store(place, word) {
-      (@placed_steps.has(step) and not has_step(@newly_placed, step))
-        or (marked.get(step) is some(doubt)
-          and doubt.reach.has(@facts.truth.of(place.address))
-          and doubt.word.allows(@facts.truth.of(word)))
-    }
-  }
-}
-
 // A word only changes at a store that's placed there, or that's in doubt and reaches it.
 proof fn changes_are_noted(memory: Memory, address: u32, from: Int, to: Int) {
   spec facts = memory.facts
   spec is_true = memory.is_complete() and 0 <= from <= to <= facts.relations.size
   claim if is_true {
     match facts.last_store(address, from, to) {
-      some(store) => (memory.is_placed(address, store)
-          and store < (memory.stored_until.get(address) else 0))
+      some(store) => memory.accesses.is_store_at(store, address)
         or (memory.doubts.entries().get(store) is some(doubt) and doubt.reach.has(address))
       none => facts.word(address, from) == facts.word(address, to)
     }
@@ -117,37 +104,9 @@ proof fn changes_are_noted(memory: Memory, address: u32, from: Int, to: Int) {
 
   if not is_true { return }
   words_come_from_stores(facts, address, from, to)
-  if facts.last_store(address, from, to) is some(store) { unfold memory.has_noted(store) }
-}
-
-spec fn Memory.is_placed(self, address: u32, step: Int) -> Bool {
-  0 <= step < 1 << 32 and @placed.has(u64((address << 32) + step))
-}
-
-spec fn Memory.has_no_place(self, address: u32, from: Int, to: Int) -> Bool {
-  every step in from..to { not @is_placed(address, step) }
-}
-
-spec fn Memory.is_last_access(self, found: Access?, address: u32, before: Int) -> Bool {
-  match found {
-    some(access) => access.step < before
-      and @facts.has(access, address)
-      and @has_no_place(address, access.step + 1, before)
-    none => @has_no_place(address, 0, before)
+  if facts.last_store(address, from, to) is some(store) {
+    unfold facts.is_noted(store, memory.accesses.placed, memory.doubts.entries())
   }
-}
-
-// The queue of reads and the watchers only decide what's looked at, and when.
-proof fn queues_are_no_evidence(before: Memory, after: Memory) {
-  require identical(after, Memory {
-    ..before,
-    pending_reads: after.pending_reads,
-    watchers: after.watchers,
-    rng: after.rng,
-  })
-
-  claim if before.is_complete() { after.is_complete() }
-  claim if before.was_ready() { after.was_ready() }
 }
 
 // A load, or a word of the dump, shows what its address really held.
@@ -170,21 +129,24 @@ proof fn unplaced_stores_are_in_doubt(
   seen: Bits,
   values: Values,
 ) {
-  spec real = memory.facts.word(address, to)
+  spec facts = memory.facts
+  spec real = facts.word(address, to)
 
   require memory.is_ready(values), 0 <= from <= to <= memory.facts.relations.size
-  require memory.has_no_place(address, from, to), seen.allows(real)
+  require memory.accesses.has_none(address, from, to), seen.allows(real)
 
-  claim match memory.facts.last_store(address, from, to) {
-    some(store) => memory.facts.stored(address, store) == real
+  claim match facts.last_store(address, from, to) {
+    some(store) => facts.stored(address, store) == real
       and memory.doubts.entries().get(store) is some(doubt)
       and doubt.could_put(seen, address)
       and doubt.word.allows(real)
-    none => memory.facts.word(address, from) == real
+    none => facts.word(address, from) == real
   }
 
-  words_come_from_stores(memory.facts, address, from, to)
-  if memory.facts.last_store(address, from, to) is some(store) { unfold memory.has_noted(store) }
+  words_come_from_stores(facts, address, from, to)
+  if facts.last_store(address, from, to) is some(store) {
+    unfold facts.is_noted(store, memory.accesses.placed, memory.doubts.entries())
+  }
 }
 
 // So an explanation allows the real word, and if it has only one source, that's the real one.
@@ -201,7 +163,7 @@ proof fn real_source_is_counted(
   spec real = facts.word(address, step)
 
   require memory.is_ready(values), step <= facts.relations.size, seen.allows(real)
-  require memory.is_last_access(previous, address, step)
+  require memory.accesses.is_last_before(previous, address, step)
   require found.counts(seen.both(memory.held_after(previous, address, values)), none)
   require memory.has_counted(found, address, seen, previous?.step else 0, step)
 
@@ -265,7 +227,7 @@ proof fn vaguer_words_matter(found: Explanation, vague: Bits, stored: Bits, seen
 
 spec fn Memory.is_lost(self, step: Int) -> Bool {
   @facts.relations.get(step) is some(:store(_, _))
-    and not @placed_steps.has(step)
+    and @accesses.at(step) is none
     and @leaves_no_trace(step)
 }
 
@@ -283,12 +245,8 @@ spec fn Memory.rules_out(self, doubt: Doubt, store: Int, address: u32) -> Bool {
 }
 
 spec fn Memory.could_touch(self, step: Int, address: u32) -> Bool {
-  @is_placed_store(step, address)
+  @accesses.is_store_at(step, address)
     or (@doubts.entries().get(step) is some(doubt) and doubt.reach.has(address))
-}
-
-spec fn Memory.is_placed_store(self, step: Int, address: u32) -> Bool {
-  @placed_steps.has(step) and @facts.stored(address, step) is not none
 }
 
 // Whether the set has the address of each placed store from this step on, and only addresses that a
@@ -298,7 +256,7 @@ spec fn Memory.tracks_stores(self, touched: BitSet, from: Int) -> Bool {
     if touched.has(address) {
       any step in from..@steps { @could_touch(step, address) }
     } else {
-      every step in from..@steps { not @is_placed_store(step, address) }
+      every step in from..@steps { not @accesses.is_store_at(step, address) }
     }
   }
 }
@@ -314,10 +272,10 @@ proof fn real_stores_leave_a_trace(memory: Memory, store: Int, values: Values) {
   address = facts.truth.of(place.address)
   reads_are_true(memory, store)
   step_is_tracked(facts, store)
-  unfold memory.has_noted(store)
+  unfold facts.is_noted(store, memory.accesses.placed, memory.doubts.entries())
   words_come_from_stores(facts, address, store + 1, memory.steps)
   if facts.last_store(address, store + 1, memory.steps) is some(later) {
-    unfold memory.has_noted(later)
+    unfold facts.is_noted(later, memory.accesses.placed, memory.doubts.entries())
     prove memory.could_touch(later, address)
   }
 }

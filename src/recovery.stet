@@ -185,7 +185,7 @@ pub fn History.operand(self, operand: Operand, step: Step) -> Bits {
 pub fn History.word(self, address: u32, step: Step, wanted: Bits = bits.unknown) -> Bits {
   claim if @is_true() and step < @visits.size { result.allows(@run().state(step).word(address)) }
 
-  @memory.word(address, step, wanted, @flow.relations, @values)
+  @memory.word(address, step, wanted, @values)
 }
 
 // What the dump has at the address.
@@ -243,7 +243,7 @@ pub fn History.last_possible_store(self, address: u32, before: Step) -> Step? {
     }
   }
 
-  @memory.last_possible_store(address, before, @flow.relations)
+  @memory.last_possible_store(address, before)
 }
 
 pub fn History.stores_from(self, step: Step) -> LaterStores {
