@@ -13,12 +13,12 @@ import ./accesses { Access, Accesses, Placement }
 import ./bits { Bits, exactly }
 import ./doubts { Doubt, Doubts, Reach }
 import ./flow { Relation }
-import ./machine { first_address, memory_size }
+import ./machine { first_address }
 import ./path { Step }
+import ./reads { PendingReads, Read }
 import ./runs { Run }
 import ./values { Truth, Value, Values }
 import ./watchers { Watchers }
-import ./worklist { Worklist }
 
 pub type Memory {
   steps: Size,
@@ -27,8 +27,7 @@ pub type Memory {
   accesses: Accesses,
   doubts: Doubts,
 
-  // Here a load is numbered by its step, and the dump's words follow the last step.
-  pending_reads: Worklist,
+  pending_reads: PendingReads,
   watchers: Watchers,
   rng: Rng = random.new(0),  // This only picks witnesses.
 
@@ -95,14 +94,14 @@ pub fn Memory.new(
   claim result.facts == facts
   claim if facts.fit(steps, initial, final) { result.is_sound() }
 
-  var pending_reads = Worklist(steps + memory_size)
+  var pending_reads = PendingReads(steps)
   if initial is some(words) {
     for address, word in words {
-      if word != final[address] { pending_reads.add(steps + address) }
+      if word != final[address] { pending_reads.add(:in_dump(u32(address))) }
     }
   }
 
-  watchers = Watchers(steps + memory_size)
+  watchers = Watchers(reads.count(steps))
   Memory {
     steps,
     initial,
@@ -149,8 +148,11 @@ pub fn Memory.update(edit self, step: Step, relation: Relation, values: Values) 
 
   exact = address.word() else return
   @accesses.add(step, Placement { address: exact, word, is_store: relation is :store(_, _) })
-  if relation is :load(_, _) { @pending_reads.add(step) }
-  @pending_reads.add(@accesses.first_from(exact, step + 1)?.step else (@steps + exact))
+  if relation is :load(_, _) { @pending_reads.add(:at_step(u32(step))) }
+  match @accesses.first_from(exact, step + 1) {
+    none => @pending_reads.add(:in_dump(exact))
+    some(next) => @pending_reads.add(:at_step(u32(next.step)))
+  }
 }
 
 pub fn Memory.settle_oldest_first(edit self) {
@@ -193,14 +195,17 @@ pub fn Memory.settle_next(edit self, relations: [Relation], edit values: Values)
   next = @pending_reads.next()
   if next is none { @watchers.calm() }
   read = next else return false
-  proof if is_true { reads_are_true(self, read) }
-  if read >= @steps {
-    address = u32(read - @steps)
-    _ = @settle(read, address, exactly(@final[address]), relations, edit values)
-  } else if relations[read] is :load(place, word) {
-    address = values.of(place.address).word() else panic("only placed loads are queued")
-    learned = @settle(read, address, values.of(word), relations, edit values)
-    values.learn_compatible(word, learned)
+  match read {
+    :in_dump(address) => {
+      proof if is_true { reads_are_true(self, @steps) }
+      _ = @settle(read, address, @steps, exactly(@final[address]), relations, edit values)
+    }
+    :at_step(step) => if relations[step] is :load(place, word) {
+      proof if is_true { reads_are_true(self, step) }
+      address = values.of(place.address).word() else panic("only placed loads are queued")
+      learned = @settle(read, address, step, values.of(word), relations, edit values)
+      values.learn_compatible(word, learned)
+    }
   }
 
   true
@@ -343,20 +348,22 @@ fn Memory.seen_later(self, address: u32, step: Step, values: Values) -> Bits {
 // Returns what the read saw. If it has only one possible source, that source learns from it.
 fn Memory.settle(
   edit self,
-  read: Size,
+  read: Read,
   address: u32,
+  step: Step,
   seen: Bits,
   relations: [Relation],
   edit values: Values,
 ) -> Bits {
-  spec real = (old @facts).word(address, min(read, old @steps))
-  spec is_true =
-    (old self).is_ready(old values) and relations == old @facts.relations and seen.allows(real)
+  spec real = (old @facts).word(address, step)
+  spec is_true = (old self).is_ready(old values)
+    and relations == old @facts.relations
+    and step <= relations.size
+    and seen.allows(real)
   claim @facts == old @facts and values.truth == old values.truth
   claim values.extends(old values) and if (old self).was_ready() { @was_ready() }
   claim if is_true { succeeds and @is_ready(values) and result.allows(real) }
 
-  step = min(read, @steps)
   previous = @accesses.last_before(address, step)
 
   // Random witnesses seldom wake a read, in whatever order the stores are placed. Putting off the
@@ -376,7 +383,10 @@ fn Memory.settle(
 
   @watchers.watch(read, witnesses)
 
-  if found.sources == 0 { fail @unexplained(address, previous, step, seen, values) }
+  if found.sources == 0 {
+    fail @unexplained(read, address, previous, step, seen, values)
+  }
+
   if found.sources > 1 { return found.word }
   if found.suspect is some(store) {
     :store(place, word) = relations[store] else panic("only stores are in doubt")
@@ -467,13 +477,14 @@ fn Memory.held_after(self, previous: Access?, address: u32, values: Values) -> B
 // A word of the dump has no step of its own, so it's reported at the last step to use it.
 fn Memory.unexplained(
   self,
+  read: Read,
   address: u32,
   previous: Access?,
   step: Step,
   seen: Bits,
   values: Values,
 ) -> Unexplained {
-  is_dump = step == @steps
+  is_dump = read is :in_dump(_)
   evidence = if is_dump { "the dump has {seen} at" } else { "this read {seen} from" }
   held = @held_after(previous, address, values)
   moment = if previous is some(access) { "after step {access.step}" } else { "at the start" }

@@ -4,29 +4,29 @@
 // the quickest to find, but all reads may then watch the same ones. If stores are placed from the
 // last one back, as a linked list's are, each wakes every read for nothing. That's a *stampede*.
 import ./path { Step }
-import ./worklist { Worklist }
+import ./reads { PendingReads, Read }
 
 pub type Watchers {
   read_count: Size,
-  by_store: Map<Step, List<Size>> = Map(),
-  before_mark: Map<Step, List<Size>> = Map(),
+  by_store: Map<Step, List<Read>> = Map(),
+  before_mark: Map<Step, List<Read>> = Map(),
   wakes: Size = 0,
 
   // In a stampede, this has each read's newest witnesses, so that its former ones don't wake it.
-  newest: Map<Size, List<Step>> = Map(),
+  newest: Map<Read, List<Step>> = Map(),
 }
 
 pub fn Watchers.new(read_count: Size) -> Watchers { Watchers { read_count } }
 
 pub fn Watchers.is_stampede(self) -> Bool { @wakes > @read_count }
 
-pub fn Watchers.watch(edit self, read: Size, take witnesses: List<Step>) {
+pub fn Watchers.watch(edit self, read: Read, take witnesses: List<Step>) {
   for store in witnesses { @by_store.get_or_insert(store, []).push(read) }
   if @is_stampede() { @newest[read] = witnesses }
 }
 
 // Queues each read that's waiting for the store.
-pub fn Watchers.wake(edit self, store: Step, edit pending: Worklist) {
+pub fn Watchers.wake(edit self, store: Step, edit pending: PendingReads) {
   var reads = @by_store.swap_remove(store) else []
   if @before_mark.get(store) is some(older) { reads.extend(older) }
   @wakes += reads.size
@@ -50,19 +50,20 @@ pub fn Watchers.take_back(edit self) {
 }
 
 test "a read isn't woken by its former witnesses, unless the new ones are taken back" {
-  var watchers = Watchers(1), pending = Worklist(1)
-  watchers.watch(0, [7, 8, 9])
+  var watchers = Watchers(1), pending = PendingReads(1)
+  read = Read.at_step(0)
+  watchers.watch(read, [7, 8, 9])
   watchers.mark()
   for store in [9, 8] { watchers.wake(store, edit pending) }
-  expect watchers.is_stampede() and pending.next() == 0
+  expect watchers.is_stampede() and pending.next() == read
 
-  watchers.watch(0, [3])
+  watchers.watch(read, [3])
   watchers.wake(7, edit pending)
   expect pending.next() is none
   watchers.wake(3, edit pending)
-  expect pending.next() == 0
+  expect pending.next() == read
 
   watchers.take_back()
   watchers.wake(7, edit pending)
-  expect pending.next() == 0
+  expect pending.next() == read
 }
