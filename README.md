@@ -245,7 +245,7 @@ its own program:
 - A store to an unknown address casts doubt on just the addresses that fit the known bits of its
   base, its offset and their sum (`Reach.new`, `arithmetic.can_add_up`).
 - A read of memory allows for every such store that could have put its word there. If there's none,
-  it keeps all that's known of the word (`Memory.explain`).
+  it keeps all that's known of the word (`Sighting.explain`, `Watchers.explain`).
 - The rule for addition gives any one of a sum's three words from the other two.
 
 The last three are about single rules. That recovery gives them every bit that it knows, and keeps

@@ -2,7 +2,6 @@
 // the path where none could matter.
 part doubts_proofs
 
-import random { Rng }
 import ./arithmetic { Equation }
 import ./bits { Bits, impossible }
 import ./flow { Place }
@@ -343,26 +342,6 @@ pub inline fn Doubts.latest_where(
   }
 
   none
-}
-
-// Picks a store in `from..to` that could have put the word at the address, and returns the step
-// after it, or `to` if there's none.
-pub fn Doubts.random_split(
-  self,
-  address: u32,
-  word: Bits,
-  from: Step,
-  to: Step,
-  edit rng: Rng,
-) -> Step {
-  last = @latest(address, word, from, to) else return to
-  var start = from
-  loop {
-    end = rng.between(start, last) + 1
-    found = @latest(address, word, start, end)
-    if found is some(store) { return store + 1 }
-    start = end
-  }
 }
 
 fn Doubts.passes_sieve(self, address: u32, word: Bits, height: Size, at: Size) -> Bool {

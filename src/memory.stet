@@ -8,7 +8,6 @@
 part memory_proofs
 
 import bitset { BitSet }
-import random { Rng }
 import ./accesses { Access, Accesses, Placement }
 import ./bits { Bits, exactly }
 import ./doubts { Doubt, Doubts, Reach }
@@ -17,6 +16,7 @@ import ./machine { first_address }
 import ./path { Step }
 import ./reads { PendingReads, Read }
 import ./runs { Run }
+import ./sources { Explanation, Sighting }
 import ./values { Truth, Value, Values }
 import ./watchers { Watchers }
 
@@ -29,7 +29,6 @@ pub type Memory {
 
   pending_reads: PendingReads,
   watchers: Watchers,
-  rng: Rng = random.new(0),  // This only picks witnesses.
 
   pub readonly facts: ProofOnly<Facts>,
 }
@@ -80,10 +79,6 @@ pub fn LaterStores.may_touch(self, address: u32) -> Bool {
 
   @placed.may_store_from(address, @from) or @in_doubt.has(address)
 }
-
-// What a read could have seen. `suspect` is an unplaced store that's among its sources. `sources`
-// is exact up to 2.
-type Explanation { word: Bits, sources: Size, suspect: Step? = none }
 
 pub fn Memory.new(
   steps: Size,
@@ -316,7 +311,7 @@ pub fn Memory.word(self, address: u32, step: Step, wanted: Bits, values: Values)
   seen = @seen_later(address, step, values)
   if not seen.can_equal(wanted) { return seen }
   previous = @accesses.last_before(address, step)
-  found = @explain(address, previous, step, step, seen, values, _ => {})
+  found = @sighting(address, previous, step, seen, values).explain(@doubts)
   proof if is_true {
     real_source_is_counted(self, found, address, previous, step, seen, values)
   }
@@ -365,27 +360,14 @@ fn Memory.settle(
   claim if is_true { succeeds and @is_ready(values) and result.allows(real) }
 
   previous = @accesses.last_before(address, step)
-
-  // Random witnesses seldom wake a read, in whatever order the stores are placed. Putting off the
-  // woken reads would be as quick, but what's recovered can depend on the order of the reads.
-  split = if @watchers.is_stampede() {
-    @doubts.random_split(address, seen, previous?.step else 0, step, edit @rng)
-  } else {
-    step
-  }
-
-  var witnesses = List<Step>()
-  found = @explain(address, previous, split, step, seen, values, store => witnesses.push(store))
+  sighting = @sighting(address, previous, step, seen, values)
+  found = @watchers.explain(read, sighting, @doubts)
   proof if is_true {
     reads_are_true(self, step)
     real_source_is_counted(self, found, address, previous, step, seen, values)
   }
 
-  @watchers.watch(read, witnesses)
-
-  if found.sources == 0 {
-    fail @unexplained(read, address, previous, step, seen, values)
-  }
+  if found.sources == 0 { fail unexplained(read, sighting, previous) }
 
   if found.sources > 1 { return found.word }
   if found.suspect is some(store) {
@@ -399,74 +381,17 @@ fn Memory.settle(
   found.word
 }
 
-// Finds how the address could have held `seen` as the step began. Only the stores that are passed
-// to `witness` shape the result, so learning more about any other can't improve it. They're taken
-// from just before `split` if they can be, and any split gives the same word and sole source.
-fn Memory.explain(
+// `previous` is the last placed access to the address before the step.
+fn Memory.sighting(
   self,
   address: u32,
   previous: Access?,
-  split: Step,
   step: Step,
   seen: Bits,
   values: Values,
-  witness: fn(Step),
-) -> Explanation {
-  require (previous?.step else 0) <= split <= step
-
-  spec from = previous?.step else 0
-  spec kept = seen.both(@held_after(previous, address, values))
-
-  // Every store that could have put the word there casts doubt on it, and no other store does.
-  claim result.counts(kept, none) and @has_counted(result, address, seen, from, step)
-  claim if @has_no_source(address, seen, from, step) { result.word == kept }
-
-  held = seen.both(@held_after(previous, address, values))
-  alone = Explanation { word: held, sources: Int(held.is_possible()) }
-  earlier = @add_sources(alone, address, seen, previous?.step else 0, split, witness)
-  @add_sources(earlier, address, seen, split, step, witness)
-}
-
-// Counts the stores in `from..to` among the sources.
-fn Memory.add_sources(
-  self,
-  before: Explanation,
-  address: u32,
-  seen: Bits,
-  from: Step,
-  to: Step,
-  witness: fn(Step),
-) -> Explanation {
-  claim result.keeps(before) and @has_counted(result, address, seen, from, to)
-  claim if @has_no_source(address, seen, from, to) { result == before }
-
-  var found = before, end = to
-  loop {
-    invariant end <= to and found.keeps(before) and @has_counted(found, address, seen, end, to)
-
-    prove every vague: Bits {
-      every stored: Bits {
-        if vague.covers(stored) and stored.can_equal(seen) and found.would_change(stored, seen) {
-          found.would_change(vague, seen)
-        }
-      }
-    } by {
-      vaguer_words_matter(found, vague, stored, seen)
-    }
-
-    store = @doubts.latest_where(address, seen, from, end, word => found.would_change(word, seen))
-      else return found
-
-    witness(store)
-    wider = found.word.either(seen.both(@doubts.of(store).word))
-    found = Explanation { word: wider, sources: found.sources + 1, suspect: store }
-    end = store
-  }
-}
-
-// Once there are two sources, another only matters if it makes the word vaguer.
-fn Explanation.would_change(self, stored: Bits, seen: Bits) -> Bool {
-  @sources < 2 or @word.either(seen.both(stored)) != @word
+) -> Sighting {
+  held = @held_after(previous, address, values)
+  Sighting { address, seen, held, from: previous?.step else 0, to: step }
 }
 
 fn Memory.held_after(self, previous: Access?, address: u32, values: Values) -> Bits {
@@ -475,21 +400,16 @@ fn Memory.held_after(self, previous: Access?, address: u32, values: Values) -> B
 }
 
 // A word of the dump has no step of its own, so it's reported at the last step to use it.
-fn Memory.unexplained(
-  self,
-  read: Read,
-  address: u32,
-  previous: Access?,
-  step: Step,
-  seen: Bits,
-  values: Values,
-) -> Unexplained {
-  is_dump = read is :in_dump(_)
-  evidence = if is_dump { "the dump has {seen} at" } else { "this read {seen} from" }
-  held = @held_after(previous, address, values)
+fn unexplained(read: Read, sighting: Sighting, previous: Access?) -> Unexplained {
+  Sighting { address, seen, held, to, .. } = sighting
+  (step, evidence) = match read {
+    :in_dump(_) => (previous?.step else (to - 1), "the dump has {seen} at")
+    :at_step(_) => (to, "this read {seen} from")
+  }
+
   moment = if previous is some(access) { "after step {access.step}" } else { "at the start" }
   Unexplained {
-    step: if is_dump { previous?.step else (@steps - 1) } else { step },
+    step,
     reason: "{evidence} 0x{address.hex(4)}, which held {held} {moment}, and no store since fits",
   }
 }

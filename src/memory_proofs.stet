@@ -164,8 +164,7 @@ proof fn real_source_is_counted(
 
   require memory.is_ready(values), step <= facts.relations.size, seen.allows(real)
   require memory.accesses.is_last_before(previous, address, step)
-  require found.counts(seen.both(memory.held_after(previous, address, values)), none)
-  require memory.has_counted(found, address, seen, previous?.step else 0, step)
+  require found.explains(memory.sighting(address, previous, step, seen, values), memory.doubts)
 
   claim found.sources > 0 and found.word.allows(real)
   claim if found.sources == 1 {
@@ -179,50 +178,6 @@ proof fn real_source_is_counted(
   from = if previous is some(access) { access.step + 1 } else { 0 }
   if from > 0 { step_is_tracked(facts, from - 1) }
   unplaced_stores_are_in_doubt(memory, address, from, step, seen, values)
-}
-
-// Whether this allows for a source of that word, which is a store in doubt or else the word that
-// was kept.
-spec fn Explanation.counts(self, word: Bits, store: Step?) -> Bool {
-  not word.is_possible()
-    or (@word.covers(word) and (@sources > 1 or (@sources == 1 and @suspect == store)))
-}
-
-spec fn Explanation.keeps(self, earlier: Explanation) -> Bool {
-  @word.covers(earlier.word) and (@sources > earlier.sources or self == earlier)
-}
-
-spec fn Memory.has_no_source(self, address: u32, seen: Bits, from: Int, to: Int) -> Bool {
-  every store, doubt in @doubts.entries() {
-    not (from <= store < to and doubt.could_put(seen, address))
-  }
-}
-
-spec fn Memory.has_counted(
-  self,
-  found: Explanation,
-  address: u32,
-  seen: Bits,
-  from: Int,
-  to: Int,
-) -> Bool {
-  every store, doubt in @doubts.entries() {
-    if from <= store < to and doubt.could_put(seen, address) {
-      found.counts(seen.both(doubt.word), store)
-    }
-  }
-}
-
-// This is what lets a lookup skip a stretch of the doubts.
-proof fn vaguer_words_matter(found: Explanation, vague: Bits, stored: Bits, seen: Bits) {
-  claim if vague.covers(stored) and stored.can_equal(seen) and found.would_change(stored, seen) {
-    found.would_change(vague, seen)
-  }
-
-  if not vague.covers(stored) or not stored.can_equal(seen) { return }
-  prove if found.word.either(seen.both(vague)) == found.word {
-    found.word.either(seen.both(stored)) == found.word
-  } by bits
 }
 
 spec fn Memory.is_lost(self, step: Int) -> Bool {

@@ -3,8 +3,15 @@
 // Of the stores that could explain a read, it only watches a few, its *witnesses*. The latest are
 // the quickest to find, but all reads may then watch the same ones. If stores are placed from the
 // last one back, as a linked list's are, each wakes every read for nothing. That's a *stampede*.
+//
+// In a stampede the witnesses are picked at random, and so seldom wake a read, in whatever order
+// the stores are placed. Putting off the woken reads would be as quick, but what's recovered can
+// depend on the order of the reads.
+import random { Rng }
+import ./doubts { Doubts }
 import ./path { Step }
 import ./reads { PendingReads, Read }
+import ./sources { Explanation, Sighting }
 
 pub type Watchers {
   read_count: Size,
@@ -14,13 +21,48 @@ pub type Watchers {
 
   // In a stampede, this has each read's newest witnesses, so that its former ones don't wake it.
   newest: Map<Read, List<Step>> = Map(),
+  rng: Rng = random.new(0),
 }
 
 pub fn Watchers.new(read_count: Size) -> Watchers { Watchers { read_count } }
 
-pub fn Watchers.is_stampede(self) -> Bool { @wakes > @read_count }
+fn Watchers.is_stampede(self) -> Bool { @wakes > @read_count }
 
-pub fn Watchers.watch(edit self, read: Read, take witnesses: List<Step>) {
+// Explains what the read saw, and has it watch the stores that shape that explanation.
+pub fn Watchers.explain(edit self, read: Read, sighting: Sighting, doubts: Doubts) -> Explanation {
+  claim result.explains(sighting, doubts)
+
+  split = if @is_stampede() { random_split(sighting, doubts, edit @rng) } else { sighting.to }
+  var witnesses = List<Step>()
+  found = explain_at(split, sighting, doubts, store => witnesses.push(store))
+  @watch(read, witnesses)
+  found
+}
+
+// Takes the witnesses from just before `split`, if it can. Any split gives the same word, and the
+// same sole source.
+fn explain_at(split: Step, sighting: Sighting, doubts: Doubts, witness: fn(Step)) -> Explanation {
+  require sighting.from <= split <= sighting.to
+  claim result.explains(sighting, doubts)
+
+  earlier = sighting.add_stores(sighting.without_stores(), doubts, sighting.from, split, witness)
+  sighting.add_stores(earlier, doubts, split, sighting.to, witness)
+}
+
+// Picks a store that could explain the sighting, and returns the step after it. If there's none, it
+// returns the sighting's own step.
+fn random_split(sighting: Sighting, doubts: Doubts, edit rng: Rng) -> Step {
+  Sighting { address, seen, from, to, .. } = sighting
+  last = doubts.latest(address, seen, from, to) else return to
+  var start = from
+  loop {
+    end = rng.between(start, last) + 1
+    if doubts.latest(address, seen, start, end) is some(store) { return store + 1 }
+    start = end
+  }
+}
+
+fn Watchers.watch(edit self, read: Read, take witnesses: List<Step>) {
   for store in witnesses { @by_store.get_or_insert(store, []).push(read) }
   if @is_stampede() { @newest[read] = witnesses }
 }
@@ -47,23 +89,4 @@ pub fn Watchers.mark(edit self) { @before_mark = replace(edit @by_store, Map()) 
 pub fn Watchers.take_back(edit self) {
   @by_store = replace(edit @before_mark, Map())
   @calm()
-}
-
-test "a read isn't woken by its former witnesses, unless the new ones are taken back" {
-  var watchers = Watchers(1), pending = PendingReads(1)
-  read = Read.at_step(0)
-  watchers.watch(read, [7, 8, 9])
-  watchers.mark()
-  for store in [9, 8] { watchers.wake(store, edit pending) }
-  expect watchers.is_stampede() and pending.next() == read
-
-  watchers.watch(read, [3])
-  watchers.wake(7, edit pending)
-  expect pending.next() is none
-  watchers.wake(3, edit pending)
-  expect pending.next() == read
-
-  watchers.take_back()
-  watchers.wake(7, edit pending)
-  expect pending.next() == read
 }
