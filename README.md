@@ -253,7 +253,7 @@ all that they find, is only tested.
 
 **Where the proofs stop:**
 - They hardly say how much is recovered, or which false dumps are noticed. A store that can't have
-  gone anywhere should always be reported, but that's only tested. The claim on `Memory.lost_store`
+  gone anywhere should always be reported, but that's only tested. The claim on `lost_stores.find_last`
   assumes that the stores really left the dump's memory, so it doesn't cover such a dump.
 - They say nothing of the wrong input. A file from another run is accepted if it would leave the same
   dump, and the history then shows that run's values.

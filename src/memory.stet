@@ -3,16 +3,12 @@
 // A load or a store is *placed* once its whole address is known. A *read* is a placed load, or a
 // word of the dump. There's one rule: a read sees what its address held after the previous placed
 // access, or else what one of the unplaced stores since then put there.
-//
-// Once the reads have settled, an unplaced store that can't have gone anywhere is *lost*.
 part memory_proofs
 
-import bitset { BitSet }
 import ./accesses { Access, Accesses, Placement }
 import ./bits { Bits, exactly }
 import ./doubts { Doubt, Doubts, Reach }
 import ./flow { Relation }
-import ./machine { first_address }
 import ./path { Step }
 import ./reads { PendingReads, Read }
 import ./runs { Run }
@@ -21,15 +17,13 @@ import ./values { Truth, Value, Values }
 import ./watchers { Watchers }
 
 pub type Memory {
-  steps: Size,
-  initial: List<u32>?,  // This is only known if the path reaches the start of the run.
+  pub readonly steps: Size,
+  initial: List<u32>?,  // What it held at step 0, if that's known.
   pub readonly final: List<u32>,
-  accesses: Accesses,
-  doubts: Doubts,
-
+  pub readonly accesses: Accesses,
+  pub readonly doubts: Doubts,
   pending_reads: PendingReads,
   watchers: Watchers,
-
   pub readonly facts: ProofOnly<Facts>,
 }
 
@@ -206,78 +200,6 @@ pub fn Memory.settle_next(edit self, relations: [Relation], edit values: Values)
   true
 }
 
-// Finds the last unplaced store that can't have gone anywhere.
-pub fn Memory.lost_store(self, relations: [Relation], values: Values) -> Step? {
-  spec is_true = @is_ready(values) and relations == @facts.relations
-  claim if is_true and result is some(store) { @is_lost(store) }
-
-  // A store that really ran is never lost.
-  claim if is_true and (every relation in relations { relation.holds(values.truth) }) {
-    result is none
-  } by {
-    if result is some(store) { real_stores_leave_a_trace(self, store, values) }
-  }
-
-  // No lost store is missed.
-  claim if is_true {
-    every step in (result else -1) + 1..@steps { not @is_lost(step) }
-  }
-
-  var touched = BitSet()
-  for step, relation in reverse relations {
-    invariant if is_true {
-      @tracks_stores(touched, step) and every later in step..@steps { not @is_lost(later) }
-    }
-
-    :store(place, _) = relation else continue
-    if @accesses.has(step) {
-      touched.add(values.of(place.address).word() else panic("a placed store has an address"))
-    } else if not @has_trace(step, edit touched) {
-      return step
-    }
-  }
-
-  none
-}
-
-// Whether the store could have gone where the dump fits its word, or where a later store hid it.
-// `touched` has the addresses of the later placed stores, and gains each one that's tried here. So
-// the stores in doubt are looked up at most once for each address.
-fn Memory.has_trace(self, store: Step, edit touched: BitSet) -> Bool {
-  spec is_true = @doubts.entries().size == @steps and @tracks_stores(old touched, store + 1)
-  claim if is_true { result == not @leaves_no_trace(store) }
-  claim every address: u32 {
-    if (old touched).has(address) {
-      touched.has(address)
-    } else if touched.has(address) {
-      @doubts.entries()[store].reach.has(address)
-    }
-  }
-
-  doubt = @doubts.of(store)
-  var start: u32 = first_address
-  while doubt.reach.first_from(start) is some(address) {
-    invariant start >= first_address and every other: u32 {
-      touched.has(other)
-        == ((old touched).has(other) or (first_address <= other < start and doubt.reach.has(other)))
-    }
-
-    invariant if is_true {
-      every other: u32 {
-        if first_address <= other < start and doubt.reach.has(other) {
-          @rules_out(doubt, store, other)
-        }
-      }
-    }
-
-    if doubt.word.allows(@final[address]) or not touched.add(address) { return true }
-    if @doubts.latest(address, bits.unknown, store + 1, @steps) is not none { return true }
-    start = address + 1
-  }
-
-  false
-}
-
 pub fn Memory.stores_from(self, from: Step) -> LaterStores {
   claim every address: u32 {
     if @is_complete() and from <= @facts.relations.size and result.all_miss(address) {
@@ -368,7 +290,6 @@ fn Memory.settle(
   }
 
   if found.sources == 0 { fail unexplained(read, sighting, previous) }
-
   if found.sources > 1 { return found.word }
   if found.suspect is some(store) {
     :store(place, word) = relations[store] else panic("only stores are in doubt")
@@ -390,6 +311,9 @@ fn Memory.sighting(
   seen: Bits,
   values: Values,
 ) -> Sighting {
+  // Only the stores since that access can cast doubt on the word.
+  claim result.from == (previous?.step else 0) and result.to == step
+
   held = @held_after(previous, address, values)
   Sighting { address, seen, held, from: previous?.step else 0, to: step }
 }

@@ -41,7 +41,7 @@ spec fn Facts.agree_with(self, placed: [Placement?]) -> Bool {
     and every step, entry in placed { entry is none or entry == @placement(step) }
 }
 
-spec fn Facts.is_noted(self, step: Int, placed: [Placement?], doubts: [Doubt]) -> Bool {
+pub spec fn Facts.is_noted(self, step: Int, placed: [Placement?], doubts: [Doubt]) -> Bool {
   opaque
   some(:store(place, word)) = @relations.get(step) else return true
   (step < placed.size and placed[step] is not none)
@@ -51,13 +51,13 @@ spec fn Facts.is_noted(self, step: Int, placed: [Placement?], doubts: [Doubt]) -
 }
 
 // The word that the step stored at the address, if it did.
-spec fn Facts.stored(self, address: Int, step: Int) -> u32? {
+pub spec fn Facts.stored(self, address: Int, step: Int) -> u32? {
   some(:store(place, word)) = @relations.get(step) else return none
   if @truth.of(place.address) == address { @truth.of(word) } else { none }
 }
 
 // The last step in `from..to` that really stored to the address.
-spec fn Facts.last_store(self, address: Int, from: Int, to: Int) -> Int? {
+pub spec fn Facts.last_store(self, address: Int, from: Int, to: Int) -> Int? {
   decreases to - from
   claim if result is some(step) { from <= step < to and @stored(address, step) is not none }
 
@@ -65,7 +65,7 @@ spec fn Facts.last_store(self, address: Int, from: Int, to: Int) -> Int? {
   if @stored(address, to - 1) is none { @last_store(address, from, to - 1) } else { to - 1 }
 }
 
-proof fn words_come_from_stores(facts: Facts, address: u32, from: Int, to: Int) {
+pub proof fn words_come_from_stores(facts: Facts, address: u32, from: Int, to: Int) {
   require facts.are_tracked(), 0 <= from <= to <= facts.relations.size
   decreases to - from
   claim match facts.last_store(address, from, to) {
@@ -77,7 +77,7 @@ proof fn words_come_from_stores(facts: Facts, address: u32, from: Int, to: Int) 
   words_come_from_stores(facts, address, from, to - 1)
 }
 
-proof fn step_is_tracked(facts: Facts, step: Int) {
+pub proof fn step_is_tracked(facts: Facts, step: Int) {
   require facts.are_tracked(), 0 <= step < facts.relations.size
   claim facts.relations[step].tracks_memory(
     facts.truth,
@@ -110,7 +110,7 @@ proof fn changes_are_noted(memory: Memory, address: u32, from: Int, to: Int) {
 }
 
 // A load, or a word of the dump, shows what its address really held.
-proof fn reads_are_true(memory: Memory, step: Int) {
+pub proof fn reads_are_true(memory: Memory, step: Int) {
   require memory.is_sound()
 
   spec facts = memory.facts
@@ -178,59 +178,4 @@ proof fn real_source_is_counted(
   from = if previous is some(access) { access.step + 1 } else { 0 }
   if from > 0 { step_is_tracked(facts, from - 1) }
   unplaced_stores_are_in_doubt(memory, address, from, step, seen, values)
-}
-
-spec fn Memory.is_lost(self, step: Int) -> Bool {
-  @facts.relations.get(step) is some(:store(_, _))
-    and @accesses.at(step) is none
-    and @leaves_no_trace(step)
-}
-
-// Whether at every address that the store could have touched, the dump's word conflicts with what
-// was stored, and no later store could have touched that address.
-spec fn Memory.leaves_no_trace(self, store: Int) -> Bool {
-  @doubts.entries().get(store) is some(doubt) and every address: u32 {
-    if 0x10 <= address <= 0xffff and doubt.reach.has(address) { @rules_out(doubt, store, address) }
-  }
-}
-
-spec fn Memory.rules_out(self, doubt: Doubt, store: Int, address: u32) -> Bool {
-  not doubt.word.allows(@final.get(address) else 0)
-    and every later in store + 1..@steps { not @could_touch(later, address) }
-}
-
-spec fn Memory.could_touch(self, step: Int, address: u32) -> Bool {
-  @accesses.is_store_at(step, address)
-    or (@doubts.entries().get(step) is some(doubt) and doubt.reach.has(address))
-}
-
-// Whether the set has the address of each placed store from this step on, and only addresses that a
-// store from this step on could have touched.
-spec fn Memory.tracks_stores(self, touched: BitSet, from: Int) -> Bool {
-  every address: u32 {
-    if touched.has(address) {
-      any step in from..@steps { @could_touch(step, address) }
-    } else {
-      every step in from..@steps { not @accesses.is_store_at(step, address) }
-    }
-  }
-}
-
-// A real store's word is still in the dump, unless a later store went to the same address.
-proof fn real_stores_leave_a_trace(memory: Memory, store: Int, values: Values) {
-  require memory.is_ready(values)
-  require every relation in memory.facts.relations { relation.holds(values.truth) }
-  claim not memory.is_lost(store)
-
-  facts = memory.facts
-  some(:store(place, _)) = facts.relations.get(store) else return
-  address = facts.truth.of(place.address)
-  reads_are_true(memory, store)
-  step_is_tracked(facts, store)
-  unfold facts.is_noted(store, memory.accesses.placed, memory.doubts.entries())
-  words_come_from_stores(facts, address, store + 1, memory.steps)
-  if facts.last_store(address, store + 1, memory.steps) is some(later) {
-    unfold facts.is_noted(later, memory.accesses.placed, memory.doubts.entries())
-    prove memory.could_touch(later, address)
-  }
 }

@@ -7,6 +7,7 @@ import ./dump { Dump }
 import ./emulator { Emulator }
 import ./flow { Flow, Relation }
 import ./inference
+import ./lost_stores
 import ./machine { Operand, Program, Register, Statement }
 import ./memory { Facts, LaterStores, Memory }
 import ./path { Contradiction, Step, Visit }
@@ -418,7 +419,7 @@ fn History.account_for_stores(self) {
     step_is_described(self, step)
   }
 
-  step = @memory.lost_store(@flow.relations, @values) else return
+  step = lost_stores.find_last(@memory, @flow.relations, @values) else return
   :store(place, word) = @flow.relations[step] else panic("only a store can be lost")
   stored = "this stored {@values.of(word)} at {@values.of(place.address)}"
   fail @contradiction(
