@@ -32,9 +32,9 @@ pub type Accesses {
   stores: BitSet = BitSet(),
 
   // For each address, a step that all its stores come before. `take_back` leaves this as it is,
-  // which is safe because it's only a bound. If it's too high, `may_store_from` says yes for
-  // nothing, and its caller then looks at the stores themselves.
-  stored_until: List<u32> = List.filled(memory_size, u32(0)),
+  // which is safe because it's only a bound. If it's too high, a search just has to look at the
+  // stores themselves, where the dump alone would have done.
+  pub readonly stored_until: List<u32> = List.filled(memory_size, u32(0)),
 
   trail: Trail<Key> = Trail {},
 
@@ -227,19 +227,4 @@ pub fn Accesses.last_store(self, address: u32, before: Step) -> Step? {
   }
 
   none
-}
-
-// If this is false, there's no store to the address at or after the step.
-pub fn Accesses.may_store_from(self, address: u32, from: Step) -> Bool {
-  claim result == not @is_quiet_from(address, from)
-
-  @stored_until[address] > from
-}
-
-pub spec fn Accesses.is_quiet_from(self, address: u32, from: Int) -> Bool {
-  claim every step: Int {
-    if result and step >= from { not @is_store_at(step, address) }
-  }
-
-  (@stored_until.get(address) else 0) <= from
 }

@@ -32,6 +32,6 @@ test "the index agrees with a plain list, as accesses are added and taken back" 
     expect accesses.last_before(address, step) == here.last_where(access => access.step < step)
     expect accesses.first_from(address, step) == here.first_where(access => access.step >= step)
     expect accesses.last_store(address, step) == stores.last_where(store => store < step)
-    expect accesses.may_store_from(address, step) or stores.all(store => store < step)
+    expect stores.all(store => store < accesses.stored_until[address])
   }
 }

@@ -59,21 +59,6 @@ pub spec fn Memory.was_ready(self) -> Bool {
 // Nothing could have put there what a read saw.
 pub data Unexplained { step: Step, reason: Text }
 
-// A rough outline of the stores from some step on. An unknown pointer has all of memory as its
-// candidates, and this lets most of them be judged by the dump alone.
-pub type LaterStores { from: Step, placed: read Accesses, in_doubt: Reach }
-
-pub spec fn LaterStores.all_miss(self, address: u32) -> Bool {
-  @placed.is_quiet_from(address, @from) and not @in_doubt.has(address)
-}
-
-// If this is false, none of them could have touched the address.
-pub fn LaterStores.may_touch(self, address: u32) -> Bool {
-  claim result == not @all_miss(address)
-
-  @placed.may_store_from(address, @from) or @in_doubt.has(address)
-}
-
 pub fn Memory.new(
   steps: Size,
   take initial: List<u32>?,
@@ -198,18 +183,6 @@ pub fn Memory.settle_next(edit self, relations: [Relation], edit values: Values)
   }
 
   true
-}
-
-pub fn Memory.stores_from(self, from: Step) -> LaterStores {
-  claim every address: u32 {
-    if @is_complete() and from <= @facts.relations.size and result.all_miss(address) {
-      @facts.word(address, from) == @facts.word(address, @facts.relations.size)
-    }
-  } by {
-    changes_are_noted(self, address, from, @facts.relations.size)
-  }
-
-  LaterStores { from, placed: @accesses, in_doubt: @doubts.reach_from(from) }
 }
 
 pub fn Memory.last_possible_store(self, address: u32, before: Step) -> Step? {

@@ -91,7 +91,7 @@ spec fn Memory.fits_run(self) -> Bool {
 }
 
 // A word only changes at a store that's placed there, or that's in doubt and reaches it.
-proof fn changes_are_noted(memory: Memory, address: u32, from: Int, to: Int) {
+pub proof fn changes_are_noted(memory: Memory, address: u32, from: Int, to: Int) {
   spec facts = memory.facts
   spec is_true = memory.is_complete() and 0 <= from <= to <= facts.relations.size
   claim if is_true {

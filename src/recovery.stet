@@ -7,9 +7,10 @@ import ./dump { Dump }
 import ./emulator { Emulator }
 import ./flow { Flow, Relation }
 import ./inference
+import ./later_stores { LaterStores }
 import ./lost_stores
 import ./machine { Operand, Program, Register, Statement }
-import ./memory { Facts, LaterStores, Memory }
+import ./memory { Facts, Memory }
 import ./path { Contradiction, Step, Visit }
 import ./replay
 import ./runs { Run, any_run }
@@ -254,7 +255,7 @@ pub fn History.stores_from(self, step: Step) -> LaterStores {
     }
   }
 
-  @memory.stores_from(step)
+  LaterStores(@memory, step)
 }
 
 // Whether recovery would find no contradiction, if the load or store had used this address. Nothing

@@ -5,8 +5,8 @@
 // 2. A store can't have gone where the dump conflicts with it, unless a later store could hide it.
 // 3. If few are left, each is supposed in turn, and can't be one that leads to a contradiction.
 import ./bits { Bits }
+import ./later_stores { LaterStores }
 import ./machine { first_address, memory_size }
-import ./memory { LaterStores }
 import ./path { Contradiction, Step }
 import ./recovery { History, Transfer }
 import ./worklist { Worklist }
