@@ -141,19 +141,21 @@ pub fn Memory.mark(edit self) {
   claim if (old self).is_complete() { @is_complete() and @was_ready() }
 
   @accesses.mark()
-  @watchers.mark()
   @doubts.mark()
+  @watchers.mark()
   @pending_reads.reset()
 }
 
-// Forgets all that was noted since the mark.
+// Forgets all that was noted since the mark. These four are the only fields that change, and just
+// two things in them aren't put back: `Accesses.stored_until` and `Watchers.rng`. Neither is
+// evidence, as their comments explain.
 pub fn Memory.take_back(edit self) {
   claim @facts == old @facts
   claim if (old self).was_ready() { @is_complete() }
 
   @accesses.take_back()
-  @watchers.take_back()
   @doubts.take_back()
+  @watchers.take_back()
   @pending_reads.reset()
 }
 

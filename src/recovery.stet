@@ -264,16 +264,25 @@ pub fn History.can_suppose(edit self, step: Step, address: u32) -> Bool {
   claim @knows_same_as(old self)
   claim if (old self).is_true() { @is_true() and (result or address != @real_address(step)) }
 
-  // What recovery finds can depend on its order, so every supposition starts its sweeps afresh.
+  @mark()
+  var is_possible = true
+  @narrow(step, bits.exactly(address), bits.unknown) catch _ { is_possible = false }
+  @take_back()
+  is_possible
+}
+
+// What recovery finds can depend on its order, so every supposition starts its sweeps afresh.
+fn History.mark(edit self) {
   @pending.reset()
   @values.mark()
   @memory.mark()
-  var is_possible = true
-  @narrow(step, bits.exactly(address), bits.unknown) catch _ { is_possible = false }
+}
+
+// Learning changes no other field. A contradiction may have left steps pending.
+fn History.take_back(edit self) {
   @pending.reset()
   @values.take_back()
   @memory.take_back()
-  is_possible
 }
 
 // Learns more of a load's or a store's address and word, and all that follows from that. They have

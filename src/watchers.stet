@@ -16,11 +16,13 @@ import ./sources { Explanation, Sighting }
 pub type Watchers {
   read_count: Size,
   by_store: Map<Step, List<Read>> = Map(),
-  before_mark: Map<Step, List<Read>> = Map(),
+  before_mark: Map<Step, List<Read>> = Map(),  // This is empty unless there's a mark.
   wakes: Size = 0,
 
   // In a stampede, this has each read's newest witnesses, so that its former ones don't wake it.
   newest: Map<Read, List<Step>> = Map(),
+
+  // `take_back` doesn't rewind this, since any witnesses give a read the same explanation.
   rng: Rng = random.new(0),
 }
 
@@ -83,6 +85,8 @@ pub fn Watchers.calm(edit self) {
   @newest = Map()
 }
 
+// This has no trail, for speed. A trail would have to note every watch, and keep every list that's
+// woken. Instead the whole map is set aside, at no cost, and `wake` only reads it.
 pub fn Watchers.mark(edit self) { @before_mark = replace(edit @by_store, Map()) }
 
 // Leaves each read watching what it did at the mark.
