@@ -5,7 +5,7 @@ import ./bits { Bits }
 import ./doubts { Reach }
 import ./dump { Dump }
 import ./emulator { Emulator }
-import ./flow { Flow, Relation }
+import ./flow { Flow }
 import ./inference
 import ./later_stores { LaterStores }
 import ./lost_stores
@@ -14,7 +14,8 @@ import ./memory { Facts, Memory }
 import ./path { Contradiction, Step, Visit }
 import ./replay
 import ./runs { Run, any_run }
-import ./values { Value, Values }
+import ./users { Users }
+import ./values { Values }
 import ./worklist { Worklist }
 
 pub type History {
@@ -441,26 +442,3 @@ fn History.account_for_stores(self) {
 pub fn History.contradiction(self, step: Step, reason: Str) -> Contradiction {
   Contradiction { step, position: @visits[step].position, reason }
 }
-
-// The steps that mention each value, packed in one list. Value n's are from starts[n] to
-// starts[n + 1].
-type Users { starts: List<u32>, steps: List<u32> }
-
-fn Users.new(relations: [Relation], values: Values) -> Users {
-  var starts = List.filled(values.count() + 1, u32(0))
-  for relation in relations { relation.each_value(value => starts[u32(value)] += 1) }
-  for index in 1..starts.size { starts[index] += starts[index - 1] }
-
-  // Each entry is now where its steps end, and moves back to their start as they're filled in.
-  var steps = List.filled(starts[values.count()], u32(0))
-  for step, relation in relations {
-    relation.each_value(value => {
-      starts[u32(value)] -= 1
-      steps[starts[u32(value)]] = u32(step)
-    })
-  }
-
-  Users { starts, steps }
-}
-
-fn Users.of(self, value: Value) -> [u32] { @steps[@starts[u32(value)]..@starts[u32(value) + 1]] }
