@@ -12,8 +12,8 @@ import ./lost_stores
 import ./machine { Operand, Program, Register, Statement }
 import ./memory { Facts, Memory }
 import ./path { Contradiction, Step, Visit }
-import ./replay
 import ./runs { Run, any_run }
+import ./start { Start }
 import ./users { Users }
 import ./values { Values }
 import ./worklist { Worklist }
@@ -123,16 +123,13 @@ pub fn recover(
   }
 
   visits = path.follow(program, dump, run)
-  start: Emulator? = input.map(
-    numbers => replay.to_first_step(program, numbers, dump.dropped, visits[0].position, lost)
-  )
-  (relations, known) = flow.build(program, visits, run)
-  initial: List<u32>? = if dump.covers_whole_run() { program.memory } else { start?.memory }
+  start = Start(program, dump, input, visits[0].position, lost)
+  (flow, values) = flow.build(program, visits, run)
   facts: ProofOnly<Facts> =
-    proof_only(Facts { run, relations: relations.relations, truth: known.truth })
+    proof_only(Facts { run, relations: flow.relations, truth: values.truth })
   proof if run.left(program, dump) { flows_track_memory(facts, program.code) }
-  memory = Memory(visits.size, initial, dump.memory, facts)
-  users = Users(relations.relations, known)
+  memory = Memory(visits.size, start.memory(program), dump.memory, facts)
+  users = Users(flow.relations, values)
   var pending = Worklist(visits.size)
   for step in 0..visits.size {
     invariant every earlier in 0..step { pending.has(earlier) }
@@ -140,17 +137,9 @@ pub fn recover(
     pending.add(step)
   }
 
-  var history = History { program, visits, flow: relations, values: known, memory, users, pending }
-  history.learn_registers(dump)
-  if start is some(rerun) {
-    history.learn_first_registers(rerun)
-    history.learn_input(rerun)
-
-    // Each load now follows from the steps before it, so no read has to look at the stores in
-    // doubt.
-    history.memory.settle_oldest_first()
-  }
-
+  var history = History { program, visits, flow, values, memory, users, pending }
+  history.learn_last_registers(dump)
+  history.learn_start(start, dump)
   history.settle()
   history.account_for_stores()
   history
@@ -305,53 +294,66 @@ pub fn History.narrow(edit self, step: Step, address: Bits, word: Bits) {
   @account_for_stores()
 }
 
-fn History.learn_registers(edit self, dump: Dump) {
+// Nothing may be known of the registers yet.
+fn History.learn_last_registers(edit self, dump: Dump) {
   spec is_true = (old self).is_sound() and (old self).run().left(old @program, dump)
   claim @is_about(old self)
-  claim if is_true { succeeds and @is_sound() }
+  claim if is_true { @is_sound() }
 
   for number, word in dump.registers {
     invariant @is_about(old self) and if is_true { @is_sound() }
 
     proof if is_true {
-      flow.register_is_true(@flow, @values.truth, @run(), number, 0)
+      flow.register_is_true(@flow, @values.truth, @run(), number, @crash_step())
       runs.crashes_change_nothing(@run(), @program.code)
     }
 
-    {
-      if dump.covers_whole_run() { @values.learn(@flow.register(number, 0), bits.exactly(0)) }
-      @values.learn(@flow.register(number, @crash_step()), bits.exactly(word))
-    } catch _ {
-      reason = "the dump has {word.hex(8)} in r{number}, which started at 0 and was never written"
-      fail @contradiction(@crash_step(), reason)
-    }
+    @values.learn_compatible(@flow.register(number, @crash_step()), bits.exactly(word))
   }
 }
 
-fn History.learn_first_registers(edit self, start: Emulator) {
-  spec is_true = (old self).is_sound() and start.state() == (old self).run().state(0)
+// Learns the registers and the unread input at step 0. Memory was made with its share of the start.
+fn History.learn_start(edit self, start: Start, dump: Dump) {
+  spec is_true = (old self).is_sound()
+    and start.is_true_of((old self).run().state(0), old @program)
+    and (old self).run().crashes(old @program.code)
   claim @is_about(old self)
   claim if is_true { succeeds and @is_sound() }
 
-  for number, word in start.registers {
+  registers = start.registers() else return
+  for number, word in registers {
     invariant @is_about(old self) and if is_true { @is_sound() }
 
     proof if is_true {
       flow.register_is_true(@flow, @values.truth, @run(), number, 0)
     }
 
-    value = @flow.register(number, 0)
-    @values.learn(value, bits.exactly(word)) catch _ {
-      dumped = "the dump has {@values.of(value)} in r{number}"
-      reason = "{dumped}, which this input leaves at {word.hex(8)}, and which no step wrote"
-      fail @contradiction(@crash_step(), reason)
+    // So far, only the dump can have said anything else of this value.
+    @values.learn(@flow.register(number, 0), bits.exactly(word)) catch _ {
+      fail @contradiction(@crash_step(), describe_unwritten(dump, number, word))
     }
+  }
+
+  :replayed(rerun) = start else return
+  @learn_input(rerun)
+
+  // Each load now follows from the steps before it, so no read has to look at the stores in doubt.
+  @memory.settle_oldest_first()
+}
+
+// No step wrote the register, but the dump doesn't have the word that it began with.
+fn describe_unwritten(dump: Dump, number: Register, first: u32) -> Text {
+  dumped = "the dump has {dump.registers[number].hex(8)} in r{number}"
+  if dump.covers_whole_run() {
+    "{dumped}, which started at 0 and was never written"
+  } else {
+    "{dumped}, which this input leaves at {first.hex(8)}, and which no step wrote"
   }
 }
 
-fn History.learn_input(edit self, start: Emulator) {
+fn History.learn_input(edit self, rerun: Emulator) {
   spec is_true = (old self).is_sound()
-    and start.state() == (old self).run().state(0)
+    and rerun.state() == (old self).run().state(0)
     and (old self).run().crashes(old @program.code)
   claim @is_about(old self)
   claim if is_true { succeeds and @is_sound() }
@@ -359,12 +361,12 @@ fn History.learn_input(edit self, start: Emulator) {
   var used = 0
   for step in 0..@visits.size {
     invariant if is_true {
-      @is_sound() and @run().state(step).input == start.state().input[used..]
+      @is_sound() and @run().state(step).input == rerun.state().input[used..]
     }
 
     proof if is_true { runs.input_is_read_in_order(@run(), @program.code, step) }
     :input(to) = @program.code[@visits[step].position].instruction else continue
-    word = start.input.get(used)
+    word = rerun.input.get(used)
       else fail @contradiction(step, "the input has no number left for this to read")
     used += 1
     proof if is_true {

@@ -418,3 +418,11 @@ test "a number that conflicts is reported, even if it was read before step 0" {
   expect report_on(crash, [1, 2, 9, 3])
     == "1: the input has 00000009, but the other evidence needs 00000003"
 }
+
+test "of the registers that didn't stay at 0, the lowest is reported, with the input too" {
+  var crash = samples.crash("in r2\ntrap", [5])
+  for number in [1, 3] { crash.dump.registers[number] = 7 }
+  for report in [report_on(crash), report_on(crash, [6])] {
+    expect report == "1: the dump has 00000007 in r1, which started at 0 and was never written"
+  }
+}
