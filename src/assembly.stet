@@ -25,14 +25,7 @@ pub fn parse(source: Str) -> Program {
     }
   })
 
-  Program { code, memory: rows.memory(), fingerprint: fingerprint(source) }
-}
-
-// Comments, blank lines and the spacing of words don't count.
-fn fingerprint(source: Str) -> u32 {
-  var sum: u32 = 0
-  syntax.each_line(source, (_, line) => syntax.add_to_checksum(edit sum, line))
-  sum
+  Program { code, memory: rows.memory(), fingerprint: syntax.checksum(source) }
 }
 
 fn split_line(line: Str) -> Line {

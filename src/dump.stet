@@ -31,8 +31,7 @@ pub fn Dump.encode(self) -> Text {
 
   text.add("dropped {@dropped}\n")
   for branch in @branches { text.add("branch {branch.from} {branch.to}\n") }
-  var checksum: u32 = 0
-  for line in text.lines() { syntax.add_to_checksum(edit checksum, line) }
+  checksum = syntax.checksum(text)
   text + "end 0x{checksum.hex(8)}\n"
 }
 

@@ -10,10 +10,12 @@ pub data Mistake { problem: Text }
 // Passes on each line that isn't blank, with its number, and without its comment.
 pub fn each_line(text: Str, handle: fn(Int, Str) fails Mistake) {
   each_whole_line(text, (line_number, line) => {
-    content = line.cut(';').0.trim()
+    content = without_comment(line)
     if not content.is_empty() { handle(line_number, content) }
   })
 }
+
+fn without_comment(line: Str) -> Str { line.cut(';').0.trim() }
 
 fn each_whole_line(text: Str, handle: fn(Int, Str) fails Mistake) {
   for index, line in text.lines() {
@@ -23,10 +25,27 @@ fn each_whole_line(text: Str, handle: fn(Int, Str) fails Mistake) {
   }
 }
 
-pub fn single_spaced(text: Str) -> Text { text.words().list().join(" ") }
+pub fn single_spaced(text: Str) -> Text {
+  var spaced = ""
+  for word in text.words() {
+    if not spaced.is_empty() { spaced.push(' ') }
+    spaced.add(word)
+  }
 
-// Adds a line from `each_line` to the checksum of those before it, which starts at 0.
-pub fn add_to_checksum(edit sum: u32, line: Str) { sum = crc.crc32(sum, "{single_spaced(line)}\n") }
+  spaced
+}
+
+// Comments, blank lines and the spacing of words don't count.
+pub fn checksum(text: Str) -> u32 {
+  var sum: u32 = 0
+  for line in text.lines() { add_to_checksum(edit sum, without_comment(line)) }
+  sum
+}
+
+// Adds a line that has no comment to the checksum of those before it, which starts at 0.
+pub fn add_to_checksum(edit sum: u32, line: Str) {
+  if not line.is_empty() { sum = crc.crc32(sum, single_spaced(line) + "\n") }
+}
 
 pub fn expected(what: Str, found: Str) -> Mistake {
   Mistake { problem: "expected {what}, but found '{found}'" }
