@@ -110,7 +110,7 @@ pub fn Accesses.new(step_count: Size) -> Accesses {
   Accesses { step_count, placed: nothing, placed_at_mark: nothing }
 }
 
-pub fn Accesses.has(self, step: Step) -> Bool {
+fn Accesses.has(self, step: Step) -> Bool {
   claim result == (@at(step) is not none)
 
   @stores.has(step) or @loads.has(step)

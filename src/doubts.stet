@@ -268,7 +268,7 @@ pub fn Doubts.reach_from(self, at: Size, height: Size = 0) -> Reach {
 }
 
 // Finds the last store in `from..to` that could have put the word at the address.
-pub inline fn Doubts.latest(self, address: u32, word: Bits, from: Step, to: Step) -> Step? {
+pub fn Doubts.latest(self, address: u32, word: Bits, from: Step, to: Step) -> Step? {
   claim if result is some(step) {
     from <= step < min(to, @entries().size) and @entries()[step].could_put(word, address)
   }

@@ -64,7 +64,7 @@ pub fn find_last(memory: Memory, relations: [Relation], values: Values) -> Step?
     }
 
     :store(place, _) = relation else continue
-    if memory.accesses.has(step) {
+    if memory.accesses.is_store(step) {
       touched.add(values.of(place.address).word() else panic("a placed store has an address"))
     } else if not has_trace(memory, step, edit touched) {
       return step
