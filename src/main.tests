@@ -1,12 +1,16 @@
 // These tests run the real main on a simulated machine.
 import random { Rng }
 import server/scenarios { CommandResult, run_command, start_command, write_file }
-import ./samples { Crash, Kind, RealStep }
+import ./samples { Crash, Kind }
+import ./commands/crashes {
+  call_crash, call_source, false_load_report, sum_source, with_false_load, with_wiped_sum,
+}
+import ./commands/real_lines { agrees, heading, real_line }
 
-const meter: Str = embed "../examples/meter.asm"
-const meter_input: Str = embed "../examples/meter.in"
+pub const meter: Str = embed "../examples/meter.asm"
+pub const meter_input: Str = embed "../examples/meter.in"
 
-const meter_dump = """
+pub const meter_dump = """
   program 0xa53739a0
   crash bad_address at 8
   registers 0x0 0x11370 0x11170 0x11370 0x4 0x0 0x0 0x0 0x0 0x0 0x0 0x0 0x0 0x0 0x0 0x0
@@ -20,32 +24,17 @@ const meter_dump = """
 
   """
 
-fn with_tool(scene: fn()) {
+pub fn with_tool(scene: fn()) {
   files = [("meter.asm", meter), ("meter.in", meter_input), ("meter.dump", meter_dump)]
   scenarios.run(main, autostart: false, files: files.map(x => (x.0, x.1.bytes)), scene)
 }
 
-fn failure(exit_code: u8, message: Str) -> CommandResult {
+pub fn failure(exit_code: u8, message: Str) -> CommandResult {
   CommandResult { exit_code, stderr: "backward: {message}\n" }
 }
 
 // With a bare `end`, a dump can be edited without being refused as damaged.
-fn unchecked(dump_text: Str) -> Text { "{dump_text.cut_last(' ').0}\n" }
-
-test "run prints the dump of a crash" with scenarios {
-  with_tool(() => {
-    expect run_command("run meter.asm --input meter.in --branches 2 --max-steps 99")
-      == CommandResult { stdout: meter_dump }
-  })
-}
-
-test "run says when there's no crash" with scenarios {
-  with_tool(() => {
-    expect run_command("run meter.asm") == failure(1, "the program halted with no crash")
-    expect run_command("run meter.asm --input meter.in --max-steps 5")
-      == failure(1, "the program reached --max-steps")
-  })
-}
+pub fn unchecked(dump_text: Str) -> Text { "{dump_text.cut_last(' ').0}\n" }
 
 test "a file that can't be used is named" with scenarios {
   with_tool(() => {
@@ -63,34 +52,6 @@ test "every command refuses a label that's alone above a row of data" with scena
     for command in ["run p.asm", "history p.asm meter.dump", "step p.asm meter.dump"] {
       expect run_command(command) == failure(2, "p.asm:1: {problem}")
     }
-  })
-}
-
-test "history lists the steps, and finds the input that did the damage" with scenarios {
-  expected = """
-       step  line  instruction               effect
-          6    10  store [totals + r1], r3   @0000010_ = ________
-          7    11  add r4, r4, 1             r4 = 00000003
-          8    12  load r1, [status]         r1 = 00000200 from @00000108
-          9    13  store [r1], r4            @00000200 = 00000003
-         10    14  jump next
-         11     5  in r1                     r1 = 00000008
-         12     6  in r2                     r2 = 00011170
-         13     7  bltu 8, r1, next          00000008, 00000008: not taken
-         14     8  load r3, [totals + r1]    r3 = 00000200 from @00000108
-         15     9  add r3, r3, r2            r3 = 00011370
-         16    10  store [totals + r1], r3   @00000108 = 00011370
-         17    11  add r4, r4, 1             r4 = 00000004
-         18    12  load r1, [status]         r1 = 00011370 from @00000108
-         19    13  store [r1], r4            crash: bad_address 00011370
-
-    """
-  with_tool(() => {
-    expect run_command("history meter.asm meter.dump --last 14")
-      == CommandResult { stdout: expected }
-    whole = run_command("history meter.asm meter.dump")
-    expect whole.stdout.lines().size == 21
-    expect run_command("history meter.asm meter.dump --last 99") == whole
   })
 }
 
@@ -185,167 +146,13 @@ test "a dump isn't studied with a program that has been edited since" with scena
   })
 }
 
-test "step starts at the crash, and obeys commands until it's told to quit" with scenarios {
-  expected = """
-       step  line  instruction               effect
-         19    13  store [r1], r4            crash: bad_address 00011370
-         16    10  store [totals + r1], r3   @00000108 = 00011370
-      @00000108 = 00000200
-
-    """
-  with_tool(() => {
-    expect run_command("step meter.asm meter.dump", input: "last 0x108\nmem 0x108\nquit\nback\n")
-      == CommandResult { stdout: expected }
-  })
-}
-
-test "a mistaken command stops a script, but not a person" with scenarios {
-  with_tool(() => {
-    script = run_command("step meter.asm meter.dump", input: "next\nregs\n")
-    expect script.exit_code == 2
-      and script.stderr == "backward: the history only has steps 0 to 19\n"
-    expect not script.stdout.contains("r15 =")
-
-    person = start_command("step meter.asm meter.dump", has_terminal: true)
-    person.type_text("next\rregs\rquit\r")
-    expect person.wait_for_exit(1m) == 0
-    expect person.stdout().contains("(backward) ") and person.stdout().contains("r15 =")
-  })
-}
-
-// Whether the text is the real one, apart from digits and bits that it leaves blank.
-fn agrees(shown: Str, real: Str) -> Bool {
-  var at = 0
-  for byte in real.bytes {
-    next = shown.get(at) else return false
-    at += 1
-    if next == byte { continue }
-    digit = byte.to_digit(16) else return false
-    if next == '_' { continue }
-    spelled = shown.bytes.slice(at - 1, at + 5) else return false
-    if spelled[0] != '[' or spelled[5] != ']' { return false }
-    for place, bit in digit.to_radix(2, 4).bytes {
-      if spelled[1 + place] != '_' and spelled[1 + place] != bit { return false }
-    }
-
-    at += 5
-  }
-
-  at == shown.size
-}
-
-expect agrees("r1 = _[1__0]", "r1 = 5c") and not agrees("r1 = _[1__0]", "r1 = 5d")
-
-// The line that a step would have if nothing were blank.
-fn real_line(crash: Crash, real: [RealStep], step: Int) -> Text {
-  ran = real[step]
-  address = ran.address()?.hex(8) else ""
-  effect = if step == real.size - 1 {
-    "crash: {crash.dump.cause.name} {address}"
-  } else {
-    match ran.instruction {
-      :load(to, _, _) => "r{to} = {real[step + 1].registers[to].hex(8)} from @{address}"
-      :store(_, _, word) => "@{address} = {ran.operand(word).hex(8)}"
-      :branch(_, left, right, _) => {
-        outcome = if ran.takes_branch() { "taken" } else { "not taken" }
-        "{ran.operand(left).hex(8)}, {ran.operand(right).hex(8)}: {outcome}"
-      }
-      else => if ran.written_register() is some(to) {
-        "r{to} = {real[step + 1].registers[to].hex(8)}"
-      } else {
-        ""
-      }
-    }
-  }
-
-  statement = crash.program.code[ran.position]
-  numbers = "{step}".pad_start(7) + "{statement.line_number}".pad_start(6)
-  line = "{numbers}  {statement.text.pad_end(24)}  {effect}"
-  "{line.trim_end()}\n"
-}
-
-const heading = "   step  line  instruction               effect\n"
-
-// With no input and the whole log, nothing may be blank.
-fn sample(seed: Int, kind: Kind?) -> Crash {
-  kind?.crash(seed) else samples.random_crash(seed, reads_input: false, log_size: 4096)
-}
-
 // The dump is made by `run`, so that the whole way from a crash to the screen is tried.
-fn with_dump_of(crash: Crash, scene: fn()) {
+pub fn with_dump_of(crash: Crash, scene: fn()) {
   with_tool(() => {
     write_file("a.asm", crash.source)
     write_file("a.in", crash.input.map(word => "{word}").join(" "))
     write_file("a.dump", run_command("run a.asm --input a.in --branches {crash.log_size}").stdout)
     scene()
-  })
-}
-
-test "history prints what really happened" (seed: Int, kind: Kind?, last: u8) with scenarios {
-  crash = sample(seed, kind)
-  real = crash.logged_steps()
-  lines = List.filled_by(real.size, step => real_line(crash, real, step))
-  with_dump_of(crash, () => {
-    for (option, listed) in [("", lines[..]), ("--last {last}", lines.last_items(last))] {
-      shown = run_command("history a.asm a.dump {option}")
-      expect shown.exit_code == 0 and agrees(shown.stdout, heading + listed.join(""))
-      if kind is none { expect shown.stdout == heading + listed.join("") }
-    }
-  })
-}
-
-test "every line of a long history is printed as it happened" with scenarios {
-  round = "load r1, [0x20]\nadd r1, r1, r9\nstore [0x20], r1\nadd r9, r9, 1"
-  crash = samples.crash("again: {round}\nbltu r9, 4096, again\ntrap")
-  real = crash.logged_steps()
-  with_dump_of(crash, () => {
-    shown = run_command("history a.asm a.dump")
-    lines = shown.stdout.lines()
-    expect lines.size == 1 + real.size
-    for step, line in lines[1..] { expect "{line}\n" == real_line(crash, real, step) }
-  })
-}
-
-test "step prints what the machine really held" (seed: Int, kind: Kind?) with scenarios {
-  var rng = random.new(seed)
-  crash = sample(seed, kind)
-  real = crash.logged_steps()
-  watched = crash.watched_addresses()
-  var cursor = real.size - 1, commands = "", expected = heading + real_line(crash, real, cursor)
-  for _ in 0..10 {
-    goal = rng.below(real.size)
-    commands.add(
-      if rng.chance(0.3) {
-        "goto {goal}\n"
-      } else if goal < cursor {
-        "back {cursor - goal}\n"
-      } else {
-        "next {goal - cursor}\n"
-      }
-    )
-
-    cursor = goal
-    expected.add(real_line(crash, real, cursor))
-
-    commands.add("regs\n")
-    for number, word in real[cursor].registers {
-      expected.add("r{number}".pad_start(5) + " = {word.hex(8)}")
-      if number % 4 == 3 { expected.push('\n') }
-    }
-
-    start = watched[rng.below(watched.size)]
-    count = min(u32(rng.between(1, 4)), 0x1_0000 - start)
-    commands.add("mem {start} {count}\n")
-    machine = crash.rewind(real.size - cursor)
-    for address in start..start + count {
-      expected.add("  @{address.hex(8)} = {machine.memory[address].hex(8)}\n")
-    }
-  }
-
-  with_dump_of(crash, () => {
-    shown = run_command("step a.asm a.dump", input: commands)
-    expect shown.exit_code == 0 and agrees(shown.stdout, expected)
-    if kind is none { expect shown.stdout == expected }
   })
 }
 
@@ -381,7 +188,7 @@ test "any edit to the program is refused" (seed: Int, kind: Kind, change: Edit) 
   })
 }
 
-fn restyled(text: Str, edit rng: Rng) -> Text {
+pub fn restyled(text: Str, edit rng: Rng) -> Text {
   var styled = ""
   gaps = [" ", "\t", "  \t "]
   endings = ["\n", "\r\n", ";why\n", "\n\n", "\n  ; a: b\n"]
@@ -419,20 +226,6 @@ test "where shows the candidates that fit, as they were at the step" with scenar
       == CommandResult { stdout: expected }
   })
 }
-
-// The dump says that a 5 was loaded, from a table that has none.
-fn with_false_load(scene: fn()) {
-  with_tool(() => {
-    write_file("p.asm", "data 0x100 1 2 3 4\nin r1\nand r1, r1, 3\nload r1, [0x100 + r1]\ntrap\n")
-    write_file("p.in", "0")
-    honest = run_command("run p.asm --input p.in").stdout
-    write_file("p.dump", unchecked(honest).replace("registers 0x0 0x1", "registers 0x0 0x5"))
-    scene()
-  })
-}
-
-const false_load_report = "contradiction at step 2 (line 4: load r1, [0x100 + r1]): this read "
-  + "00000005 from 0000010[00__], but every address that it could have used is ruled out"
 
 test "where with no candidate left stops a script, and a person too" with scenarios {
   stdout = """
@@ -671,11 +464,6 @@ test "the example of a list has blanks until it's searched" with scenarios {
     expect run_command("step a.asm a.dump", input: "goto 9\nwhere\n").stdout
       .ends_with("  candidates: 1\n  @00001000 = 000186a1\n")
   })
-}
-
-fn with_wiped_sum(scene: fn()) {
-  source = "in r1\nin r2\nadd r3, r1, r2\nmov r1, 0\nmov r2, 0\ntrap\n"
-  with_dump_of(samples.crash(source, [6, 7]), scene)
 }
 
 test "--input shows what was read" with scenarios {
@@ -925,46 +713,11 @@ test "an input file has no comments" with scenarios {
   })
 }
 
-const call_source = "in r1\ncall r14, save\nret r1\nsave: store [0x23], r1\nret r14\n"
-
-// The dump of `call_source`, up to its log.
-const call_crash = """
-  program 0xefc7c8ce
-  crash bad_jump at 2
-  registers 0x0 0x63 0x0 0x0 0x0 0x0 0x0 0x0 0x0 0x0 0x0 0x0 0x0 0x0 0x2 0x0
-  memory 0x0020 0x0 0x0 0x0 0x63 0x0 0x0 0x0 0x0
-
-  """
-
-fn with_files(source: Str, dump_text: Str, scene: fn()) {
+pub fn with_files(source: Str, dump_text: Str, scene: fn()) {
   with_tool(() => {
     write_file("p.asm", source)
     write_file("p.dump", dump_text)
     scene()
-  })
-}
-
-test "run logs a return, and counts the call that the log has no room for" with scenarios {
-  with_tool(() => {
-    write_file("p.asm", call_source)
-    write_file("p.in", "99\n")
-    expect run_command("run p.asm --input p.in --branches 1")
-      == CommandResult { stdout: "{call_crash}dropped 1\nbranch 4 2\nend 0xcf8bd23c\n" }
-  })
-}
-
-test "history follows a call and its return" with scenarios {
-  expected = """
-       step  line  instruction               effect
-          0     1  in r1                     r1 = 00000063
-          1     2  call r14, save            r14 = 00000002
-          2     4  store [0x23], r1          @00000023 = 00000063
-          3     5  ret r14
-          4     3  ret r1                    crash: bad_jump
-
-    """
-  with_files(call_source, "{call_crash}dropped 0\nbranch 1 3\nbranch 4 2\nend 0x9b45c363\n", () => {
-    expect run_command("history p.asm p.dump") == CommandResult { stdout: expected }
   })
 }
 
@@ -981,60 +734,6 @@ test "a dump that has lost its end is refused" with scenarios {
     expect run_command("history p.asm p.dump") == failure(2, "p.dump:7: the dump has no 'end' line")
   })
 }
-
-// The shift loses the second number's top eight bits, and the branch gives one of them back.
-fn with_partly_known_input(scene: fn()) {
-  source = "in r1\nin r2\nmul r3, r1, 7\nshl r4, r2, 8\nblt r2, 0, end\nhalt\nend: mov r1, 0\nmov r2, 0\ntrap\n"
-  dump_text = """
-    program 0x46128018
-    crash trap at 8
-    registers 0x0 0x0 0x0 0x2a 0xabcdef00 0x0 0x0 0x0 0x0 0x0 0x0 0x0 0x0 0x0 0x0 0x0
-    dropped 0
-    branch 4 6
-    end 0x63b02752
-
-    """
-  with_files(source, dump_text, scene)
-}
-
-test "history undoes a product, and spells out a digit that's partly known" with scenarios {
-  expected = """
-       step  line  instruction               effect
-          0     1  in r1                     r1 = 00000006
-          1     2  in r2                     r2 = [1___]_abcdef
-          2     3  mul r3, r1, 7             r3 = 0000002a
-          3     4  shl r4, r2, 8             r4 = abcdef00
-          4     5  blt r2, 0, end            [1___]_abcdef, 00000000: taken
-          5     7  mov r1, 0                 r1 = 00000000
-          6     8  mov r2, 0                 r2 = 00000000
-          7     9  trap                      crash: trap
-
-    """
-  with_partly_known_input(() => {
-    expect run_command("history p.asm p.dump") == CommandResult { stdout: expected }
-  })
-}
-
-test "step shows a partly known register, and stops a script that moves too far" with scenarios {
-  stdout = """
-       step  line  instruction               effect
-          7     9  trap                      crash: trap
-          6     8  mov r2, 0                 r2 = 00000000
-       r0 = 00000000   r1 = 00000000   r2 = [1___]_abcdef   r3 = 0000002a
-       r4 = abcdef00   r5 = 00000000   r6 = 00000000   r7 = 00000000
-       r8 = 00000000   r9 = 00000000  r10 = 00000000  r11 = 00000000
-      r12 = 00000000  r13 = 00000000  r14 = 00000000  r15 = 00000000
-          4     5  blt r2, 0, end            [1___]_abcdef, 00000000: taken
-
-    """
-  with_partly_known_input(() => {
-    expect run_command("step p.asm p.dump", input: "last r2\nregs\nback 2\nnext 4\nregs\n")
-      == CommandResult { ..failure(2, "the history only has steps 0 to 7"), stdout }
-  })
-}
-
-// This adds up its input until the sum reaches 10, and then wipes both.
-const sum_source = "again: in r1\nadd r2, r2, r1\nbltu r2, 10, again\nmov r1, 0\nmov r2, 0\ntrap\n"
 
 test "--input gives what was added up before step 0" with scenarios {
   dump_text = "program 0xbc286165\ncrash trap at 5\nregisters{" 0x0".repeat(16)}\n"
@@ -1053,14 +752,5 @@ test "--input gives what was added up before step 0" with scenarios {
   with_files(sum_source, dump_text, () => {
     write_file("p.in", "3 4 2 5 8\n")
     expect run_command("history p.asm p.dump --input p.in") == CommandResult { stdout: expected }
-  })
-}
-
-test "run gives up in the middle of a loop at --max-steps" with scenarios {
-  with_tool(() => {
-    write_file("p.asm", sum_source)
-    write_file("p.in", "3 4 2 5 8\n")
-    expect run_command("run p.asm --input p.in --max-steps 5")
-      == failure(1, "the program reached --max-steps")
   })
 }
