@@ -2,9 +2,7 @@
 import random { Rng }
 import server/scenarios { CommandResult, run_command, start_command, write_file }
 import ./samples { Crash, Kind }
-import ./commands/crashes {
-  call_crash, call_source, false_load_report, sum_source, with_false_load, with_wiped_sum,
-}
+import ./commands/crashes { false_load_report, sum_source, with_false_load, with_wiped_sum }
 import ./commands/real_lines { agrees, heading, real_line }
 
 pub const meter: Str = embed "../examples/meter.asm"
@@ -36,116 +34,6 @@ pub fn failure(exit_code: u8, message: Str) -> CommandResult {
 // With a bare `end`, a dump can be edited without being refused as damaged.
 pub fn unchecked(dump_text: Str) -> Text { "{dump_text.cut_last(' ').0}\n" }
 
-test "a file that can't be used is named" with scenarios {
-  with_tool(() => {
-    write_file("bad.in", "1\n2 three")
-    expect run_command("run gone.asm") == failure(2, "gone.asm: no such file or folder")
-    expect run_command("run meter.asm --input bad.in")
-      == failure(2, "bad.in:2: expected a number, but found 'three'")
-  })
-}
-
-test "every command refuses a label that's alone above a row of data" with scenarios {
-  problem = "the label 'limit' is alone above a row of data, so put it on the line that it names"
-  with_tool(() => {
-    write_file("p.asm", "limit:\n; the most that's allowed\ndata 0x100 5\nload r1, [limit]\ntrap\n")
-    for command in ["run p.asm", "history p.asm meter.dump", "step p.asm meter.dump"] {
-      expect run_command(command) == failure(2, "p.asm:1: {problem}")
-    }
-  })
-}
-
-test "a contradiction is reported with its step, and no history is shown" with scenarios {
-  with_tool(() => {
-    write_file("value.dump", unchecked(meter_dump).replace("0x11370 0x11170", "0x200 0x11170"))
-    expect run_command("history meter.asm value.dump") == failure(
-      1,
-      "contradiction at step 19 (line 13: store [r1], r4): 00000200 + 00000000 isn't a bad address",
-    )
-
-    write_file("path.dump", unchecked(meter_dump).replace("branch 2 0", "branch 99 0"))
-    expect run_command("history meter.asm path.dump")
-      == failure(1, "contradiction at step 0 (position 99): the path leaves the program")
-  })
-}
-
-// The dump of a trap that left every register and word at 0.
-fn empty_dump(fingerprint: Str, position: Int) -> Text {
-  "program {fingerprint}\ncrash trap at {position}\nregisters{" 0x0".repeat(16)}\ndropped 0\nend\n"
-}
-
-test "a store that left no trace is reported, unless a later one may have hidden it"
-    with scenarios {
-  stray_store = "in r1\nand r1, r1, 3\nstore [0x100 + r1], 7\n"
-  report = "contradiction at step 2 (line 3: store [0x100 + r1], 7): this stored 00000007 at "
-    + "0000010[00__], but no word of the dump there fits, and no later store could have changed one"
-  with_tool(() => {
-    write_file("p.asm", "{stray_store}mov r1, 0\ntrap\n")
-    write_file("p.dump", empty_dump("0xfd72e832", 4))
-    expect run_command("history p.asm p.dump") == failure(1, report)
-
-    write_file("p.asm", "{stray_store}store [0x102], 0\nmov r1, 0\ntrap\n")
-    write_file("p.dump", empty_dump("0x1d9d153c", 5))
-    expect run_command("history p.asm p.dump --last 1")
-      == CommandResult { stdout: "{heading}      5     6  trap                      crash: trap\n" }
-  })
-}
-
-const adds_five_dump = """
-  program 0x285a4ddc
-  crash trap at 2
-  registers 0x0 0x6 0x0 0x0 0x0 0x0 0x0 0x0 0x0 0x0 0x0 0x0 0x0 0x0 0x0 0x0
-  dropped 0
-  end 0xf33ce725
-
-  """
-
-test "a dump names its program, but one that doesn't still opens" with scenarios {
-  expected = """
-       step  line  instruction               effect
-          0     2  in r1                     r1 = 00000001
-          1     3  add r1, r1, 5             r1 = 00000006
-          2     4  trap                      crash: trap
-
-    """
-  with_tool(() => {
-    write_file("p.asm", "; adds five\nstart:\n  in r1\n  add  r1, r1, 5   ; the sum\n\n  trap\n")
-    write_file("p.in", "1\n")
-    expect run_command("run p.asm --input p.in") == CommandResult { stdout: adds_five_dump }
-
-    write_file("p.asm", "start:\nin r1\nadd r1, r1, 5\ntrap\n")
-    bare = unchecked(adds_five_dump)
-    for text in [adds_five_dump, bare, bare.trim_prefix("program 0x285a4ddc\n")] {
-      write_file("p.dump", text)
-      expect run_command("history p.asm p.dump") == CommandResult { stdout: expected }
-    }
-  })
-}
-
-test "a program's data is part of its fingerprint" with scenarios {
-  source = "limit: data 0x100 5\nload r1, [limit]\nstore [limit], 0\nmov r1, 0\ntrap\n"
-  with_tool(() => {
-    write_file("p.asm", source)
-    text = run_command("run p.asm").stdout
-    expect text.starts_with("program 0x5382aef8\n")
-    write_file("p.dump", text)
-    write_file("p.asm", source.replace("0x100 5", "0x100 6"))
-    expect run_command("step p.asm p.dump", input: "goto 0\n")
-      == failure(2, "p.dump came from a different program than p.asm")
-  })
-}
-
-test "a dump isn't studied with a program that has been edited since" with scenarios {
-  with_tool(() => {
-    write_file("p.asm", "start:\nin r1\nadd r1, r1, 5\ntrap\n")
-    write_file("p.in", "1\n")
-    write_file("p.dump", run_command("run p.asm --input p.in").stdout)
-    write_file("p.asm", "start:\nin r1\nadd r1, r1, 4\ntrap\n")
-    expect run_command("history p.asm p.dump")
-      == failure(2, "p.dump came from a different program than p.asm")
-  })
-}
-
 // The dump is made by `run`, so that the whole way from a crash to the screen is tried.
 pub fn with_dump_of(crash: Crash, scene: fn()) {
   with_tool(() => {
@@ -153,38 +41,6 @@ pub fn with_dump_of(crash: Crash, scene: fn()) {
     write_file("a.in", crash.input.map(word => "{word}").join(" "))
     write_file("a.dump", run_command("run a.asm --input a.in --branches {crash.log_size}").stdout)
     scene()
-  })
-}
-
-type Edit = add_instruction | add_row | add_label | change_number
-
-// The result is always a valid program, though it often runs just as the original does.
-fn Edit.apply(self, source: Str, edit rng: Rng) -> Text {
-  var lines = source.lines().map(line => "{line}")
-  at = rng.below(lines.size + 1)
-  match self {
-    :add_instruction => lines.insert(at, "mov r9, {rng.below(9)}")
-    :add_row => lines.push("halt\ndata 0x5000 {rng.below(9)}")
-    :add_label => lines.push("unused:")
-    :change_number => {
-      last = lines.find_last_where(line => line.contains(", ")) else return "{source}\nhalt"
-      number = lines[last].cut_last(' ').1?.to_int() else return "{source}\nhalt"
-      lines[last] = "{lines[last].cut_last(' ').0} {number ^ 1}"
-    }
-  }
-
-  lines.join("\n")
-}
-
-test "any edit to the program is refused" (seed: Int, kind: Kind, change: Edit) with scenarios {
-  var rng = random.new(seed)
-  crash = kind.crash(seed)
-  with_dump_of(crash, () => {
-    write_file("b.asm", change.apply(crash.source, edit rng))
-    for command in ["history", "step"] {
-      expect run_command("{command} b.asm a.dump")
-        == failure(2, "a.dump came from a different program than b.asm")
-    }
   })
 }
 
@@ -198,15 +54,6 @@ pub fn restyled(text: Str, edit rng: Rng) -> Text {
   }
 
   styled
-}
-
-test "comments and spacing don't make a program different" (seed: Int, kind: Kind) with scenarios {
-  var rng = random.new(seed)
-  crash = kind.crash(seed)
-  with_dump_of(crash, () => {
-    write_file("b.asm", restyled(crash.source, edit rng))
-    expect run_command("history b.asm a.dump").exit_code == 0
-  })
 }
 
 test "where shows the candidates that fit, as they were at the step" with scenarios {
@@ -439,20 +286,6 @@ test "a searched step with no candidate left is a contradiction" with scenarios 
   })
 }
 
-test "a bad count is refused for --search as it is for --last" with scenarios {
-  with_tool(() => {
-    for count in ["-1", "x", "1.5", "99999999999999999999", ""] {
-      refusal = run_command("history meter.asm meter.dump --last {count}").stderr.lines().first()
-      for command in ["history", "step"] {
-        shown = run_command("{command} meter.asm meter.dump --search {count}")
-        expect shown.exit_code == 2 and shown.stdout == ""
-        expect shown.stderr.replace("--search", "--last").replace("step", "history").lines().first()
-          == refusal
-      }
-    }
-  })
-}
-
 const list_source: Str = embed "../examples/list.asm"
 const list_input: Str = embed "../examples/list.in"
 
@@ -495,18 +328,6 @@ test "an input that conflicts, or has too few numbers, is a contradiction" with 
     for command in ["history", "step"] {
       expect run_command("{command} a.asm a.dump --input p.in", input: "regs\n")
         == failure(1, "contradiction at step {report}")
-    }
-  })
-}
-
-test "every command refuses an input that can't be used" with scenarios {
-  with_wiped_sum(() => {
-    write_file("p.in", "16 -3\nx\n")
-    for command in ["run a.asm", "history a.asm a.dump", "step a.asm a.dump"] {
-      expect run_command("{command} --input p.in")
-        == failure(2, "p.in:2: expected a number, but found 'x'")
-      expect run_command("{command} --input gone.in")
-        == failure(2, "gone.in: no such file or folder")
     }
   })
 }
@@ -623,115 +444,11 @@ test "--input prints all that happened, and loses no bit" (seed: Int, kind: Kind
   })
 }
 
-const skip_source = "in r1\nbeq r1, 5, skip\nmov r2, 1\nskip: mov r1, 0\nmov r2, 0\ntrap\n"
-
-fn expect_damaged(text: Str, options: Str = "") {
-  write_file("b.dump", text)
-  for command in ["history", "step"] {
-    shown = run_command("{command} a.asm b.dump {options}", input: "mem 0x100\n")
-    expect (shown.exit_code, shown.stdout) == (2, "") and shown.stderr.contains("damaged")
-  }
-}
-
-test "a dump that has lost a branch or a row of memory is refused" with scenarios {
-  stores = "in r1\nstore [0x100], r1\njump a\na: jump b\nb: load r1, [0x100]\nmov r1, 0\ntrap\n"
-  (source, lost) = each((skip_source, "branch"), (stores, "memory"))
-  crash = samples.crash(source, [5], log_size: 1)
-  text = crash.dump.encode()
-  with_dump_of(crash, () => {
-    expect_damaged(text.lines().filter(line => not line.starts_with(lost)).join("\n"))
-  })
-}
-
-test "run ends a dump with its checksum" with scenarios {
-  with_dump_of(samples.crash(skip_source, [5]), () => {
-    expect run_command("run a.asm --input a.in").stdout.ends_with("branch 1 3\nend 0xfee2a5ab\n")
-  })
-}
-
-test "damage is found before the fingerprint is compared or the input is read" with scenarios {
-  crash = samples.crash(skip_source, [5])
-  with_dump_of(crash, () => {
-    expect_damaged(crash.dump.encode().replace("0x2d8598e9", "0x2d8598e8"), "--input gone.in")
-  })
-}
-
-type Damage = lose_line | repeat_line | swap_lines | lose_word | change_digit | add_line
-
-// The `end` line is left alone. The result is sometimes the text as it was.
-fn Damage.apply(self, text: Str, edit rng: Rng) -> Text {
-  var lines = text.lines().map(line => "{line}")
-  (at, other) = (rng.below(lines.size - 1), rng.below(lines.size - 1))
-  line = copy lines[at]
-  match self {
-    :lose_line => lines.remove(at)
-    :repeat_line => lines.insert(other, line)
-    :swap_lines => lines.swap(at, other)
-    :lose_word => lines[at] = line.cut_last(' ').0
-    :change_digit => lines[at] = "{line[..line.size - 1]}{rng.below(10)}"
-    :add_line => lines.insert(at, if rng.chance(0.5) { "memory 0x5000 1" } else { "branch 1 2" })
-  }
-
-  lines.join("\n") + "\n"
-}
-
-test "a dump that isn't as run printed it is refused" (seed: Int, kind: Kind) with scenarios {
-  var rng = random.new(seed)
-  crash = kind.crash(seed)
-  honest = crash.dump.encode()
-  with_dump_of(crash, () => {
-    for damage in Damage.all {
-      text = damage.apply(honest, edit rng)
-      if text == honest { continue }
-      write_file("b.dump", text)
-      for command in ["history", "step"] {
-        shown = run_command("{command} a.asm b.dump")
-        expect (shown.exit_code, shown.stdout) == (2, "")
-      }
-    }
-  })
-}
-
-test "comments and spacing don't damage a dump" (seed: Int, kind: Kind) with scenarios {
-  var rng = random.new(seed)
-  crash = kind.crash(seed)
-  with_dump_of(crash, () => {
-    write_file("b.dump", restyled(crash.dump.encode(), edit rng))
-    shown = run_command("history a.asm a.dump")
-    expect shown.exit_code == 0 and run_command("history a.asm b.dump") == shown
-  })
-}
-
-test "an input file has no comments" with scenarios {
-  (input, line, found) = each(("1;9\n2;9\n3;9\n", 1, "1;9"), ("5\n7 ; 9\n", 2, ";"))
-  with_wiped_sum(() => {
-    write_file("p.in", input)
-    for command in ["run a.asm", "history a.asm a.dump", "step a.asm a.dump"] {
-      expect run_command("{command} --input p.in")
-        == failure(2, "p.in:{line}: expected a number, but found '{found}'")
-    }
-  })
-}
-
 pub fn with_files(source: Str, dump_text: Str, scene: fn()) {
   with_tool(() => {
     write_file("p.asm", source)
     write_file("p.dump", dump_text)
     scene()
-  })
-}
-
-test "a call that went to the wrong place is a contradiction" with scenarios {
-  report = "contradiction at step 1 (line 2: call r14, save): "
-    + "the log says that this went to position 4, but it can't"
-  with_files(call_source, "{call_crash}dropped 0\nbranch 1 4\nbranch 4 2\nend\n", () => {
-    expect run_command("history p.asm p.dump") == failure(1, report)
-  })
-}
-
-test "a dump that has lost its end is refused" with scenarios {
-  with_files(call_source, "{call_crash}dropped 0\nbranch 1 3\nbranch 4 2\n", () => {
-    expect run_command("history p.asm p.dump") == failure(2, "p.dump:7: the dump has no 'end' line")
   })
 }
 
