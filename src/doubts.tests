@@ -1,7 +1,6 @@
 import random { Rng }
 import ./arithmetic { Equation }
-
-fn vague_digit(edit rng: Rng) -> Bits { bits.partly(u32(rng.below(8)), ~u32(rng.below(8))) }
+import ./samples { vague_below }
 
 test "a lookup finds what a scan of every step does" (seed: Int) {
   var rng = random.new(seed)
@@ -11,9 +10,9 @@ test "a lookup finds what a scan of every step does" (seed: Int) {
     step = rng.below(steps)
     var doubt: Doubt? = none
     if rng.chance(0.6) {
-      (base, offset) = (vague_digit(edit rng), vague_digit(edit rng))
-      reach = Reach(base, offset, vague_digit(edit rng))
-      doubt = Doubt { reach, word: vague_digit(edit rng) }
+      (base, offset) = (vague_below(8, edit rng), vague_below(8, edit rng))
+      reach = Reach(base, offset, vague_below(8, edit rng))
+      doubt = Doubt { reach, word: vague_below(8, edit rng) }
     }
 
     expect doubts.set(step, doubt) == (plain[step] != doubt)
@@ -21,7 +20,7 @@ test "a lookup finds what a scan of every step does" (seed: Int) {
 
     to = rng.below(steps + 1)
     from = rng.below(to + 1)
-    (word, address) = (vague_digit(edit rng), u32(rng.below(8)))
+    (word, address) = (vague_below(8, edit rng), u32(rng.below(8)))
     found = plain[from..to].find_last_where(entry => entry?.could_put(word, address) == true)
     expect doubts.latest(address, word, from, to) == found.map(index => from + index)
   }

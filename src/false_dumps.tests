@@ -6,7 +6,7 @@ import ./dump { Branch, Dump }
 import ./machine { Cause, Comparison }
 import ./path { Contradiction }
 import ./recovery { History, recover }
-import ./samples { Crash, Kind, RealStep, random_word, read_partly }
+import ./samples { Crash, Kind, RealStep, drop_start, random_word, read_partly }
 
 // A crash with one more instruction, at a random place. `steps` are the logged steps that ran it.
 data Planted { crash: Crash, real: List<RealStep>, steps: List<Int> }
@@ -144,7 +144,7 @@ fn stray_stores(near: u32, edit rng: Rng) -> (Crash, List<Stray>) {
   }
 
   wipe = "mov r0, 0\nmov r1, 0\nmov r2, 0\nmov r3, 0"
-  (samples.crash("jump a\na: jump b\nb: {lines}{wipe}\ntrap", input, log_size: 1), strays)
+  (samples.crash("{drop_start} {lines}{wipe}\ntrap", input, log_size: 1), strays)
 }
 
 test "a store is reported just when it can't have gone anywhere" (seed: Int) {

@@ -26,6 +26,14 @@ pub fn with_tool(scene: fn()) {
   scenarios.run(main, autostart: false, files: files.map(x => (x.0, x.1.bytes)), scene)
 }
 
+pub fn with_files(source: Str, dump_text: Str, scene: fn()) {
+  with_tool(() => {
+    write_file("p.asm", source)
+    write_file("p.dump", dump_text)
+    scene()
+  })
+}
+
 pub fn failure(exit_code: u8, message: Str) -> CommandResult {
   CommandResult { exit_code, stderr: "backward: {message}\n" }
 }
@@ -43,6 +51,7 @@ pub fn with_dump_of(crash: Crash, scene: fn()) {
   })
 }
 
+// The same program or dump, with other spacing and with comments.
 pub fn restyled(text: Str, edit rng: Rng) -> Text {
   var styled = ""
   gaps = [" ", "\t", "  \t "]
@@ -53,12 +62,4 @@ pub fn restyled(text: Str, edit rng: Rng) -> Text {
   }
 
   styled
-}
-
-pub fn with_files(source: Str, dump_text: Str, scene: fn()) {
-  with_tool(() => {
-    write_file("p.asm", source)
-    write_file("p.dump", dump_text)
-    scene()
-  })
 }

@@ -1,5 +1,5 @@
 import random
-import ./samples { read_partly }
+import ./samples { drop_start, read_partly }
 
 fn history_of(source: Str, input: [u32] = [], log_size: Size = 4096) -> History {
   crash = samples.crash(source, input, log_size)
@@ -39,7 +39,7 @@ test "what's learned backward is carried forward, and back again" {
 }
 
 test "registers start at 0 only if the log reaches the start" {
-  source = "mov r2, 9\njump a\na: jump b\nb: mov r1, 1\nmov r2, 1\ntrap"
+  source = "mov r2, 9\n{drop_start} mov r1, 1\nmov r2, 1\ntrap"
   expect history_of(source).register(1, 0) == bits.exactly(0)
   expect history_of(source, log_size: 1).register(each(1, 2), 0) == bits.unknown
 }
@@ -115,7 +115,7 @@ test "a store is suspected at each sum of its base and its offset, and nowhere e
   base = samples.blur(real_base, edit rng)
   offset = samples.blur(real_offset, edit rng)
   store = "{read_partly("r1", base)}\n{read_partly("r2", offset)}\nstore [r1 + r2], 0"
-  source = "jump a\na: jump b\nb: {store}\nmov r0, 0\nmov r1, 0\nmov r2, 0\ntrap"
+  source = "{drop_start} {store}\nmov r0, 0\nmov r1, 0\nmov r2, 0\ntrap"
   history = history_of(source, [real_base, real_offset], log_size: 1)
 
   sums = Set.of(samples.words_of(base).flat_map(a => samples.words_of(offset).map(b => a +% b)))
@@ -169,7 +169,7 @@ test "each further store to an unknown address widens the doubt" {
 }
 
 test "before a store to an unknown address, the dump only vouches for what it can't have written" {
-  history = history_of("data 0x23 9 7\njump a\na: jump b\nb: {stray_store}\ntrap", [2], log_size: 1)
+  history = history_of("data 0x23 9 7\n{drop_start} {stray_store}\ntrap", [2], log_size: 1)
   expect history.word(0x22, 0) == bits.unknown
   expect history.word(0x23, 0) == bits.exactly(9)  // The store didn't write a 9.
   expect history.word(0x24, 0) == bits.exactly(7)  // The store couldn't reach this far.
@@ -293,7 +293,7 @@ fn expect_nothing_missed(crash: samples.Crash) {
 
 test "a store can't have gone below 0x10, though its known bits allow it" {
   source = "in r1\nand r1, r1, 0x30\nstore [r1], 0\nmov r1, 0\ntrap"
-  var crash = samples.crash("jump a\na: jump b\nb: {source}", [0x20], log_size: 1)
+  var crash = samples.crash("{drop_start} {source}", [0x20], log_size: 1)
   for address in [0x10, 0x20, 0x30] { crash.dump.memory[address] = 1 }
   expect report_on(crash).starts_with("3: this stored 00000000 at 000000[00__]0, but")
 }
@@ -408,7 +408,7 @@ test "an input that's cut short is reported at the first `in` with no number" (s
 }
 
 test "a number that conflicts is reported, even if it was read before step 0" {
-  source = "in r1\nin r2\nstore [0x20], r2\njump a\na: jump b\nb: in r2\ntrap"
+  source = "in r1\nin r2\nstore [0x20], r2\n{drop_start} in r2\ntrap"
   crash = samples.crash(source, [1, 2, 3], log_size: 1)
   expect report_on(crash, [1, 2, 3, 9]) == "no contradiction"
   expect report_on(crash, [9, 2, 3])

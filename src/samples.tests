@@ -8,6 +8,11 @@ import ./emulator { Emulator }
 import ./machine { Comparison, Instruction, Operand, Operation, Program, register_count }
 import ./recovery { History }
 
+// With room for one branch, the log drops the first of these two jumps, and the run's start with
+// it. Step 0 is then the second jump, and nothing is known of the machine there. The text ends in a
+// label, for the instruction that follows.
+pub const drop_start = "jump a\na: jump b\nb:"
+
 // `length` counts the instructions that ran, including the one that crashed.
 pub data Crash {
   source: Text,
@@ -190,7 +195,7 @@ pub fn random_crash(seed: Int, reads_input: Bool = true, log_size: Size? = none)
 
 // Many small stores to the same four words, so that a read has several that could explain it.
 fn crowded_crash(seed: Int) -> Crash {
-  var rng = random.new(seed), source = "jump a\na: jump b\nb:\n"
+  var rng = random.new(seed), source = "{drop_start}\n"
   for _ in 0..rng.between(3, 20) {
     address = busy_start + rng.below(4)
     word = if rng.chance(0.3) { "r{rng.between(2, 3)}" } else { "{rng.below(8)}" }
@@ -211,7 +216,7 @@ fn crowded_crash(seed: Int) -> Crash {
 fn linked_crash(seed: Int) -> Crash {
   var rng = random.new(seed)
   links = List.filled_by(8, _ => "{rng.below(8)}").join(" ")
-  var source = "data {busy_start} {links}\njump a\na: jump b\nb: in r1\nand r1, r1, 7\n"
+  var source = "data {busy_start} {links}\n{drop_start} in r1\nand r1, r1, 7\n"
   for _ in 0..rng.between(3, 16) {
     source.add(match rng.below(8) {
       0 | 1 => "load r1, [{busy_start} + r1]\nand r1, r1, 7\n"
@@ -234,7 +239,7 @@ const bad_addresses: [u32; 6] = [0, 0xf, 0x1_0000, 0x1_0010, 0x8000_0010, 0xffff
 // that wrap. It often ends on an address just outside memory.
 fn scattered_crash(seed: Int) -> Crash {
   var rng = random.new(seed), input = List<u32>()
-  var source = "data 0x10 {rng.below(8)}\ndata 0xffff {rng.below(8)}\njump a\na: jump b\nb:\n"
+  var source = "data 0x10 {rng.below(8)}\ndata 0xffff {rng.below(8)}\n{drop_start}\n"
   for left in reverse 0..rng.between(3, 40) {
     edge = edges[rng.below(edges.size)]
     index = u32(rng.below(4))
@@ -342,6 +347,11 @@ pub fn blur(word: u32, edit rng: Rng) -> Bits {
   }
 
   bits.partly(word, ~forgotten)
+}
+
+// A word below `limit`, which is a power of two, with any of its low bits forgotten.
+pub fn vague_below(limit: Size, edit rng: Rng) -> Bits {
+  bits.partly(u32(rng.below(limit)), ~u32(rng.below(limit)))
 }
 
 // Lines that leave a register with just these bits of the next input known. They also use r0.

@@ -1,7 +1,7 @@
 import random
 import ./dump { Dump }
 import ./recovery { recover }
-import ./samples { Kind }
+import ./samples { Kind, drop_start }
 
 // The plain version of the three tests. It goes by what the history shows, and supposes on a copy.
 fn plain_candidates(history: History, dump: Dump, step: Step) -> List<u32> {
@@ -135,7 +135,7 @@ test "hundreds of candidates give just the bits that they agree on" (seed: Int, 
   var rng = random.new(seed)
   access = if is_load { "load r1, [r1]\nand r2, r1, 0x100" } else { "store [r1], 0x100" }
   real = u32(rng.between(0x10, 0xffff))
-  source = "data {real} 0x100\njump a\na: jump b\nb: in r1\n{access}\nmov r1, 0\ntrap"
+  source = "data {real} 0x100\n{drop_start} in r1\n{access}\nmov r1, 0\ntrap"
   var crash = samples.crash(source, [real], log_size: 1)
 
   // Most differ from the real one in a few bits. One more may be the only one to differ in others.

@@ -1,7 +1,6 @@
 import ./bits { Bits, exactly }
 import ./doubts { Doubt, Reach }
-
-fn vague_digit(edit rng: Rng) -> Bits { bits.partly(u32(rng.below(16)), ~u32(rng.below(16))) }
+import ./samples { vague_below }
 
 // What a read learns, and the store that learns from it.
 fn Explanation.outcome(self) -> (Bits, Size, Step?) {
@@ -13,12 +12,12 @@ test "any split gives the same explanation, and its witnesses alone give it too"
   steps = rng.between(1, 100)
   var doubts = Doubts(steps)
   for _ in 0..rng.below(steps) {
-    reach = Reach(vague_digit(edit rng), exactly(0), bits.unknown)
-    _ = doubts.set(rng.below(steps), Doubt { reach, word: vague_digit(edit rng) })
+    reach = Reach(vague_below(16, edit rng), exactly(0), bits.unknown)
+    _ = doubts.set(rng.below(steps), Doubt { reach, word: vague_below(16, edit rng) })
   }
 
   for address in u32(0)..16 {
-    seen = vague_digit(edit rng)
+    seen = vague_below(16, edit rng)
     sighting = Sighting { address, seen, held: exactly(0), from: 0, to: steps }
     var witnesses = Doubts(steps)
     found = explain_at(rng.below(steps), sighting, doubts, store => {

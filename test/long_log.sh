@@ -3,7 +3,8 @@
 set -eu
 
 # A seed is scrambled 100,000 times, in memory, beside stores to addresses that can't be recovered.
-# The log doesn't reach the start, so the seed can only come from undoing every round.
+# The log drops the first jump, and the run's start with it, so the seed can only come from undoing
+# every round.
 cat > scramble.asm <<'END'
         jump lost
 lost:   jump start
@@ -46,7 +47,8 @@ sed -n 's/.*store.*@\(.*\) = .*/\1/p' history > addresses
 awk '{ printf "%08x\n", 4096 + $1 % 4096 }' input | diff - addresses
 
 # Stores go to two tables by turns, while a loop adds up an array that neither can reach. This takes
-# about a second, unless each word outside the tables is compared with every store.
+# about a second, unless each word outside the tables is compared with every store. The two jumps
+# again make the log drop the run's start.
 cat > tables.asm <<'END'
         jump lost
 lost:   jump again

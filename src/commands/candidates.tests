@@ -1,7 +1,7 @@
 // What `where` shows.
 import server/scenarios { CommandResult, run_command, start_command }
 import ../main { failure, with_dump_of }
-import ../samples
+import ../samples { drop_start }
 import ./crashes { false_load_report, with_false_load }
 
 test "where shows the candidates that fit, as they were at the step" with scenarios {
@@ -46,7 +46,7 @@ test "where supposes each of 256 candidates, but not of 257" with scenarios {
 }
 
 test "a store may have gone where its word is, or where a later store hid it" with scenarios {
-  source = "jump a\na: jump b\nb: in r1\nstore [r1], 0xdead\nmov r1, 0\nstore [0x4320], 1\ntrap"
+  source = "{drop_start} in r1\nstore [r1], 0xdead\nmov r1, 0\nstore [0x4320], 1\ntrap"
   stdout = """
        step  line  instruction               effect
           5     7  trap                      crash: trap

@@ -2,7 +2,7 @@
 import random { Rng }
 import server/scenarios { run_command, write_file }
 import ../main { failure, restyled, with_dump_of, with_files }
-import ../samples { Kind }
+import ../samples { Kind, drop_start }
 import ./crashes { call_crash, call_source }
 
 const skip_source = "in r1\nbeq r1, 5, skip\nmov r2, 1\nskip: mov r1, 0\nmov r2, 0\ntrap\n"
@@ -22,7 +22,7 @@ test "run ends a dump with its checksum" with scenarios {
 }
 
 test "a dump that has lost a branch or a row of memory is refused" with scenarios {
-  stores = "in r1\nstore [0x100], r1\njump a\na: jump b\nb: load r1, [0x100]\nmov r1, 0\ntrap\n"
+  stores = "in r1\nstore [0x100], r1\n{drop_start} load r1, [0x100]\nmov r1, 0\ntrap\n"
   (source, lost) = each((skip_source, "branch"), (stores, "memory"))
   crash = samples.crash(source, [5], log_size: 1)
   text = crash.dump.encode()
