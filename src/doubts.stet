@@ -169,7 +169,6 @@ pub fn Doubts.new(steps: Size) -> Doubts {
   claim result.entries().size == steps
   claim every entry in result.entries() { entry == no_doubt }
 
-  proof halving(steps)
   Doubts {
     levels: List.filled_by(steps.bit_width(), height => List.filled(steps >> height, no_doubt)),
     sieve: Sieve(steps),

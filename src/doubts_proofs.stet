@@ -37,10 +37,6 @@ proof fn sums_have_solutions(known: Equation) {
   }
 }
 
-proof fn halving(steps: Size) {
-  claim every height in 1..64 { steps >> height == (steps >> (height - 1)) / 2 }
-}
-
 proof fn climbing_keeps_the_place(end: Size, height: Int) {
   require end > 0, height >= 0
 

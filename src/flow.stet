@@ -91,7 +91,6 @@ pub fn build(program: Program, visits: [Visit], run: ProofOnly<Run> = any_run())
 
   var builder = Builder { run }
   for number in 0..register_count {
-    invariant builder.run == run and builder.relations.size == 0 and builder.spans.size == number
     invariant builder.constants.size == 0 and builder.values.are_true()
 
     value = builder.values.add(bits.unknown, proof_only(run.state(0).registers[number]))

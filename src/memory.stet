@@ -172,10 +172,8 @@ pub fn Memory.settle_next(edit self, relations: [Relation], edit values: Values)
   if next is none { @watchers.calm() }
   read = next else return false
   match read {
-    :in_dump(address) => {
-      proof if is_true { reads_are_true(self, @steps) }
+    :in_dump(address) =>
       _ = @settle(read, address, @steps, exactly(@final[address]), relations, edit values)
-    }
     :at_step(step) => if relations[step] is :load(place, word) {
       proof if is_true { reads_are_true(self, step) }
       address = values.of(place.address).word() else panic("only placed loads are queued")
@@ -260,7 +258,6 @@ fn Memory.settle(
   sighting = @sighting(address, previous, step, seen, values)
   found = @watchers.explain(read, sighting, @doubts)
   proof if is_true {
-    reads_are_true(self, step)
     real_source_is_counted(self, found, address, previous, step, seen, values)
   }
 

@@ -37,11 +37,12 @@ proof fn quotient_keeps_the_truth(known: Equation, left: u32, right: u32, answer
   if exponent(known.right) is some(count) {
     arithmetic.rules_keep_the_truth(Equation { ..known, right: count }, left, count.ones, answer)
   } else {
-    bits.limits_hold(known.left, left)
     bits.limits_hold(known.right, right)
     bits.limits_hold(known.answer, answer)
     least_divisor = max(known.right.smallest(), 1)
     most_divisor = known.right.largest()
+
+    // The remainder is below the divisor, which bounds the dividend on both sides.
     prove answer * right <= left < answer * right + right
     least = known.answer.smallest() * least_divisor
     most = known.answer.largest().saturating_mul(most_divisor).saturating_add(most_divisor - 1)

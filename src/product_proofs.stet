@@ -32,6 +32,8 @@ proof fn product_keeps_the_truth(a: Bits, b: Bits, x: u32, y: u32) {
   twos_add_up(y - q, p, low_run(b.known()), low_run(a.zeros), width)
   wrapping_keeps_twos(x, y, width)
   wrapping_keeps_twos(p, q, width)
+
+  // Neither wrapping nor the unknown bits change the product's low bits, so both together don't.
   sums_keep_twos(Int(x *% y) - x * y, x * y - p * q, width)
   low_bits_allow(p *% q, x *% y, width)
 
@@ -148,6 +150,8 @@ proof fn twos_add_up(a: Int, b: Int, in_a: Int, in_b: Int, width: Int) {
 
   twos_factor_out(a, in_a)
   twos_factor_out(b, in_b)
+
+  // The product has the twos of both factors.
   rest = a.floor_div(1 << in_a) * b.floor_div(1 << in_b)
   prove a * b == rest * (1 << (in_a + in_b))
   fewer_twos(a * b, in_a + in_b, width)

@@ -301,8 +301,6 @@ fn History.learn_last_registers(edit self, dump: Dump) {
   claim if is_true { @is_sound() }
 
   for number, word in dump.registers {
-    invariant @is_about(old self) and if is_true { @is_sound() }
-
     proof if is_true {
       flow.register_is_true(@flow, @values.truth, @run(), number, @crash_step())
       runs.crashes_change_nothing(@run(), @program.code)

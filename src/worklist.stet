@@ -46,7 +46,6 @@ pub fn Worklist.add(edit self, item: Size) {
     invariant if height == 0 { at == item } else { is_set(@levels[0], item) }
 
     before = @levels[height][at / word_bits]
-    proof bits_are_apart(@levels[height], at)
     @levels[height][at / word_bits] = before | bit(at)
     if before != 0 { return }
     at /= word_bits
