@@ -1,8 +1,13 @@
 # Backward From the Crash
 
-`backward` recovers earlier register and memory values from a crash dump and its log of recent
-branches, on an invented machine. It sweeps backward and forward over the path, undoing arithmetic,
-following copies and learning from comparisons. What it can't recover is left blank.
+`backward` shows a developer what a program did just before it crashed. The program runs on a small
+invented machine. A crash leaves a *dump*, which has the final registers and memory and a *log* of
+the last few thousand branches, but no earlier values. `backward` works those values out, by undoing
+arithmetic, following copies and learning from comparisons. What it can't recover is left blank.
+
+## A first example
+examples/meter.asm adds up readings by channel, and has a bug. From the top of the project, these
+commands build the tool, run that program until it crashes, and list what led to the crash.
 
     stet build -o tmp/backward
     tmp/backward run examples/meter.asm --input examples/meter.in --branches 2 > tmp/meter.dump
@@ -26,10 +31,19 @@ following copies and learning from comparisons. What it can't recover is left bl
      19    13  store [r1], r4            crash: bad_address 00011370
 ```
 
-The 8 at step 11 is nowhere in the dump, but nothing else explains how the pointer at 0x108 changed.
+Each line is a *step*, which is one run of one instruction, and together they make the *history*.
+The last step is the crash. *Step 0* is as far back as the log reaches. It's the oldest branch in the
+log, or the run's first instruction if the log has dropped no branch.
 
 Values are hexadecimal, `@` marks an address, and `_` is a blank. A digit that's partly known is
 spelled as its four bits, as in `0000002[01__]`.
+
+The crash came from a bad pointer at 0x108, which step 16 overwrote because step 11 read channel 8.
+That 8 is nowhere in the dump, but nothing else explains how the pointer changed.
+
+Step 6 stored a word at an address that's only partly known. Such a store is *in doubt*. It could
+have changed any word that it could reach, so those words keep only the bits that would be the same
+either way.
 
 ## Commands
 - `run PROGRAM [--input FILE] [--branches N] [--max-steps N]` runs a program until it crashes, and
@@ -38,12 +52,14 @@ spelled as its four bits, as in `0000002[01__]`.
 - `history PROGRAM DUMP [--input FILE] [--last N] [--search N]` lists the steps.
 - `step PROGRAM DUMP [--input FILE] [--search N]` starts at the crash and reads commands: `back [N]`,
   `next [N]`, `goto STEP`, `regs`, `mem ADDR [N]`, `where`, `help` and `quit`. `last r3` or
-  `last 0x108` goes back to the last step that may have written there. Registers and memory are shown
-  as they were before the current step ran.
+  `last 0x108` goes back to the last step that may have written there, even if it was a store in
+  doubt that really wrote somewhere else. Registers and memory are shown as they were before the
+  current step ran.
 
       printf 'last 0x108\nmem 0x108\nregs\n' | tmp/backward step examples/meter.asm tmp/meter.dump
 
-Evidence that can't all be true is reported with its step, and no history is shown:
+Evidence that can't all be true is a *contradiction*. It's reported with its step, and no history is
+shown:
 
     backward: contradiction at step 19 (line 13: store [r1], r4): 00000200 + 00000000 isn't a bad address
 
@@ -76,14 +92,11 @@ the program is first run again on the file, as far as step 0, and recovery start
 memory and unread numbers that it has there. Step 1 above read the file's seventh number. If the
 program doesn't get to step 0, that's a contradiction at step 0.
 
-**Speed.** A log of 900,000 steps takes about 0.3 s. The part of the run that the log has lost takes
-as long as it does in `run`. Only the dump's `dropped` count limits that, so leave the option out for
-a run that's too long to repeat. Nothing is printed meanwhile, so in a dump with a bare `end`, a
-damaged count can look like a hang: a billion branches take about 11 s.
-
 ## Searching for addresses
-Ordinary recovery stops at a pointer or an index. `--search N` goes on to try the addresses of the
-loads and stores among the last N steps. Here a walk has run off the end of a list:
+Ordinary recovery can't match a load with memory until its whole address is known, so it often stops at
+a pointer or an index. `--search N` goes on to try the addresses of the loads and stores among the
+last N steps. A search can be slow, so begin with a small N (see [Speed](#speed)). Here a walk has run
+off the end of a list:
 
     tmp/backward run examples/list.asm --input examples/list.in --branches 4 > tmp/list.dump
     tmp/backward history examples/list.asm tmp/list.dump --search 100 --last 9
@@ -117,28 +130,6 @@ nothing. It counts the candidates, and shows the lowest sixteen.
 
     printf 'goto 9\nwhere\n' | tmp/backward step examples/list.asm tmp/list.dump
 
-**What still stays blank:**
-- The bits in which the candidates differ, as when two slots held the same word, or nothing is known
-  of what was loaded. A store's doubt and `last` go by known bits, and not by the candidates.
-- What only a supposition would settle, if more than 256 candidates are left, or if it would take two
-  suppositions at once.
-- Values that don't follow from an address, such as an input that passed through a ring and was
-  overwritten. Only addresses are supposed.
-
-**Speed.** With the default log, the last 1,000 steps of a ring of ten slots take 0.1 s, and all
-57,000 take 1.3 s. A walk over 4,095 nodes takes 0.7 s, and one over 30,000 takes 8 s. All of a default
-log of examples/meter.asm takes 26 s, and a search shows no sign of progress. These searches are slow
-too, so begin with a small N:
-- In a very long log with many stores in doubt, since each supposition that survives ends by checking
-  every store. With 100,000 of them in 900,000 steps, `--search 1000` takes 12 s.
-- A walk that also writes to its nodes, or whose nodes each have several pointers to them. Either
-  takes about 10 s for 4,095 nodes.
-- Where a supposition has consequences all along the history, which it then costs as much to follow
-  as a whole recovery.
-- Where a load could be from anywhere, and so could many later stores that only their words rule out.
-  Each such load takes up to half a second of a default log, the further back it is. In a loop that
-  stores 1 and then 2 through a pointer, the last 100 steps take 0.3 s, and the last 1,000 take 4 s.
-
 ## The machine
 It has 32-bit registers `r0` to `r15`, and a 32-bit word at each address from 0x10 to 0xffff. They
 start at 0, apart from the program's data. Code is kept apart from memory, and an instruction's
@@ -162,6 +153,7 @@ blanks and comments, is a `data` row, since it could be meant for either.
 | `trap` and `halt` | crash with `trap`, or stop |
 | `data ADDRESS NUMBER...` | what memory starts with. A label on this line is the address |
 
+## The dump
 A dump is text, with these lines.
 
 | Line | Meaning |
@@ -177,52 +169,75 @@ A dump is text, with these lines.
 The fingerprint is the CRC-32, as in gzip, of the program's text once comments and blank lines are
 dropped, each line's words are joined by single spaces, and each line ends in a newline. If it isn't
 that of the program that they're given, `history` and `step` say that the dump came from a different
-program, and exit with 2. **A dump with no `program` line opens unchecked,** and with the wrong
-program it may show false values.
+program, and exit with 2.
 
 The checksum is worked out in the same way, from all the dump's lines before `end`. If it doesn't
-match, `history` and `step` say that the dump is damaged, and exit with 2. **A dump with a bare `end`
-opens unchecked,** and if it has lost a line it may show a false history.
+match, `history` and `step` say that the dump is damaged, and exit with 2.
 
-## How it works
-`path` rebuilds the steps from the log, and `flow` turns them into relations between values. A value
-is two masks, of its known zeros and known ones (`bits`). `inference` applies a step's rule in every
-direction, and `recovery` queues just the steps that mention a value that changed (`worklist`).
-`memory` has one rule: a read saw what its address last held, or what a store to an unknown address
-put there since (`doubts`). The read keeps the bits that all its sources agree on, and if only one
-source fits, that source learns from the read. Last, a store to an unknown address is a
-contradiction if, at every address that it could have touched, the dump's word conflicts with what
-was stored and no later store could have touched that address.
+## Limits
+### When a history can be wrong
+- A dump with no `program` line opens unchecked, and with the wrong program it may show false values.
+- A dump with a bare `end` opens unchecked, and if it has lost a line it may show a false history.
+  That includes a dump that was cut off just before its checksum.
+- The input of another run is accepted if it would leave the same dump, and the history then shows
+  that run's values.
+- A false dump isn't always noticed. For example, only a search reports a 7 that was loaded from
+  somewhere in a table of zeros.
 
-`search` supposes an address by running that same recovery in place, and then taking back what it
-changed (`trail`). It skips the candidates that couldn't change what the others agree on. With
-`--input`, `replay` finds the machine at step 0, and each `in` learns its number.
+### What stays blank
+Without `--input`, a value may stay blank for these reasons, sometimes even though the evidence
+settles it.
+- Only single bits are tracked, and not ranges or relations such as x = y + 1.
+- Without a search, a load learns from memory only once its whole address is known.
+- A store in doubt is taken to reach every address that the known bits of its base and its offset
+  could add up to. That and `last` go by known bits, and not by a search's candidates.
+- A search leaves the bits in which the candidates differ, as when two slots held the same word, or
+  nothing is known of what was loaded.
+- A search misses what only a supposition would settle, if more than 256 candidates are left, or if
+  it would take two suppositions at once.
+- A search only supposes addresses. It misses a value that doesn't follow from one, such as an input
+  that passed through a ring and was overwritten.
 
-Without `--input`, some values that the evidence settles stay blank. Only single bits are tracked, and
-not ranges or relations such as x = y + 1, and without a search, a load learns from memory only once
-its whole address is known. So a subtler false dump may pass: only a search reports a 7 that was
-loaded from somewhere in a table of zeros. And a store casts doubt on every address that the known
-bits of its base and its offset could add up to.
+### Speed
+Time and memory go by steps, so a long loop costs more for each branch. No command shows any sign of
+progress while it works.
 
-Time goes by steps, so a long loop costs more for each branch. A log of 4,096 branches (40,000 steps)
-typically takes 0.03 s, and one of 900,000 steps about 0.3 s and 175 MB. A read skips the stores to
-other tables, to the other fields of a table of records, and of words that it didn't see (`sieve`).
-Reading one field of 8,192 records while others are written takes 0.2 s for 240,000 steps, and 1.2 s
-for 1,450,000. Reading a 1 from 8,192 addresses, where 0 and 3 may have been stored by turns, takes
-0.7 s for 260,000 steps, and `mem` takes about as long for all of memory after 20,000 such stores.
+| Job | Time |
+|-|-|
+| A default log of 4,096 branches and 40,000 steps | 0.03 s |
+| A log of 900,000 steps | 0.3 s, and about 175 MB |
+| The same with `--input` | 0.3 s, and the time to run the part that the log has lost |
+| A linked list of 30,000 nodes, wherever they are | 0.4 s |
+| Reading one field of 8,192 records while others are written | 0.2 s for 240,000 steps, and 1.2 s for 1,450,000 |
+| Reading a 1 from 8,192 addresses, where 0 and 3 may have been stored by turns | 0.7 s for 260,000 steps |
+| `mem` for all of memory, after 20,000 such stores | about 0.7 s |
+| Searching a default log of a ring of ten slots | 0.1 s for the last 1,000 steps, and 1.3 s for all 57,000 |
+| Searching a walk along a list | 0.7 s for 4,095 nodes, and 8 s for 30,000 |
+| Searching all of a default log of examples/meter.asm | 26 s |
 
-A read that several stores could explain waits on just a few of them. Those are picked at random if
-reads keep being woken for nothing (`watchers`). A linked list of 30,000 nodes takes about 0.4 s,
-wherever its nodes are.
+**With `--input`,** the part of the run that the log has lost takes as long as it does in `run`. Only
+the dump's `dropped` count limits that, so leave the option out for a run that's too long to repeat.
+In a dump with a bare `end`, a damaged count can look like a hang, since a billion branches take
+about 11 s.
 
-Without a search, one slow case is known, in which each address that's read is compared with every
+**Without a search,** one slow case is known, in which each address that's read is compared with every
 store in doubt. The address is just outside a table that isn't aligned, in the same 1,024-word page as
 its start or its end, and other tables are written too. With 1,024 such addresses, 300,000 steps take
 2 s.
 
+**A search** is slow in these cases too:
+- The log is very long and has many stores in doubt, since each supposition that survives ends by
+  checking every store. With 100,000 of them in 900,000 steps, `--search 1000` takes 12 s.
+- A walk also writes to its nodes, or its nodes each have several pointers to them. Either takes
+  about 10 s for 4,095 nodes.
+- A supposition has consequences all along the history. It then costs as much as a whole recovery.
+- A load could be from anywhere, and so could many later stores that only their words rule out. Each
+  such load takes up to half a second of a default log, the further back it is. In a loop that stores
+  1 and then 2 through a pointer, the last 100 steps take 0.3 s, the last 1,000 take 4 s, and the
+  last 5,000 take 29 s.
+
 ## What's proved and what's tested
-A dump is *honest* if a run of the machine really left it. src/runs.stet defines such a run, and a
-module's lemmas are in the `_proofs` file beside it.
+A dump is *honest* if a run of the machine really left it. src/runs.stet defines such a run.
 
 **Proved,** for every program, input and length of log, when the dump is honest and is given with
 its own program:
@@ -253,10 +268,10 @@ all that they find, is only tested.
 
 **Where the proofs stop:**
 - They hardly say how much is recovered, or which false dumps are noticed. A store that can't have
-  gone anywhere should always be reported, but that's only tested. The claim on `lost_stores.find_last`
-  assumes that the stores really left the dump's memory, so it doesn't cover such a dump.
-- They say nothing of the wrong input. A file from another run is accepted if it would leave the same
-  dump, and the history then shows that run's values.
+  gone anywhere should always be reported, but that's only tested. The claims on
+  `lost_stores.find_last` assume that the stores really left the dump's memory, so they don't cover
+  such a dump.
+- They say nothing of the wrong input.
 - They begin with a program, a dump and an input that have been read, and end with the bits that are
   known. Reading and printing text aren't covered.
 - They don't rule out a panic, except in the operations' rules, or a command that never ends.
@@ -266,24 +281,49 @@ all that they find, is only tested.
 - That the emulator halts only when it should, and keeps as many branches as it's asked to, is only
   tested.
 
-**Only tested,** mostly on random programs, which also use both ends of memory:
-- That the rules learn enough, and that a store's doubt is as narrow as its known bits allow. The
+**These are only tested,** mostly on random programs, which also use both ends of memory:
+- The rules learn enough, and a store's doubt is as narrow as its known bits allow. The
   rules for comparisons, sums, bit operations and shifts are compared with trying every pair of
   words. A plain sweep finds nothing that the worklist missed, and with the whole log and no `in`,
   nothing is blank.
-- That a contradiction is reported with its step. With any log and input, a false register, word,
+- A contradiction is reported with its step. With any log and input, a false register, word,
   branch outcome or branch target is planted where the step to report is known. With the whole log
   and no `in`, every lie that's tried is caught. A store that can't have gone anywhere is compared
   with trying every sum of its base and its offset.
-- That with `--input` nothing is blank, and so no bit that's shown without it is lost. A changed input
+- With `--input`, nothing is blank, and so no bit that's shown without it is lost. A changed input
   is a contradiction just if the emulator wouldn't make the same dump from it, and one that's cut
   short is reported at the first `in` with no number, or at step 0 if that ran earlier.
-- That a search rules out just the candidates that it should, that it gains just what the rest agree
-  on, and that `where` then has nothing to add. These are compared with a plain search, which tries
+- A search rules out just the candidates that it should, it gains just what the rest agree on, and
+  `where` then has nothing to add. These are compared with a plain search, which tries
   every candidate on a copy of the history.
-- What `history` and `step` print, from a dump that `run` printed, and exactly where `last` stops.
-  These are compared with the emulator.
-- How programs, dumps and commands are read, and how mistakes in them are refused.
-- How the fingerprint is worked out, so that an edit changes it and a comment doesn't.
-- That a dump is refused if a line was lost, added, moved or changed, and isn't if it's as `run`
-  printed it, whatever its comments and spacing.
+- `history` and `step` print what happened, from a dump that `run` printed, and `last` stops exactly
+  where it should. These are compared with the emulator.
+- Programs, dumps and commands are read as this page says, and mistakes in them are refused.
+- An edit to a program changes its fingerprint, and a comment doesn't.
+- A dump is refused if a line was lost, added, moved or changed, and isn't if it's as `run` printed
+  it, whatever its comments and spacing.
+
+## How it works
+The names here are modules in src/.
+
+`path` rebuilds the steps from the log, and `flow` turns them into relations between `values`. A value
+is two masks, of its known zeros and known ones (`bits`). `recovery` begins with the dump and with
+what's known of step 0 (`start`). With `--input`, `replay` finds that, and each `in` learns its number.
+`inference` then applies a step's rule in every direction. When a value changes, just the steps that
+mention it (`users`) are queued again, and they're taken in sweeps, backward and forward (`worklist`).
+
+`memory` has one rule, which is for `reads`: a load whose address is known, or a word of the dump. A
+read saw what its address last held (`accesses`), or what a store in doubt put there since (`doubts`).
+It keeps the bits that all those `sources` agree on, and if only one fits, that source learns from the
+read. A read skips the stores to other tables, to other fields and of words that it didn't see
+(`sieve`), and waits on just a few of the rest (`watchers`). Last, a store that can't have gone
+anywhere is a contradiction (`lost_stores`).
+
+`search` judges most candidates by the dump alone (`later_stores`), and skips those that couldn't
+change what the others agree on. It supposes an address by running that same recovery in place, and
+then taking back what it changed (`trail`).
+
+A module's lemmas are in the `_proofs` file beside it, and its tests are in its own file or its
+`.tests` file. src/commands/ tests the whole program, with a file for each command or rule, and the
+scripts in test/ give the built program its largest inputs. NOTES.md has the rules that must always
+hold. To check everything, run `stet prove --thorough` and `stet test --thorough --scripts`.
