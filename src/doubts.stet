@@ -267,7 +267,7 @@ pub fn Doubts.reach_from(self, at: Size, height: Size = 0) -> Reach {
 }
 
 // Finds the last store in `from..to` that could have put the word at the address.
-pub fn Doubts.latest(self, address: u32, word: Bits, from: Step, to: Step) -> Step? {
+pub inline fn Doubts.latest(self, address: u32, word: Bits, from: Step, to: Step) -> Step? {
   claim if result is some(step) {
     from <= step < min(to, @entries().size) and @entries()[step].could_put(word, address)
   }
@@ -322,9 +322,11 @@ pub inline fn Doubts.latest_where(
       }
     }
 
+    // Any store fits an unknown word, and a caller that passes one is spared the test.
     entry = @levels[height][end - 1]
     if matters(entry.word)
-        and entry.could_put(word, address)
+        and (word == bits.unknown or entry.word.can_equal(word))
+        and entry.reach.has(address)
         and @passes_sieve(address, word, height, end - 1) {
       if height == 0 { return end - 1 }
       height -= 1
