@@ -150,9 +150,9 @@ proof fn twos_add_up(a: Int, b: Int, in_a: Int, in_b: Int, width: Int) {
 
   twos_factor_out(a, in_a)
   twos_factor_out(b, in_b)
+  rest = a.floor_div(1 << in_a) * b.floor_div(1 << in_b)
 
   // The product has the twos of both factors.
-  rest = a.floor_div(1 << in_a) * b.floor_div(1 << in_b)
   prove a * b == rest * (1 << (in_a + in_b))
   fewer_twos(a * b, in_a + in_b, width)
 }
