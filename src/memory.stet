@@ -5,7 +5,6 @@
 // access, or else what one of the unplaced stores since then put there.
 part memory_proofs
 
-import hint
 import ./accesses { Access, Accesses, Placement }
 import ./bits { Bits, exactly }
 import ./doubts { Doubt, Doubts, Reach }
@@ -221,7 +220,6 @@ fn Memory.seen_later(self, address: u32, step: Step, values: Values) -> Bits {
   spec is_true = @is_ready(values) and step <= @facts.relations.size
   claim if is_true { result.allows(@facts.word(address, step)) }
 
-  hint.no_inline()  // Inside `word`, its lookup makes `where` about 5% slower.
   (read_at, seen) = match @accesses.first_from(address, step) {
     none => (@steps, exactly(@final[address]))
     some(access) if not @accesses.is_store(access.step) => (access.step, values.of(access.word))
